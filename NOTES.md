@@ -1,0 +1,25 @@
+# Notes
+
+## Open questions
+SPEC.md doesn't settle these. Each says what the program does today.
+
+1. **Does a duty ever lapse?** No. Once a region's test has been met, the region is reported as
+   required, even if sales fall or the staff leave. Deregistering is the bookkeeper's decision.
+2. **Which period does a refund belong to?** That of its sale, from the refund's date on. Refunding
+   last year's sale gives no headroom this year. A region that deducts refunds in the period in
+   which they're paid can't be described.
+3. **Is a fully refunded order still a transaction?** Yes, and so is a free one.
+4. **When does an order count if its parcels ship in different periods?** Each parcel's amount
+   counts on its own date. The one transaction counts on the date of the first parcel that the
+   region counts.
+5. **What if a region changed its test?** A region has one test, which is applied to all the
+   records that are supplied.
+
+## Rules that must always hold
+1. An order shipped in several parcels counts as one transaction in a region.
+2. The reported trigger is the earliest event that satisfies that region's test.
+3. Sales that a region excludes never move me closer to its threshold.
+4. A refund never takes off more than its sale put on, and never undoes a duty that has begun.
+5. I can sell the headroom that I'm shown without reaching the threshold.
+6. My deadline is never before its trigger, and never later than the region allows.
+7. No record is silently dropped. One that can't be placed stops the report.

@@ -1,0 +1,152 @@
+// A region's threshold: how much a seller may sell there, in money and in transactions.
+
+// Money is in the currency of the region that it belongs to. Nothing is converted.
+pub type Money = Decimal(2)
+pub type Amount = Money where it >= 0, "can't be negative"
+pub type PositiveAmount = Money where it > 0, "must be more than 0"
+pub type Count = Int where it >= 0, "can't be negative"
+pub type PositiveCount = Int where it > 0, "must be more than 0"
+pub type Percent = Int where 1 <= it <= 100
+
+// Regions differ on whether a total of exactly the limit meets it.
+pub type SalesLimit = more_than(Amount) | at_least(PositiveAmount)
+pub type TransactionLimit = more_than(Count) | at_least(PositiveCount)
+
+// Whether reaching one limit is enough.
+pub type Needs = either | both
+
+// A threshold with no limits is never met, as in a region with no sales tax.
+pub data Threshold {
+  sales: SalesLimit? = none,
+  transactions: TransactionLimit? = none,
+  needs: Needs = :either,
+  approaching_percent: Percent = 80,
+}
+  where needs == :either or (sales is not none and transactions is not none),
+    "needs both limits, so give both"
+
+// What a region counted in one measuring period.
+pub data Totals { sales: Amount = 0, transactions: Count = 0 }
+
+// The most that can be added to a total without reaching its limit.
+pub type Room<T> = no_limit | reached | left(T)
+pub data Headroom { sales: Room<Money>, transactions: Room<Int> }
+
+// The threshold in the words of a region's law, for totals of any size.
+pub spec fn meets(threshold: Threshold, cents: Int, transactions: Int) -> Bool {
+  by_sales = match threshold.sales {
+    some(:more_than(limit)) => cents > limit.units
+    some(:at_least(limit)) => cents >= limit.units
+    none => false
+  }
+
+  by_transactions = match threshold.transactions {
+    some(:more_than(limit)) => transactions > limit
+    some(:at_least(limit)) => transactions >= limit
+    none => false
+  }
+
+  match threshold.needs {
+    :either => by_sales or by_transactions
+    :both => by_sales and by_transactions
+  }
+}
+
+pub fn Threshold.is_met(self, totals: Totals) -> Bool {
+  claim result == meets(self, totals.sales.units, totals.transactions)
+
+  @needs.is_satisfied(
+    @sales is some(limit) and totals.sales > limit.highest_safe(),
+    @transactions is some(limit) and totals.transactions > limit.highest_safe(),
+  )
+}
+
+// Like `is_met`, with each limit lowered to `approaching_percent` of itself.
+pub fn Threshold.is_near(self, totals: Totals) -> Bool {
+  // A seller can't be over the threshold and told that they're well below it.
+  claim if meets(self, totals.sales.units, totals.transactions) { result }
+
+  percent = @approaching_percent
+  @needs.is_satisfied(
+    @sales is some(limit) and has_share(totals.sales.units, limit.figure().units, percent),
+    @transactions is some(limit) and has_share(totals.transactions, limit.figure(), percent),
+  )
+}
+
+pub fn Threshold.headroom(self, totals: Totals) -> Headroom {
+  Headroom {
+    sales: match @sales {
+      none => :no_limit
+      some(limit) if totals.sales > limit.highest_safe() => :reached
+      some(limit) => :left(limit.highest_safe() - totals.sales)
+    },
+    transactions: match @transactions {
+      none => :no_limit
+      some(limit) if totals.transactions > limit.highest_safe() => :reached
+      some(limit) => :left(limit.highest_safe() - totals.transactions)
+    },
+  }
+}
+
+// Whether growing by this much stays within the headroom. A limit that's already reached can't be
+// reached again, so it holds nothing back.
+pub spec fn fits(headroom: Headroom, cents: Int, transactions: Int) -> Bool {
+  (if headroom.sales is :left(room) { cents <= room.units })
+    and (if headroom.transactions is :left(room) { transactions <= room })
+}
+
+// Using up the headroom never meets the threshold. Where one limit is enough, anything more does.
+pub proof fn headroom_is_exact(
+  threshold: Threshold,
+  totals: Totals,
+  cents: Int,
+  transactions: Int,
+) {
+  require cents >= 0, transactions >= 0
+  require not meets(threshold, totals.sales.units, totals.transactions)
+
+  spec is_within = fits(threshold.headroom(totals), cents, transactions)
+  spec is_met = meets(threshold, totals.sales.units + cents, totals.transactions + transactions)
+  claim if is_within { not is_met }
+  claim if threshold.needs == :either and not is_within { is_met }
+}
+
+table Needs.is_satisfied(self, by_sales: Bool, by_transactions: Bool) -> Bool {
+  _       | true | true => true
+  :either | true | _    => true
+  :either | _    | true => true
+  _       | _    | _    => false
+}
+
+// A total of nothing is never near, even if the first sale would meet the limit.
+fn has_share(total: Int, limit: Int, percent: Percent) -> Bool {
+  total > 0 and i128(total) * 100 >= i128(limit) * percent
+}
+
+fn SalesLimit.figure(self) -> Money {
+  match self {
+    :more_than(limit) => limit
+    :at_least(limit) => limit
+  }
+}
+
+fn SalesLimit.highest_safe(self) -> Money {
+  match self {
+    :more_than(limit) => limit
+    :at_least(limit) => limit - 0.01
+  }
+}
+
+fn TransactionLimit.figure(self) -> Int {
+  match self {
+    :more_than(limit) => limit
+    :at_least(limit) => limit
+  }
+}
+
+fn TransactionLimit.highest_safe(self) -> Int {
+  match self {
+    :more_than(limit) => limit
+    :at_least(limit) => limit - 1
+  }
+}

@@ -1,0 +1,90 @@
+// Measuring periods: which days a region adds up, and when it looks at the total.
+import time { Date }
+
+// The calendar runs from the year 0 to 9999, so no period can be longer than this.
+pub type Months = Int where 1 <= it <= 120_000
+
+pub type Period =
+  | year_to_date(YearToDate)  // the year so far, tested after every sale
+  | rolling(Rolling)          // the months up to today, tested after every sale
+  | completed(Completed)      // whole months, tested only when a month, quarter or year ends
+
+pub data YearToDate { first_month: time.Month = 1 }
+pub data Rolling { months: Months }
+
+// `first_month` is the month in which the region's year, and so its first quarter, begins.
+pub data Completed { months: Months, tested: Frequency, first_month: time.Month = 1 }
+  where months >= tested.months, "must measure at least the months between two tests"
+
+pub table Frequency | months: Int {
+  monthly           | 1
+  quarterly         | 3
+  yearly            | 12
+}
+
+// A date that the report needs is after the year 9999.
+pub data BeyondCalendar {}
+
+BeyondCalendar is Shown {
+  fn text(self) -> Text { "a deadline or the end of a period is after the year 9999" }
+}
+
+// A place in a calendar that gives every month 31 days. Days are in the same order as dates, and
+// going back a month is a subtraction, with no special case for a short month.
+pub type Day = Int
+
+const days_per_month = 31
+
+pub fn day_of(date: Date) -> Day { month_of(date) * days_per_month + date.day - 1 }
+
+// Returns the first day of the period that's being measured on this date.
+pub fn Period.first_day(self, date: Date) -> Day {
+  // A sale is always in the period that's being measured on its own date.
+  claim result <= day_of(date)
+
+  month = month_of(date)
+  match self {
+    :year_to_date(year) => (month - (month + 1 - year.first_month).floor_mod(12)) * days_per_month
+    :rolling(rolling) => day_of(date) - rolling.months * days_per_month + 1
+    :completed(completed) => (completed.last_month(month) + 1 - completed.months) * days_per_month
+  }
+}
+
+// A sale that has dropped out of the period never comes back into it.
+pub proof fn periods_move_forward(period: Period, earlier: Date, later: Date) {
+  require day_of(earlier) <= day_of(later)
+  claim period.first_day(earlier) <= period.first_day(later)
+}
+
+// Returns `first_day` as a date. A period that would begin before the calendar begins with it.
+pub fn Period.first_date(self, date: Date) -> Date {
+  day = max(@first_day(date), 0)
+  month = year_month(day / days_per_month) else panic("a period begins on or before its date")
+  Date.of(month.year, month.month, day % days_per_month + 1)
+    else month.last_day().plus_days(1)
+    else panic("December is never short, so the next month is in the calendar")
+}
+
+// Returns the date on which the region tests a total that includes this date's sales.
+pub fn Period.test_date(self, date: Date) -> Date {
+  :completed(completed) = self else return date
+  month = year_month(completed.last_month(month_of(date))) else fail BeyondCalendar {}
+  month.last_day()
+}
+
+// Returns the last month of the month, quarter or year that `month` is in.
+fn Completed.last_month(self, month: Int) -> Int {
+  months_to_go = @first_month - 2 - month
+  month + match @tested {
+    :monthly => 0
+    :quarterly => months_to_go.floor_mod(3)
+    :yearly => months_to_go.floor_mod(12)
+  }
+}
+
+// Months are counted from January of the year 0.
+fn month_of(date: Date) -> Int { date.year * 12 + date.month - 1 }
+
+fn year_month(month: Int) -> time.YearMonth? {
+  time.YearMonth { year: 0, month: 1 }.plus_months(month)
+}

@@ -1,0 +1,82 @@
+// What the bookkeeper supplies about the shop: its sales, its refunds and where it has a presence.
+import time { Date }
+import unicode
+import ./period { day_of }
+import ./threshold { Amount }
+
+pub type Name = Text where not it.is_blank(), "can't be blank"
+
+// A kind of goods, such as clothing. Two that differ only in case are equal.
+pub type Goods { key: Text }
+
+pub fn Goods.new(name: Str) -> Goods { Goods { key: unicode.name_key(name) } }
+
+pub Goods is Equal
+
+pub Goods is Shown {
+  fn text(self) -> Text { @key }
+}
+
+pub Goods is FromText {
+  misfit = "can't be blank"
+  fn read(text: Str) -> Goods? {
+    if unicode.trim(text).is_empty() { none } else { Goods(text) }
+  }
+}
+
+pub type Channel = direct | marketplace
+
+// The goods of one kind in one parcel of an order. `region` is where the parcel was sent.
+pub data Sale {
+  order: Name,
+  parcel: Name,
+  date: Date,
+  region: Name,
+  channel: Channel,
+  goods: Goods,
+  amount: Amount,
+}
+
+// `parcel` and `goods` are only needed to tell the sales of one order apart.
+pub data Refund {
+  order: Name,
+  parcel: Name? = none,
+  goods: Goods? = none,
+  date: Date,
+  amount: Amount,
+}
+
+// `marketplace_stock` is the seller's goods in a marketplace's warehouse.
+pub type PresenceKind = staff | stock | marketplace_stock
+
+// `label` is for the report, and says who or what it is.
+pub data Presence { region: Name, kind: PresenceKind, since: Date, label: Name }
+
+pub data Repayment { date: Date, amount: Amount }
+
+// A sale, and what has been paid back on it.
+pub type BookedSale {
+  pub readonly sale: Sale,
+  pub readonly repayments: List<Repayment>,
+  pub readonly unrefunded: Amount,
+}
+  // Since `unrefunded` can't be negative, a sale's refunds never come to more than the sale.
+  claim @repayments.sum(repayment => repayment.amount) + @unrefunded == @sale.amount
+  claim every repayment in @repayments { day_of(repayment.date) >= day_of(@sale.date) }
+
+pub type RefundProblem = before_sale(Date) | more_than_remains(Amount)
+
+pub fn BookedSale.new(take sale: Sale) -> BookedSale {
+  BookedSale { unrefunded: sale.amount, sale, repayments: [] }
+}
+
+pub fn BookedSale.repay(edit self, repayment: Repayment) fails RefundProblem {
+  claim succeeds
+    == (day_of(repayment.date) >= day_of(@sale.date) and repayment.amount <= old @unrefunded)
+  claim @repayments == if succeeds { old @repayments + [repayment] } else { old @repayments }
+
+  if day_of(repayment.date) < day_of(@sale.date) { fail :before_sale(@sale.date) }
+  if repayment.amount > @unrefunded { fail :more_than_remains(@unrefunded) }
+  @repayments.push(repayment)
+  @unrefunded -= repayment.amount
+}

@@ -1,0 +1,16 @@
+import ./samples { on, sale }
+
+test "a sale can be refunded in parts, up to its amount" {
+  var booked = BookedSale(sale("A", "2026-03-01", 100))
+  booked.repay(Repayment { date: on("2026-03-01"), amount: 60 })
+  expect booked.repay(Repayment { date: on("2026-03-02"), amount: 40.01 }) fails :more_than_remains(
+    40
+  )
+  booked.repay(Repayment { date: on("2026-03-02"), amount: 40 })
+  expect booked.unrefunded == 0
+}
+
+test "a sale can't be refunded before it's made" {
+  var booked = BookedSale(sale("A", "2026-03-01", 100))
+  expect booked.repay(Repayment { date: on("2026-02-28"), amount: 1 }) fails :before_sale(_)
+}

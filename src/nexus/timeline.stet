@@ -1,0 +1,173 @@
+// Turns a region's sales into the events that it counts, in the order in which they happened.
+import time { Date }
+import ./period { Day, day_of }
+import ./records { BookedSale, Repayment, Sale }
+import ./region { Region }
+import ./threshold { Amount }
+
+// A `transaction` is the first sale of an order, and a `further_sale` is any other sale in it.
+internal type EventKind = transaction | further_sale | refund
+
+// `date` is the sale's own, unless this is a refund of it.
+internal data Event { kind: EventKind, sale: read Sale, date: Date, amount: Amount }
+
+internal spec fn is_in_order(events: [Event]) -> Bool {
+  every later in 0..events.size {
+    every earlier in 0..later { day_of(events[earlier].date) <= day_of(events[later].date) }
+  }
+}
+
+// The sales, less their refunds, in a period that begins on `first_day`.
+internal spec fn cents_since(events: [Event], first_day: Day) -> Int {
+  events.sum(event => if day_of(event.sale.date) >= first_day { signed_cents(event) } else { 0 })
+}
+
+internal spec fn signed_cents(event: Event) -> Int {
+  if event.kind == :refund { -event.amount.units } else { event.amount.units }
+}
+
+// What one sale adds to a region's total for the days from `first_day` to `as_of`.
+internal spec fn counted_cents(
+  region: Region,
+  booked: BookedSale,
+  first_day: Day,
+  as_of: Date,
+) -> Int {
+  if not is_counted(region, booked.sale, as_of) or day_of(booked.sale.date) < first_day { return 0 }
+  booked.sale.amount.units - match region.refunds {
+    :deducted => repaid_cents(booked.repayments, as_of)
+    :ignored => 0
+  }
+}
+
+spec fn repaid_cents(repayments: [Repayment], as_of: Date) -> Int {
+  repayments.sum(paid => if day_of(paid.date) <= day_of(as_of) { paid.amount.units } else { 0 })
+}
+
+spec fn transactions_of(events: [Event], order: Str) -> Int {
+  events.count(event => event.kind == :transaction and event.sale.order == order)
+}
+
+spec fn sales_of(events: [Event], order: Str) -> Int {
+  events.count(event => event.kind != :refund and event.sale.order == order)
+}
+
+spec fn counted_sales_of(region: Region, sales: [BookedSale], order: Str, as_of: Date) -> Int {
+  sales.count(booked => booked.sale.order == order and is_counted(region, booked.sale, as_of))
+}
+
+fn is_counted(region: Region, sale: Sale, as_of: Date) -> Bool {
+  region.counts(sale) and day_of(sale.date) <= day_of(as_of)
+}
+
+// Lists the events up to the end of `as_of`. A day's sales keep their order, and come before its
+// refunds.
+internal fn timeline(region: Region, sales: [BookedSale], as_of: Date) -> List<Event> {
+  claim is_in_order(result)
+  claim every event in result {
+    region.counts(event.sale) and day_of(event.date) <= day_of(as_of)
+  }
+
+  claim every first_day: Day {
+    cents_since(result, first_day)
+      == sales.sum(booked => counted_cents(region, booked, first_day, as_of))
+  }
+
+  // An order is one transaction however many parcels it has, or none if nothing in it counts.
+  claim every order: Text {
+    transactions_of(result, order) == min(counted_sales_of(region, sales, order, as_of), 1)
+  }
+
+  var events = List<Event>()
+  for at, booked in sales {
+    invariant every event in events {
+      event.kind != :transaction
+        and region.counts(event.sale)
+        and day_of(event.date) <= day_of(as_of)
+    }
+
+    invariant every first_day: Day {
+      cents_since(events, first_day)
+        == sales[..at].sum(each => counted_cents(region, each, first_day, as_of))
+    }
+
+    invariant every order: Text {
+      sales_of(events, order) == counted_sales_of(region, sales[..at], order, as_of)
+    }
+
+    if not is_counted(region, booked.sale, as_of) { continue }
+    events.push(Event {
+      kind: :further_sale,
+      sale: booked.sale,
+      date: booked.sale.date,
+      amount: booked.sale.amount,
+    })
+
+    if region.refunds == :deducted { events.append(refund_events(booked, as_of)) }
+  }
+
+  events.sort_by_int(event => 2 * day_of(event.date) + if event.kind == :refund { 1 } else { 0 })
+  with_transactions(events)
+}
+
+fn refund_events(booked: BookedSale, as_of: Date) -> List<Event> {
+  claim every event in result {
+    event.kind == :refund and event.sale == booked.sale and day_of(event.date) <= day_of(as_of)
+  }
+
+  claim every first_day: Day {
+    cents_since(result, first_day)
+      == if day_of(booked.sale.date) >= first_day {
+        -repaid_cents(booked.repayments, as_of)
+      } else {
+        0
+      }
+  }
+
+  var events = List<Event>()
+  for paid in booked.repayments {
+    if day_of(paid.date) > day_of(as_of) { continue }
+    events.push(Event { kind: :refund, sale: booked.sale, date: paid.date, amount: paid.amount })
+  }
+
+  events
+}
+
+// Makes the first sale of each order its transaction.
+fn with_transactions(take events: List<Event>) -> List<Event> {
+  proved require every event in events { event.kind != :transaction }
+  claim result.size == events.size
+  claim every at, event in result {
+    event.sale == events[at].sale and event.date == events[at].date
+  }
+
+  claim every first_day: Day {
+    cents_since(result, first_day) == cents_since(events, first_day)
+  }
+
+  claim every order: Text {
+    transactions_of(result, order) == min(sales_of(events, order), 1)
+  }
+
+  var marked = List<Event>(), orders = Set<Text>()
+  for at, event in events {
+    invariant marked.size == at
+    invariant every i, each in marked {
+      each.sale == events[i].sale and each.date == events[i].date
+    }
+
+    invariant every first_day: Day {
+      cents_since(marked, first_day) == cents_since(events[..at], first_day)
+    }
+
+    invariant every order: Text { orders.has(order) == (sales_of(events[..at], order) > 0) }
+    invariant every order: Text {
+      transactions_of(marked, order) == min(sales_of(events[..at], order), 1)
+    }
+
+    is_first = event.kind != :refund and orders.add(event.sale.order)
+    marked.push(if is_first { Event { ..event, kind: :transaction } } else { event })
+  }
+
+  marked
+}

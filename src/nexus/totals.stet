@@ -1,0 +1,115 @@
+// Adds up a region's events over a measuring period.
+import ./period { Day, Period, day_of, periods_move_forward }
+import ./threshold { Money, Totals }
+import ./timeline { Event, cents_since, is_in_order }
+
+// The transactions in a period that begins on `first_day`.
+internal spec fn transactions_since(events: [Event], first_day: Day) -> Int {
+  events.count(event => day_of(event.sale.date) >= first_day and event.kind == :transaction)
+}
+
+internal spec fn is_total_of(totals: Totals, events: [Event], first_day: Day) -> Bool {
+  totals.sales.units == cents_since(events, first_day)
+    and totals.transactions == transactions_since(events, first_day)
+}
+
+// Unlike Totals, this may be negative, as what a refund adds is.
+internal data Tally { sales: Money = 0, transactions: Int = 0 }
+
+internal fn Tally.add(edit self, event: Event) {
+  if event.kind == :refund { @sales -= event.amount } else { @sales += event.amount }
+  if event.kind == :transaction { @transactions += 1 }
+}
+
+// A refund follows its sale and leaves the period with it, so a period's total is never negative.
+internal fn Tally.totals(self) -> Totals { Totals { sales: @sales, transactions: @transactions } }
+
+internal fn totals_since(events: [Event], first_day: Day) -> Totals {
+  claim is_total_of(result, events, first_day)
+
+  var tally = Tally {}
+  for at, event in events {
+    invariant tally.sales.units == cents_since(events[..at], first_day)
+    invariant tally.transactions == transactions_since(events[..at], first_day)
+
+    if day_of(event.sale.date) >= first_day { tally.add(event) }
+  }
+
+  tally.totals()
+}
+
+// Returns the totals just after each event, for the period that was being measured then.
+internal fn running_totals(events: [Event], period: Period) -> List<Totals> {
+  proved require is_in_order(events)
+  claim result.size == events.size
+  claim every at, totals in result {
+    is_total_of(totals, events[..at + 1], period.first_day(events[at].date))
+  }
+
+  var running = List<Totals>()
+  first = events.first() else return running
+  var window = Window { first_day: period.first_day(first.date) }
+  for at, event in events {
+    invariant running.size == at and window.events == events[..at]
+    invariant window.first_day == period.first_day(events[max(at - 1, 0)].date)
+    invariant every done, totals in running {
+      is_total_of(totals, events[..done + 1], period.first_day(events[done].date))
+    }
+
+    proof periods_move_forward(period, events[max(at - 1, 0)].date, event.date)
+    window.move_to(period.first_day(event.date))
+    window.add(event)
+    prove events[..at + 1] == events[..at] + [event]
+    running.push(window.tally.totals())
+  }
+
+  running
+}
+
+// The tally of a period whose start moves forward. `by_day` has what the sales of each day still
+// come to, so that a day can be taken out without reading its events again.
+type Window {
+  first_day: Day,
+  tally: Tally = Tally {},
+  by_day: Map<Day, Tally> = Map(),
+  events: ProofOnly<List<Event>> = proof_only([]),
+}
+  claim is_tally_since(@tally, @events, @first_day)
+  claim every day: Day {
+    is_tally_of_day(@by_day.get(day) else Tally {}, @events, day)
+  }
+
+spec fn is_tally_since(tally: Tally, events: [Event], first_day: Day) -> Bool {
+  tally.sales.units == cents_since(events, first_day)
+    and tally.transactions == transactions_since(events, first_day)
+}
+
+spec fn is_tally_of_day(tally: Tally, events: [Event], day: Day) -> Bool {
+  tally.sales.units == cents_since(events, day) - cents_since(events, day + 1)
+    and tally.transactions == transactions_since(events, day) - transactions_since(events, day + 1)
+}
+
+fn Window.add(edit self, event: Event) {
+  claim @events == old @events + [event] and @first_day == old @first_day
+
+  sold_on = day_of(event.sale.date)
+  @by_day.get_or_insert(sold_on, Tally {}).add(event)
+  if sold_on >= @first_day { @tally.add(event) }
+  @events = proof_only(@events + [event])
+}
+
+fn Window.move_to(edit self, first_day: Day) {
+  proved require @first_day <= first_day
+  claim @events == old @events and @first_day == first_day
+
+  while @first_day < first_day {
+    invariant is_tally_since(@tally, @events, @first_day) and @first_day <= first_day
+
+    if @by_day.get(@first_day) is some(dropped) {
+      @tally.sales -= dropped.sales
+      @tally.transactions -= dropped.transactions
+    }
+
+    @first_day += 1
+  }
+}

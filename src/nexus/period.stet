@@ -72,6 +72,17 @@ pub fn Period.test_date(self, date: Date) -> Date {
   month.last_day()
 }
 
+// Whether the region has tested, by the end of `as_of`, the total that stood after an event on
+// `date`. `next` is the date of the event after that one, if there is any by `as_of`.
+pub fn Period.has_tested(self, date: Date, next: Date?, as_of: Date) -> Bool {
+  :completed(completed) = self else return true
+  last_month = completed.last_month(month_of(date))
+  if next is some(later) { return month_of(later) > last_month }
+
+  is_month_end = as_of.day == time.days_in_month(as_of.year, as_of.month)
+  month_of(as_of) > last_month or (month_of(as_of) == last_month and is_month_end)
+}
+
 // Returns the last month of the month, quarter or year that `month` is in.
 fn Completed.last_month(self, month: Int) -> Int {
   months_to_go = @first_month - 2 - month

@@ -1,0 +1,97 @@
+// Finds the sale that took a seller over a region's threshold.
+import time { Date }
+import ./period { Day, Period, day_of }
+import ./threshold { Threshold, Totals, meets }
+import ./timeline { Event, cents_since, is_in_order }
+import ./totals { Tally, is_total_of, running_totals, transactions_since }
+
+// `tested_at` is the position of the last event before the first test that the seller met, and
+// `totals` is what that test saw. `sale_at` is the sale that first took that period's totals to the
+// threshold. The two only differ in a period that's tested when it ends.
+internal data Crossing { tested_at: Size, sale_at: Size, totals: Totals }
+
+// Whether the events up to and including the one at `at` meet the threshold.
+internal spec fn is_met_at(threshold: Threshold, events: [Event], at: Int, first_day: Day) -> Bool {
+  0 <= at < events.size
+    and meets(
+      threshold,
+      cents_since(events[..at + 1], first_day),
+      transactions_since(events[..at + 1], first_day),
+    )
+}
+
+// Whether the region tested the totals just after this event, and found the threshold met.
+internal spec fn satisfies_test(
+  threshold: Threshold,
+  period: Period,
+  events: [Event],
+  at: Int,
+  as_of: Date,
+) -> Bool {
+  0 <= at < events.size
+    and period.has_tested(events[at].date, events.get(at + 1)?.date, as_of)
+    and is_met_at(threshold, events, at, period.first_day(events[at].date))
+}
+
+internal fn find_crossing(
+  threshold: Threshold,
+  period: Period,
+  events: [Event],
+  as_of: Date,
+) -> Crossing? {
+  proved require is_in_order(events)
+
+  // No test was satisfied before the one that's reported, or at all if none is.
+  claim every at in 0..(result?.tested_at else events.size) {
+    not satisfies_test(threshold, period, events, at, as_of)
+  }
+
+  claim if result is some(crossing) {
+    satisfies_test(threshold, period, events, crossing.tested_at, as_of)
+  }
+
+  // The trigger is the earliest sale that brought that test's period to the threshold.
+  claim if result is some(crossing) {
+    first_day = period.first_day(events[crossing.tested_at].date)
+    crossing.sale_at <= crossing.tested_at
+      and is_total_of(crossing.totals, events[..crossing.tested_at + 1], first_day)
+      and events[crossing.sale_at].kind != :refund
+      and is_met_at(threshold, events, crossing.sale_at, first_day)
+      and every at in 0..crossing.sale_at { not is_met_at(threshold, events, at, first_day) }
+  }
+
+  for at, totals in running_totals(events, period) {
+    invariant every earlier in 0..at {
+      not satisfies_test(threshold, period, events, earlier, as_of)
+    }
+
+    date = events[at].date
+    if threshold.is_met(totals) and period.has_tested(date, events.get(at + 1)?.date, as_of) {
+      sale_at = find_first_met(threshold, events, period.first_day(date))
+        else panic("the threshold is met at `at`, if not before")
+      return Crossing { tested_at: at, sale_at, totals }
+    }
+  }
+
+  none
+}
+
+fn find_first_met(threshold: Threshold, events: [Event], first_day: Day) -> Size? {
+  claim every at in 0..(result else events.size) { not is_met_at(threshold, events, at, first_day) }
+  claim if result is some(at) {
+    is_met_at(threshold, events, at, first_day) and events[at].kind != :refund
+  }
+
+  var tally = Tally {}
+  for at, event in events {
+    invariant tally.sales.units == cents_since(events[..at], first_day)
+    invariant tally.transactions == transactions_since(events[..at], first_day)
+    invariant not meets(threshold, tally.sales.units, tally.transactions)
+    invariant every earlier in 0..at { not is_met_at(threshold, events, earlier, first_day) }
+
+    if day_of(event.sale.date) >= first_day { tally.add(event) }
+    if threshold.is_met(tally.totals()) { return at }
+  }
+
+  none
+}

@@ -1,0 +1,153 @@
+// Where a seller stands in one region: required to register, approaching, or below the threshold.
+import time { Date }
+import ./crossing { find_crossing, satisfies_test }
+import ./period { day_of }
+import ./records { BookedSale, Name, Presence, Sale }
+import ./region { Region }
+import ./threshold { Headroom, Totals, meets }
+import ./timeline { Event, counted_cents, is_in_order, timeline }
+import ./totals { totals_since }
+
+pub data Report { region: Name, standing: Standing }
+
+pub type Standing = required(Registration) | approaching(Progress) | below(Progress)
+
+// `trigger` is the earliest event that satisfied the region's test. Sales and presence can have
+// different deadlines, so a later event may bring the deadline forward, and is then `hastened_by`.
+pub data Registration { trigger: Trigger, deadline: Date, hastened_by: Trigger? = none }
+
+pub type Trigger = sale(SaleTrigger) | presence(Presence)
+
+// `totals` is what the region counted from `measured_from` until its test on `met_on`.
+pub data SaleTrigger { sale: Sale, measured_from: Date, met_on: Date, totals: Totals }
+
+// `totals` runs from `measured_from` to the end of the report's date. If it already meets the
+// threshold of a period that hasn't ended, `pending_test` is the date on which that's tested.
+pub data Progress { measured_from: Date, totals: Totals, headroom: Headroom, pending_test: Date? }
+
+// Returns the date on which the duty to register arose.
+pub fn Trigger.date(self) -> Date {
+  match self {
+    :sale(trigger) => trigger.met_on
+    :presence(presence) => presence.since
+  }
+}
+
+internal fn standing(
+  region: Region,
+  sales: [BookedSale],
+  presences: [Presence],
+  as_of: Date,
+) -> Standing {
+  // Registering is required exactly when a presence or the sales have satisfied the region's test.
+  claim if succeeds and timeline(region, sales, as_of) returns counted {
+    (result is :required(_))
+      == (presences.any(presence => is_trigger(region, presence, as_of))
+        or any at in 0..counted.size {
+          satisfies_test(region.threshold, region.period, counted, at, as_of)
+        })
+  }
+
+  // Staff or stock that the region counts always make registering required, and the reported
+  // trigger is never later than any of them.
+  claim if succeeds {
+    every presence in presences {
+      if is_trigger(region, presence, as_of) {
+        result is :required(registration)
+          and day_of(registration.trigger.date()) <= day_of(presence.since)
+      }
+    }
+  }
+
+  // A sale that the region excludes is never the trigger, and adds nothing to the total.
+  claim if succeeds and result is :required(registration) and registration.trigger is :sale(by) {
+    region.counts(by.sale)
+  }
+
+  claim if succeeds and result is :approaching(progress) | :below(progress) {
+    progress.totals.sales.units
+      == sales.sum(booked => counted_cents(region, booked, region.period.first_day(as_of), as_of))
+  }
+
+  // Nobody whose totals meet the threshold is told that they're below it.
+  claim if succeeds and result is :below(progress) {
+    not meets(region.threshold, progress.totals.sales.units, progress.totals.transactions)
+  }
+
+  events = timeline(region, sales, as_of)
+  by_sale = sale_duty(region, events, as_of)
+  by_presence = presence_duty(region, presences, as_of)
+  if earliest(by_presence, by_sale) is some(registration) { return :required(registration) }
+
+  totals = totals_since(events, region.period.first_day(as_of))
+  progress = Progress {
+    measured_from: region.period.first_date(as_of),
+    totals,
+    headroom: region.threshold.headroom(totals),
+    pending_test: if region.threshold.is_met(totals) {
+      region.period.test_date(as_of)
+    } else {
+      none
+    },
+  }
+
+  if region.threshold.is_near(totals) { :approaching(progress) } else { :below(progress) }
+}
+
+// One reason to register, with its own deadline.
+data Duty { trigger: Trigger, deadline: Date }
+
+fn sale_duty(region: Region, events: [Event], as_of: Date) -> Duty? {
+  proved require is_in_order(events)
+
+  crossing = try find_crossing(region.threshold, region.period, events, as_of)
+  last_date = events[crossing.tested_at].date
+  trigger = SaleTrigger {
+    sale: events[crossing.sale_at].sale,
+    measured_from: region.period.first_date(last_date),
+    met_on: region.period.test_date(last_date),
+    totals: crossing.totals,
+  }
+
+  Duty { deadline: region.deadline.date(trigger.met_on), trigger: :sale(trigger) }
+}
+
+fn presence_duty(region: Region, presences: [Presence], as_of: Date) -> Duty? {
+  first = try presences
+    .filter(presence => is_trigger(region, presence, as_of))
+    .min_by(presence => day_of(presence.since))
+  Duty { trigger: :presence(first), deadline: region.presence_deadline.date(first.since) }
+}
+
+fn is_trigger(region: Region, presence: Presence, as_of: Date) -> Bool {
+  region.presence.has(presence.kind) and day_of(presence.since) <= day_of(as_of)
+}
+
+// Reports the earlier trigger and the earlier deadline. On a tie, `a` comes first.
+fn earliest(a: Duty?, b: Duty?) -> Registration? {
+  claim (result is none) == (a is none and b is none)
+  claim if a is some(duty) { result is some(registration) and covers(registration, duty) }
+  claim if b is some(duty) { result is some(registration) and covers(registration, duty) }
+
+  (some(x), some(y)) = (a, b) else {
+    only = try (a else b)
+    return Registration { trigger: only.trigger, deadline: only.deadline }
+  }
+
+  (first, second) = if day_of(y.trigger.date()) < day_of(x.trigger.date()) {
+    (y, x)
+  } else {
+    (x, y)
+  }
+
+  if day_of(second.deadline) < day_of(first.deadline) {
+    Registration { trigger: first.trigger, deadline: second.deadline, hastened_by: second.trigger }
+  } else {
+    Registration { trigger: first.trigger, deadline: first.deadline }
+  }
+}
+
+spec fn covers(registration: Registration, duty: Duty) -> Bool {
+  day_of(registration.trigger.date()) <= day_of(duty.trigger.date())
+    and day_of(registration.deadline) <= day_of(duty.deadline)
+}

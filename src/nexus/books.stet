@@ -1,0 +1,137 @@
+// The library's entry point. Add the regions, then the sales, refunds and presences, and ask for a
+// report. Each sale has to be added before its refunds, but the records needn't be in date order.
+import time { Date }
+import unicode
+import ./period { BeyondCalendar }
+import ./records { BookedSale, Goods, Presence, Refund, RefundProblem, Repayment, Sale }
+import ./region { Region }
+import ./report { Report, standing }
+import ./threshold { Money }
+
+pub type Books {
+  ledgers: List<Ledger> = [],
+  ledger_by_region: Map<Text, Size> = Map(),  // by `unicode.name_key`
+  place_by_sale: Map<SaleKey, Place> = Map(),
+  places_by_order: Map<Text, List<Place>> = Map(),
+}
+
+// One region's records. Every total in its report is at most `gross`, so none can overflow.
+data Ledger {
+  region: Region,
+  sales: List<BookedSale> = [],
+  presences: List<Presence> = [],
+  gross: Money = 0,
+}
+
+data SaleKey { order: Text, parcel: Text, goods: Goods }
+data Place { ledger: Size, sale: Size }
+
+// Why a record was refused. The books are then as they were before.
+pub type Problem =
+  | repeated_region(Text)
+  | unknown_region(Text)
+  | repeated_sale(order: Text, parcel: Text, goods: Goods)
+  | too_much_money(region: Text)
+  | no_such_sale(order: Text)
+  | ambiguous_refund(order: Text)
+  | invalid_refund(order: Text, RefundProblem)
+
+Problem is Shown {
+  fn text(self) -> Text {
+    match self {
+      :repeated_region(name) => "there are two tests for the region {name}"
+      :unknown_region(name) => "there's no test for the region {name}"
+      :repeated_sale(order, parcel, goods) =>
+        "parcel {parcel} of order {order} already has a sale of {goods}"
+      :too_much_money(region) => "the sales to {region} are too large to add up"
+      :no_such_sale(order) => "no sale matches this refund of order {order}"
+      :ambiguous_refund(order) =>
+        "several sales of order {order} match this refund, so give its parcel and goods"
+      :invalid_refund(order, :before_sale(date)) =>
+        "this refund of order {order} is before its sale on {date}"
+      :invalid_refund(order, :more_than_remains(amount)) =>
+        "this refund of order {order} is more than the {amount} that's left of its sale"
+    }
+  }
+}
+
+pub fn Books.new() -> Books { Books {} }
+
+pub fn Books.add_region(edit self, take region: Region) fails Problem {
+  claim if fails { identical(self, old self) }
+
+  key = unicode.name_key(region.name)
+  if @ledger_by_region.has(key) { fail :repeated_region(region.name) }
+  @ledger_by_region[key] = @ledgers.size
+  @ledgers.push(Ledger { region })
+}
+
+pub fn Books.add_sale(edit self, take sale: Sale) fails Problem {
+  claim if fails { identical(self, old self) }
+
+  at = @find_ledger(sale.region)
+
+  // A row that's there twice would be counted twice, and a refund couldn't say which it's for.
+  key = SaleKey { order: sale.order, parcel: sale.parcel, goods: sale.goods }
+  if @place_by_sale.has(key) { fail :repeated_sale(sale.order, sale.parcel, sale.goods) }
+  gross = @ledgers[at].gross.checked_add(sale.amount) else fail :too_much_money(sale.region)
+
+  place = Place { ledger: at, sale: @ledgers[at].sales.size }
+  @place_by_sale[key] = place
+  @places_by_order.get_or_insert(sale.order, []).push(place)
+  @ledgers[at].gross = gross
+  @ledgers[at].sales.push(BookedSale(sale))
+}
+
+pub fn Books.add_refund(edit self, refund: Refund) fails Problem {
+  claim if fails { identical(self, old self) }
+
+  place = @find_refunded(refund)
+  edit booked = @ledgers[place.ledger].sales[place.sale]
+  booked.repay(Repayment { date: refund.date, amount: refund.amount }) catch problem {
+    fail :invalid_refund(refund.order, problem)
+  }
+}
+
+pub fn Books.add_presence(edit self, take presence: Presence) fails Problem {
+  claim if fails { identical(self, old self) }
+
+  at = @find_ledger(presence.region)
+  @ledgers[at].presences.push(presence)
+}
+
+// Reports on each region at the end of `as_of`, in the order in which the regions were added.
+// Records with a later date are left out.
+pub fn Books.report(self, as_of: Date) -> List<Report> fails BeyondCalendar {
+  @ledgers.map(ledger => Report {
+    region: ledger.region.name,
+    standing: standing(ledger.region, ledger.sales, ledger.presences, as_of),
+  })
+}
+
+// A misspelled region is refused, since its sales would otherwise vanish from the report.
+fn Books.find_ledger(self, region: Str) -> Size fails Problem {
+  @ledger_by_region.get(unicode.name_key(region)) else fail :unknown_region(region)
+}
+
+// The sales of one order can differ in region, date and whether they count, so this never guesses.
+fn Books.find_refunded(self, refund: Refund) -> Place fails Problem {
+  if refund.parcel is some(parcel) and refund.goods is some(goods) {
+    key = SaleKey { order: refund.order, parcel, goods }
+    return @place_by_sale.get(key) else fail :no_such_sale(refund.order)
+  }
+
+  places = @places_by_order.get(refund.order) else fail :no_such_sale(refund.order)
+  match places.filter(
+    place => could_be_for(refund, @ledgers[place.ledger].sales[place.sale].sale)
+  ) {
+    [] => fail :no_such_sale(refund.order)
+    [place] => place
+    else => fail :ambiguous_refund(refund.order)
+  }
+}
+
+fn could_be_for(refund: Refund, sale: Sale) -> Bool {
+  (refund.parcel is none or refund.parcel == sale.parcel)
+    and (refund.goods is none or refund.goods == sale.goods)
+}

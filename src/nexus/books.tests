@@ -1,0 +1,80 @@
+import ./samples { north, on, sale }
+import ./threshold { Totals }
+
+// Order A has books and food in its first parcel, to North, and books in its second, to South.
+fn split_order() -> Books {
+  var books = Books()
+  books.add_region(Region { ..north(), refunds: :deducted })
+  books.add_region(Region { ..north(), name: "South", refunds: :deducted })
+  books.add_sale(sale("A", "2026-03-01", 100))
+  books.add_sale(Sale { ..sale("A", "2026-03-01", 20), goods: Goods("food") })
+  books.add_sale(Sale { ..sale("A", "2026-03-02", 3, parcel: "2"), region: "SOUTH" })
+  books
+}
+
+fn totals(books: Books) -> List<Totals> {
+  books.report(on("2026-12-31")).map(each => {
+    :below(progress) = each.standing else panic("these sales are small")
+    progress.totals
+  })
+}
+
+fn refund_of(order: Str) -> Refund { Refund { order, date: on("2026-04-01"), amount: 1 } }
+
+test "an order that's sent to two regions is one transaction in each" {
+  expect totals(split_order())
+    == [Totals { sales: 120, transactions: 1 }, Totals { sales: 3, transactions: 1 }]
+}
+
+test "a refund only has to say enough to pick out one sale" {
+  var books = split_order()
+  books.add_sale(sale("B", "2026-03-03", 50))
+  books.add_refund(refund_of("B"))
+  books.add_refund(Refund { ..refund_of("A"), parcel: "2" })
+  books.add_refund(Refund { ..refund_of("A"), goods: Goods("food") })
+  books.add_refund(Refund { ..refund_of("A"), parcel: "1", goods: Goods("books") })
+  expect totals(books).map(each => each.sales) == [167, 2]
+}
+
+test "a refund that can't be placed is refused" {
+  var books = split_order()
+  expect books.add_refund(refund_of("A")) fails :ambiguous_refund("A")
+  expect books.add_refund(Refund { ..refund_of("A"), parcel: "1" }) fails :ambiguous_refund("A")
+  expect books.add_refund(refund_of("Z")) fails :no_such_sale("Z")
+  expect books.add_refund(Refund { ..refund_of("A"), parcel: "3" }) fails :no_such_sale("A")
+  expect books.add_refund(Refund {
+    ..refund_of("A"),
+    parcel: "2",
+    goods: Goods("food"),
+  }) fails :no_such_sale("A")
+
+  expect books.add_refund(Refund {
+    ..refund_of("A"),
+    parcel: "2",
+    amount: 4,
+  }) fails :invalid_refund("A", :more_than_remains(3))
+}
+
+test "a record for a region with no test is refused" {
+  var books = split_order()
+  expect books.add_sale(Sale {
+    ..sale("B", "2026-03-01", 1),
+    region: "Nort",
+  }) fails :unknown_region("Nort")
+
+  presence = Presence { region: "East", kind: :staff, since: on("2026-01-01"), label: "Ann" }
+  expect books.add_presence(presence) fails :unknown_region("East")
+}
+
+test "a region or a sale can't be added twice" {
+  var books = split_order()
+  expect books.add_region(Region { ..north(), name: " north" }) fails :repeated_region(_)
+  expect books.add_sale(sale("A", "2026-03-01", 100)) fails :repeated_sale("A", "1", _)
+}
+
+test "sales can come to the largest amount, and no more" {
+  var books = split_order()
+  books.add_sale(sale("B", "2026-03-01", Money.units(Int.max_value()) - 120))
+  expect books.add_sale(sale("C", "2026-03-01", 0.01)) fails :too_much_money("North")
+  expect books.report(on("2026-12-31"))[0].standing is :required(_)
+}

@@ -1,4 +1,5 @@
 // Measuring periods: which days a region adds up, and when it looks at the total.
+import json { Json }
 import time { Date }
 
 // The calendar runs from the year 0 to 9999, so no period can be longer than this.
@@ -8,6 +9,8 @@ pub type Period =
   | year_to_date(YearToDate)  // the year so far, tested after every sale
   | rolling(Rolling)          // the months up to today, tested after every sale
   | completed(Completed)      // whole months, tested only when a month, quarter or year ends
+
+pub Period is Json { tag = :member("kind") }
 
 pub data YearToDate { first_month: time.Month = 1 }
 pub data Rolling { months: Months }

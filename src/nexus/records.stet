@@ -1,4 +1,5 @@
 // What the bookkeeper supplies about the shop: its sales, its refunds and where it has a presence.
+import csv { Csv }
 import time { Date }
 import unicode
 import ./period { day_of }
@@ -51,6 +52,10 @@ pub type PresenceKind = staff | stock | marketplace_stock
 
 // `label` is for the report, and says who or what it is.
 pub data Presence { region: Name, kind: PresenceKind, since: Date, label: Name }
+
+pub Sale is Csv
+pub Refund is Csv
+pub Presence is Csv
 
 pub data Repayment { date: Date, amount: Amount }
 

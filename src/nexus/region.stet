@@ -1,4 +1,5 @@
 // A region's test for when a seller has to register.
+import json { Json }
 import ./deadline { Deadline }
 import ./period { Period }
 import ./records { Goods, Name, PresenceKind, Sale }
@@ -19,6 +20,8 @@ pub data Region {
   presence: List<PresenceKind> = [:staff, :stock, :marketplace_stock],  // the kinds that trigger
   presence_deadline: Deadline = :days_after(0),
 }
+
+pub Region is Json
 
 pub fn Region.counts(self, sale: Sale) -> Bool {
   if sale.channel == :marketplace and @marketplace_sales == :excluded { return false }

@@ -1,0 +1,60 @@
+// Fills the books from the bookkeeper's files: JSON for the regions, and CSV for the rest.
+//
+// Each function stops at the first record that it can't use. The records before that one have been
+// added by then, so don't report on those books.
+import csv { Csv }
+import json
+import ./books { Books, Problem }
+import ./records { Presence, Refund, Sale }
+import ./region { Region }
+
+pub data InvalidInput { message: Text }
+
+InvalidInput is Shown {
+  fn text(self) -> Text { @message }
+}
+
+pub fn add_regions(edit books: Books, text: Str) fails InvalidInput {
+  // This is strict, since a misspelled rule would otherwise take its default unnoticed.
+  regions = json.decode_strict<List<Region>>(text) catch e { fail InvalidInput { message: "{e}" } }
+  for region in take regions {
+    books.add_region(region) catch e { fail InvalidInput { message: "{e}" } }
+  }
+}
+
+pub fn add_orders(edit books: Books, text: Str) fails InvalidInput {
+  each_row<Sale>(text, [], sale => books.add_sale(sale))
+}
+
+pub fn add_refunds(edit books: Books, text: Str) fails InvalidInput {
+  each_row<Refund>(text, ["parcel", "goods"], refund => books.add_refund(refund))
+}
+
+pub fn add_presences(edit books: Books, text: Str) fails InvalidInput {
+  each_row<Presence>(text, [], presence => books.add_presence(presence))
+}
+
+fn each_row<T: Csv + Owned>(text: Str, optional_columns: [Str], add: fn(take T) fails Problem)
+    fails InvalidInput {
+  options = csv.RecordOptions { allow_missing: optional_columns, trim_cells: true }
+  {
+    var reader = csv.named_reader(text, ',')
+    reader.rename_columns(name => name.trim().lower_ascii())
+
+    // Otherwise an empty file, or one record with no header, would pass for having no records.
+    for column in csv.column_names<T>() {
+      if not reader.names.has(column) and not optional_columns.has(column) {
+        fail InvalidInput { message: "the first row has no column named {column}" }
+      }
+    }
+
+    while reader.next() {
+      if reader.row.all(cell => cell.is_blank()) { continue }
+      add(reader.decode<T>(options)) catch Problem(problem) {
+        fail InvalidInput { message: "{problem}, on line {reader.line}" }
+      }
+    }
+  } catch e {
+    fail InvalidInput { message: "{e}" }
+  }
+}

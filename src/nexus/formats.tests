@@ -1,0 +1,79 @@
+import ./samples { on }
+
+const north = `
+  [{
+    "name": "North",
+    "threshold": {"sales": {"more_than": 1000}, "transactions": {"at_least": 10}},
+    "period": {"kind": "rolling", "months": 12},
+    "deadline": {"days_after": 30},
+    "marketplace_sales": "excluded",
+    "excluded_goods": ["Food"],
+    "refunds": "deducted",
+    "presence": ["staff"]
+  }]
+  `
+
+const header = "order,parcel,date,region,channel,goods,amount\n"
+
+fn load(regions: Str, orders: Str, refunds: Str = "order,date,amount\n") -> Books {
+  var books = Books()
+  add_regions(edit books, regions)
+  add_orders(edit books, orders)
+  add_refunds(edit books, refunds)
+  books
+}
+
+fn complaint(regions: Str, orders: Str) -> Text {
+  _ = load(regions, orders) catch e { return e.message }
+  "accepted"
+}
+
+test "the four files fill the books" {
+  orders = header
+    + "A,1,2026-03-01,North,direct,books,100.50\n"
+    + "B,1,2026-03-01,North,marketplace,books,200\n"
+    + "C,1,2026-03-01,North,direct,food,300\n"
+  var books = load(north, orders, "order,parcel,goods,date,amount\nA,,,2026-03-02,0.5\n")
+  add_presences(edit books, "region,kind,since,label\nNorth,staff,2026-07-01,Ann\n")
+  expect books.report(on("2026-06-30"))[0].standing is :below(progress)
+    and progress.totals.sales == 100
+  expect books.report(on("2026-07-01"))[0].standing is :required(_)
+}
+
+test "a spreadsheet's export may have its own capitals, spaces, columns and empty rows" {
+  orders = "\u{feff}Amount, Order,Parcel,Date,Region,Channel,Goods,Customer\r\n"
+    + "12.50, A ,1,2026-03-01,north,direct,Books,\"Lee, Ann\"\r\n"
+    + ",,,,,,,\r\n"
+  expect load(north, orders).report(on("2026-06-30"))[0].standing is :below(progress)
+    and progress.totals.sales == 12.5
+}
+
+fn row_complaint(row: Str) -> Text { complaint(north, header + row) }
+
+test row_complaint {
+  "A,1,2026-03-01,South,direct,books,1"     => "there's no test for the region South, on line 2"
+  "A,1,2026-02-30,North,direct,books,1"     => "date: must be a date, such as 2026-01-02, on line 2"
+  "A,1,2026-03-01,North,amazon,books,1"     => "channel: must be one of the allowed values (direct, marketplace), on line 2"
+  "A,1,2026-03-01,North,direct,books,-1"    => "amount: can't be negative, on line 2"
+  "A,1,2026-03-01,North,direct,books,1.005" => "amount: must be a number with at most 2 decimal places, on line 2"
+  "A,1,2026-03-01,North,direct,books,1,000" => "a row has a different number of cells than the header, on line 2"
+  "A,1,2026-03-01,North,direct,,1"          => "goods: can't be blank, on line 2"
+  ",1,2026-03-01,North,direct,books,1"      => "order: can't be blank, on line 2"
+}
+
+test "a file with no header is refused, even if it has no other rows" {
+  expect complaint(north, "") == "the first row has no column named order"
+  expect complaint(north, "A,1,2026-03-01,North,direct,books,5")
+    == "the first row has no column named order"
+}
+
+fn region_complaint(from: Str, to: Str) -> Text { complaint(north.replace(from, to), header) }
+
+test region_complaint {
+  `"refunds"`, `"refund"`                               => `"[0]": line 8: refund isn't allowed here. Did you mean refunds?`
+  `"at_least": 10`, `"at_least": 0`                     => `"[0].threshold.transactions.at_least": must be more than 0`
+  `"transactions": {"at_least": 10}`, `"needs": "both"` => `"[0].threshold": needs both limits, so give both`
+  `"rolling", "months": 12`, `"completed", "months": 2, "tested": "quarterly"` => `"[0].period": must measure at least the months between two tests`
+  `{"days_after": 30}`, `"first_of_next_year"`          => "accepted"
+  `"rolling", "months": 12`, `"year_to_date"`           => "accepted"
+}

@@ -1,0 +1,94 @@
+// Writes the reports for a person to read.
+import printf
+import time { Date }
+import ./nexus/records { Presence }
+import ./nexus/report { Progress, Registration, Report, Trigger }
+import ./nexus/threshold { Headroom, Totals }
+
+pub fn as_text(as_of: Date, reports: [Report]) -> Text {
+  var text = "As of {as_of}\n"
+  for each in reports {
+    text.add("\n")
+    for line in lines(each) { text.add("{printf.replace_control_chars(line)}\n") }
+  }
+
+  text
+}
+
+fn lines(each: Report) -> List<Text> {
+  (status, details) = match each.standing {
+    :required(registration) => ("required", registration_lines(registration))
+    :approaching(progress) => ("approaching", progress_lines(progress))
+    :below(progress) => ("below threshold", progress_lines(progress))
+  }
+
+  var all: List<Text> = ["{each.region}: {status}"]
+  for detail in details { all.push("  {detail}") }
+  all
+}
+
+fn registration_lines(registration: Registration) -> List<Text> {
+  var details: List<Text> = ["Trigger:  {trigger_text(registration.trigger)}"]
+  if registration.trigger is :sale(by) {
+    details.push("Counted:  {totals_text(by.totals)}, from {by.measured_from} to {by.met_on}")
+  }
+
+  details.push(match registration.hastened_by {
+    some(later) => "Deadline: {registration.deadline}, brought forward by {trigger_text(later)}"
+    none => "Deadline: {registration.deadline}"
+  })
+
+  details
+}
+
+fn progress_lines(progress: Progress) -> List<Text> {
+  var details: List<Text> = [
+    "Counted:  {totals_text(progress.totals)}, since {progress.measured_from}",
+    "Headroom: {headroom_text(progress.headroom)}",
+  ]
+  if progress.pending_test is some(date) {
+    details.push("Warning:  the threshold is met, and the region tests it on {date}")
+  }
+
+  details
+}
+
+fn trigger_text(trigger: Trigger) -> Text {
+  match trigger {
+    :sale(by) => "order {by.sale.order}, parcel {by.sale.parcel}, on {by.sale.date}"
+    :presence(presence) => presence_text(presence)
+  }
+}
+
+fn presence_text(presence: Presence) -> Text {
+  what = match presence.kind {
+    :staff => "staff"
+    :stock => "stock"
+    :marketplace_stock => "stock held by a marketplace"
+  }
+
+  "{what} ({presence.label}) since {presence.since}"
+}
+
+fn totals_text(totals: Totals) -> Text {
+  "{totals.sales.text().with_commas()} in {transactions_text(totals.transactions)}"
+}
+
+fn headroom_text(headroom: Headroom) -> Text {
+  var parts = List<Text>()
+  match headroom.sales {
+    :left(amount) => parts.push("{amount.text().with_commas()} of sales")
+    :reached => parts.push("sales limit reached")
+    :no_limit => {}
+  }
+
+  match headroom.transactions {
+    :left(count) => parts.push(transactions_text(count))
+    :reached => parts.push("transaction limit reached")
+    :no_limit => {}
+  }
+
+  if parts.is_empty() { "no limit" } else { parts.join("; ") }
+}
+
+fn transactions_text(count: Int) -> Text { count.with_noun("transaction", "transactions") }

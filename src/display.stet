@@ -1,9 +1,18 @@
-// Writes the reports for a person to read.
+// Writes the reports for a person or a program to read.
+import json { Json }
 import printf
 import time { Date }
 import ./nexus/records { Presence }
 import ./nexus/report { Progress, Registration, Report, Trigger }
 import ./nexus/threshold { Headroom, Totals }
+
+data Document { as_of: Date, reports: List<Report> }
+
+Document is Json
+
+pub fn as_json(as_of: Date, take reports: List<Report>) -> Text {
+  json.pretty(json.encode(Document { as_of, reports })) + "\n"
+}
 
 pub fn as_text(as_of: Date, reports: [Report]) -> Text {
   var text = "As of {as_of}\n"

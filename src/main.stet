@@ -17,6 +17,7 @@ data Options {
   refunds: cli.File?,   // the refunds, as CSV
   presence: cli.File?,  // where staff and stock are, as CSV
   as_of: Date?,         // report on the end of this day, in place of today
+  json: Bool,           // print the report as JSON
 }
 
 Options is cli.Cli { as_of as "--as-of DATE" }
@@ -59,7 +60,13 @@ fn run(options: Options) {
     fail Failure { kind: :invalid_records, message: "{e}" }
   }
 
-  io.with_stdout(add => add(display.as_text(as_of, reports))) catch e {
+  output = if options.json {
+    display.as_json(as_of, reports)
+  } else {
+    display.as_text(as_of, reports)
+  }
+
+  io.with_stdout(add => add(output)) catch e {
     fail Failure { kind: :output_lost, message: "the output is incomplete: {e}" }
   }
 }

@@ -6,6 +6,7 @@ const orders: Str = embed "../example/orders.csv"
 const refunds: Str = embed "../example/refunds.csv"
 const presence: Str = embed "../example/presence.csv"
 const expected_report: Str = embed "../example/report.txt"
+const expected_json: Str = embed "../example/report.json"
 
 const header = "order,parcel,date,region,channel,goods,amount\n"
 const sales_only = "--regions regions --orders orders"
@@ -25,6 +26,13 @@ test "the example's report" with scenarios {
   with_example(() => {
     expect run_command("{everything} --as-of 2026-09-30")
       == CommandResult { stdout: expected_report }
+  })
+}
+
+test "the example's report as JSON" with scenarios {
+  with_example(() => {
+    expect run_command("{everything} --as-of 2026-09-30 --json")
+      == CommandResult { stdout: expected_json }
   })
 }
 

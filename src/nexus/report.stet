@@ -1,4 +1,5 @@
 // Where a seller stands in one region: required to register, approaching, or below the threshold.
+import json { Json }
 import time { Date }
 import ./crossing { find_crossing, satisfies_test }
 import ./period { day_of }
@@ -24,6 +25,10 @@ pub data SaleTrigger { sale: Sale, measured_from: Date, met_on: Date, totals: To
 // `totals` runs from `measured_from` to the end of the report's date. If it already meets the
 // threshold of a period that hasn't ended, `pending_test` is the date on which that's tested.
 pub data Progress { measured_from: Date, totals: Totals, headroom: Headroom, pending_test: Date? }
+
+pub Report is Json
+pub Standing is Json { tag = :member("status") }
+pub Trigger is Json { tag = :member("type") }
 
 // Returns the date on which the duty to register arose.
 pub fn Trigger.date(self) -> Date {

@@ -6,7 +6,7 @@ import ./period { Completed, Frequency, Period, Rolling, YearToDate }
 import ./records { Channel, Goods, Presence, PresenceKind, Refund, Sale }
 import ./region { MarketplaceSales, Refunds, Region }
 import ./report { Standing }
-import ./samples { on }
+import ./samples { on, sale }
 import ./threshold { Needs, Threshold, Totals }
 
 // Dates are near the ends of months, where periods begin and end, and take in a leap day.
@@ -103,8 +103,12 @@ fn World.is_excluded(self, parcel: Parcel) -> Bool {
     or (parcel.channel == :marketplace and @marketplace_sales == :excluded)
 }
 
-// Asks the library, leaving out the excluded sales and their refunds unless `has_excluded`.
 fn World.standing(self, has_excluded: Bool = true) -> Standing {
+  @books(has_excluded).report(@as_of.date())[0].standing
+}
+
+// Leaves out the excluded sales and their refunds unless `has_excluded`.
+fn World.books(self, has_excluded: Bool = true) -> Books {
   var books = Books()
   books.add_region(@region())
   for at, parcel in @parcels {
@@ -130,7 +134,7 @@ fn World.standing(self, has_excluded: Bool = true) -> Standing {
     })
   }
 
-  books.report(@as_of.date())[0].standing
+  books
 }
 
 // ## The model
@@ -268,4 +272,15 @@ test "later records never change a trigger that has been reported" (world: World
   expect World { ..world, as_of: later }.standing() is :required(now)
     and now.trigger == then.trigger
     and now.deadline <= then.deadline
+}
+
+test "selling the headroom on the report's date doesn't meet the threshold" (world: World) {
+  :approaching(progress) | :below(progress) = world.standing() else return
+  :left(room) = progress.headroom.sales else return
+  if progress.pending_test is not none or progress.headroom.transactions == :left(0) { return }
+
+  var books = world.books()
+  books.add_sale(sale("new", "{world.as_of.date()}", room))
+  expect books.report(world.as_of.date())[0].standing is :approaching(after) | :below(after)
+    and after.pending_test is none
 }

@@ -2,7 +2,7 @@
 import json { Json }
 import time { Date }
 import ./crossing { find_crossing, satisfies_test }
-import ./period { day_of }
+import ./period { Period, day_of }
 import ./records { BookedSale, Name, Presence, Sale }
 import ./region { Region }
 import ./threshold { Headroom, Totals, meets }
@@ -84,11 +84,13 @@ internal fn standing(
   by_presence = presence_duty(region, presences, as_of)
   if earliest(by_presence, by_sale) is some(registration) { return :required(registration) }
 
-  totals = totals_since(events, region.period.first_day(as_of))
+  first_day = region.period.first_day(as_of)
+  totals = totals_since(events, first_day)
+  settled = events[..count_before_next_sale(events, region.period, as_of)]
   progress = Progress {
     measured_from: region.period.first_date(as_of),
     totals,
-    headroom: region.threshold.headroom(totals),
+    headroom: region.threshold.headroom(totals_since(settled, first_day)),
     pending_test: if region.threshold.is_met(totals) {
       region.period.test_date(as_of)
     } else {
@@ -97,6 +99,13 @@ internal fn standing(
   }
 
   if region.threshold.is_near(totals) { :approaching(progress) } else { :below(progress) }
+}
+
+// Returns how many of the events a further sale on `as_of` would be tested with. It comes before
+// that day's refunds, which so free no headroom yet, unless the test waits for the period's end.
+fn count_before_next_sale(events: [Event], period: Period, as_of: Date) -> Size {
+  if period is :completed(_) { return events.size }
+  events.find_where(event => event.kind == :refund and event.date == as_of) else events.size
 }
 
 // One reason to register, with its own deadline.

@@ -1,5 +1,5 @@
 import ./period { Completed }
-import ./records { PresenceKind }
+import ./records { PresenceKind, Repayment }
 import ./samples { north, on, sale }
 import ./threshold { Amount }
 
@@ -70,4 +70,15 @@ test "a later presence leaves the trigger alone, but can bring the deadline forw
   expect hastened.deadline == on("2026-03-11") and hastened.hastened_by == :presence(soon)
   expect required(north(), sold(1000), [present(:staff, "2026-04-09")])
     == required(north(), sold(1000), [])
+}
+
+test "a refund frees headroom from the next day, since a day's sales are tested before it" {
+  region = Region { ..north(), refunds: :deducted }
+  var sales = sold(700)
+  sales[0].repay(Repayment { date: on("2026-06-01"), amount: 200 })
+  expect standing(region, sales, [], on("2026-06-01")) is :below(that_day)
+    and that_day.totals.sales == 500
+    and that_day.headroom.sales == :left(299.99)
+  expect standing(region, sales, [], on("2026-06-02")) is :below(next_day)
+    and next_day.headroom.sales == :left(499.99)
 }

@@ -23,3 +23,18 @@ SPEC.md doesn't settle these. Each says what the program does today.
 5. I can sell the headroom that I'm shown without reaching the threshold.
 6. My deadline is never before its trigger, and never later than the region allows.
 7. No record is silently dropped. One that can't be placed stops the report.
+
+## Other rules
+- Within a day, a presence comes first, then the sales in the order of their rows, then the
+  refunds. So a refund frees headroom from the next day, unless the period is a `completed` one.
+- A `completed` period counts as tested on its last day. Its trigger is the first sale that took
+  that period's totals to the threshold, even if a refund took them back under for a while.
+- A `rolling` period begins the day after the same date that many months ago. If that month is too
+  short to have the date, the period begins on the 1st of the next.
+- Any staff or stock of a kind that the region lists triggers it, however briefly they're there.
+- Deadlines aren't moved for weekends or holidays.
+- A seller with nothing counted is never approaching, even where the limit is 0.
+- Region names, goods and CSV column names ignore case. Order and parcel names don't.
+- Goods that aren't in a region's `excluded_goods` count, so a misspelling errs toward registering.
+- The report is refused if a region's sales add up to more than 92,233,720,368,547,758.07, or if it
+  needs a date after the year 9999.

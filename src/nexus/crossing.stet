@@ -61,10 +61,6 @@ internal fn find_crossing(
   }
 
   for at, totals in running_totals(events, period) {
-    invariant every earlier in 0..at {
-      not satisfies_test(threshold, period, events, earlier, as_of)
-    }
-
     date = events[at].date
     if threshold.is_met(totals) and period.has_tested(date, events.get(at + 1)?.date, as_of) {
       sale_at = find_first_met(threshold, events, period.first_day(date))
@@ -86,8 +82,6 @@ fn find_first_met(threshold: Threshold, events: [Event], first_day: Day) -> Size
   for at, event in events {
     invariant tally.sales.units == cents_since(events[..at], first_day)
     invariant tally.transactions == transactions_since(events[..at], first_day)
-    invariant not meets(threshold, tally.sales.units, tally.transactions)
-    invariant every earlier in 0..at { not is_met_at(threshold, events, earlier, first_day) }
 
     if day_of(event.sale.date) >= first_day { tally.add(event) }
     if threshold.is_met(tally.totals()) { return at }

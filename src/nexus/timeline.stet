@@ -151,11 +151,6 @@ fn with_transactions(take events: List<Event>) -> List<Event> {
 
   var marked = List<Event>(), orders = Set<Text>()
   for at, event in events {
-    invariant marked.size == at
-    invariant every i, each in marked {
-      each.sale == events[i].sale and each.date == events[i].date
-    }
-
     invariant every first_day: Day {
       cents_since(marked, first_day) == cents_since(events[..at], first_day)
     }

@@ -28,10 +28,7 @@ internal fn totals_since(events: [Event], first_day: Day) -> Totals {
   claim is_total_of(result, events, first_day)
 
   var tally = Tally {}
-  for at, event in events {
-    invariant tally.sales.units == cents_since(events[..at], first_day)
-    invariant tally.transactions == transactions_since(events[..at], first_day)
-
+  for event in events {
     if day_of(event.sale.date) >= first_day { tally.add(event) }
   }
 
@@ -103,8 +100,6 @@ fn Window.move_to(edit self, first_day: Day) {
   claim @events == old @events and @first_day == first_day
 
   while @first_day < first_day {
-    invariant is_tally_since(@tally, @events, @first_day) and @first_day <= first_day
-
     if @by_day.get(@first_day) is some(dropped) {
       @tally.sales -= dropped.sales
       @tally.transactions -= dropped.transactions

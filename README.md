@@ -27,7 +27,8 @@ That prints [example/report.txt](example/report.txt), which begins:
 
 Headroom is the most that can be added without reaching a limit. `--json` prints
 [example/report.json](example/report.json) instead. `--refunds` and `--presence` are optional, and
-`--as-of` is today unless you give it. Records dated after it are checked, but not counted.
+`--as-of` is today unless you give it. Records dated after it are checked, but not counted. An
+option that's given twice is refused, so put all the orders in one file.
 
 It exits with 0 after any report, 1 for an invalid record, 2 for a wrong option or a file that can't
 be read, and 3 if the output was lost. Two million rows take about 4 seconds and 1.2 GB.

@@ -72,7 +72,8 @@ fn run(options: Options) {
 }
 
 fn main() -> u8 {
-  options = cli.read<Options>("nexus") catch e { return cli.report(e) }
+  // Otherwise only an option's last file would be read, and the others' records would be lost.
+  options = cli.read<Options>("nexus", reject_repeats: true) catch e { return cli.report(e) }
   run(options) catch e {
     return io.report(e.kind.exit_code, "nexus: {system.unquoted_line(e.message)}")
   }

@@ -99,6 +99,31 @@ test "a missing file or a wrong option exits with 2" with scenarios {
   })
 }
 
+test "a second file of orders is refused, and doesn't replace the first" with scenarios {
+  with_example(() => {
+    write_file("shop", header + "1,1,2026-05-01,Northland,direct,books,90000\n")
+    write_file("market", header + "2,1,2026-05-02,Northland,marketplace,books,20000\n")
+    result = run_command("--regions regions --orders shop --orders market --as-of 2026-06-01")
+    expect result.exit_code == 2 and result.stdout == ""
+    expect result.stderr.starts_with("nexus: --orders was given twice")
+  })
+}
+
+test "no option's value can be given twice" with scenarios {
+  (option, value) = each(
+    ("--regions", "regions"),
+    ("--orders", "orders"),
+    ("--refunds", "refunds"),
+    ("--presence", "presence"),
+    ("--as-of", "2026-01-01"),
+  )
+  with_example(() => {
+    result = run_command("{everything} --as-of 2026-09-30 {option}={value}")
+    expect result.exit_code == 2 and result.stdout == ""
+    expect result.stderr.starts_with("nexus: {option} was given twice")
+  })
+}
+
 test "a reader that goes away ends the tool with 141" with scenarios {
   with_example(() => {
     process = start_command(sales_only)

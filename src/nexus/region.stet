@@ -23,7 +23,15 @@ pub data Region {
 
 pub Region is Json
 
+// Claims say this and not `counts`, so that they don't move with a slip there.
+pub spec fn excludes(region: Region, sale: Sale) -> Bool {
+  (sale.channel == :marketplace and region.marketplace_sales == :excluded)
+    or any goods in region.excluded_goods { goods == sale.goods }
+}
+
 pub fn Region.counts(self, sale: Sale) -> Bool {
+  claim result == not excludes(self, sale)
+
   if sale.channel == :marketplace and @marketplace_sales == :excluded { return false }
   not @excluded_goods.has(sale.goods)
 }

@@ -15,3 +15,9 @@ test "only the region's own exempt goods are left out, in any spelling" {
   expect north().counts(food)
   expect excluding.counts(books) and not excluding.counts(food)
 }
+
+test "every one of a region's exempt goods is left out" {
+  region = Region { ..north(), excluded_goods: [Goods("food"), Goods("drugs"), Goods("seeds")] }
+  goods = Goods(each("food", "drugs", "seeds"))
+  expect not region.counts(Sale { ..sale("A", "2026-03-01", 100), goods })
+}

@@ -4,7 +4,7 @@ import time { Date }
 import ./crossing { find_crossing, satisfies_test }
 import ./period { Period, day_of }
 import ./records { BookedSale, Name, Presence, Sale }
-import ./region { Region }
+import ./region { Region, excludes }
 import ./threshold { Headroom, Totals, meets }
 import ./timeline { Event, counted_cents, is_in_order, timeline }
 import ./totals { totals_since }
@@ -66,7 +66,7 @@ internal fn standing(
 
   // A sale that the region excludes is never the trigger, and adds nothing to the total.
   claim if succeeds and result is :required(registration) and registration.trigger is :sale(by) {
-    region.counts(by.sale)
+    not excludes(region, by.sale)
   }
 
   claim if succeeds and result is :approaching(progress) | :below(progress) {

@@ -2,7 +2,7 @@
 import time { Date }
 import ./period { Day, day_of }
 import ./records { BookedSale, Repayment, Sale }
-import ./region { Region }
+import ./region { Region, excludes }
 import ./threshold { Amount }
 
 // A `transaction` is the first sale of an order, and a `further_sale` is any other sale in it.
@@ -56,8 +56,8 @@ spec fn counted_sales_of(region: Region, sales: [BookedSale], order: Str, as_of:
   sales.count(booked => booked.sale.order == order and is_counted(region, booked.sale, as_of))
 }
 
-fn is_counted(region: Region, sale: Sale, as_of: Date) -> Bool {
-  region.counts(sale) and day_of(sale.date) <= day_of(as_of)
+spec fn is_counted(region: Region, sale: Sale, as_of: Date) -> Bool {
+  not excludes(region, sale) and day_of(sale.date) <= day_of(as_of)
 }
 
 // Lists the events up to the end of `as_of`. A day's sales keep their order, and come before its
@@ -65,7 +65,7 @@ fn is_counted(region: Region, sale: Sale, as_of: Date) -> Bool {
 internal fn timeline(region: Region, sales: [BookedSale], as_of: Date) -> List<Event> {
   claim is_in_order(result)
   claim every event in result {
-    region.counts(event.sale) and day_of(event.date) <= day_of(as_of)
+    not excludes(region, event.sale) and day_of(event.date) <= day_of(as_of)
   }
 
   claim every first_day: Day {
@@ -82,7 +82,7 @@ internal fn timeline(region: Region, sales: [BookedSale], as_of: Date) -> List<E
   for at, booked in sales {
     invariant every event in events {
       event.kind != :transaction
-        and region.counts(event.sale)
+        and not excludes(region, event.sale)
         and day_of(event.date) <= day_of(as_of)
     }
 
@@ -95,7 +95,7 @@ internal fn timeline(region: Region, sales: [BookedSale], as_of: Date) -> List<E
       sales_of(events, order) == counted_sales_of(region, sales[..at], order, as_of)
     }
 
-    if not is_counted(region, booked.sale, as_of) { continue }
+    if not region.counts(booked.sale) or day_of(booked.sale.date) > day_of(as_of) { continue }
     events.push(Event {
       kind: :further_sale,
       sale: booked.sale,

@@ -1,4 +1,7 @@
+import ./period { Completed, YearToDate }
+import ./records { Goods }
 import ./samples { on }
+import ./threshold { Threshold }
 
 const north = `
   [{
@@ -76,4 +79,68 @@ test region_complaint {
   `"rolling", "months": 12`, `"completed", "months": 2, "tested": "quarterly"` => `"[0].period": must measure at least the months between two tests`
   `{"days_after": 30}`, `"first_of_next_year"`          => "accepted"
   `"rolling", "months": 12`, `"year_to_date"`           => "accepted"
+}
+
+test "a region's defaults are those in README.md" {
+  text = `
+    {
+      "name": "North",
+      "threshold": {},
+      "period": {"kind": "year_to_date"},
+      "deadline": "first_of_next_year"
+    }
+    `
+  expect json.decode_strict<Region>(text) == Region {
+    name: "North",
+    threshold: Threshold {
+      sales: none,
+      transactions: none,
+      needs: :either,
+      approaching_percent: 80,
+    },
+    period: :year_to_date(YearToDate { first_month: 1 }),
+    deadline: :first_of_next_year,
+    marketplace_sales: :counted,
+    excluded_goods: [],
+    refunds: :ignored,
+    presence: [:staff, :stock, :marketplace_stock],
+    presence_deadline: :days_after(0),
+  }
+}
+
+test "every field of a region can be set" {
+  text = `
+    {
+      "name": "North",
+      "threshold": {
+        "sales": {"at_least": 1000.50},
+        "transactions": {"more_than": 10},
+        "needs": "both",
+        "approaching_percent": 100
+      },
+      "period": {"kind": "completed", "months": 6, "tested": "monthly", "first_month": 10},
+      "deadline": {"days_after_month_end": 15},
+      "marketplace_sales": "excluded",
+      "excluded_goods": ["Food", "seeds"],
+      "refunds": "deducted",
+      "presence": [],
+      "presence_deadline": {"first_of_month": 2}
+    }
+    `
+  expect json.decode_strict<Region>(text) == Region {
+    name: "North",
+    threshold: Threshold {
+      sales: :at_least(1000.50),
+      transactions: :more_than(10),
+      needs: :both,
+      approaching_percent: 100,
+    },
+    period: :completed(Completed { months: 6, tested: :monthly, first_month: 10 }),
+    deadline: :days_after_month_end(15),
+    marketplace_sales: :excluded,
+    excluded_goods: [Goods("food"), Goods("seeds")],
+    refunds: :deducted,
+    presence: [],
+    presence_deadline: :first_of_month(2),
+  }
 }

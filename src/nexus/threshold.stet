@@ -52,6 +52,27 @@ pub spec fn meets(threshold: Threshold, cents: Int, transactions: Int) -> Bool {
   }
 }
 
+// Whether the totals have come to `approaching_percent` of the limits that the threshold needs.
+pub spec fn approaches(threshold: Threshold, cents: Int, transactions: Int) -> Bool {
+  percent = threshold.approaching_percent
+  by_sales = match threshold.sales {
+    some(:more_than(limit)) => cents > 0 and 100 * cents >= percent * limit.units
+    some(:at_least(limit)) => 100 * cents >= percent * limit.units
+    none => false
+  }
+
+  by_transactions = match threshold.transactions {
+    some(:more_than(limit)) => transactions > 0 and 100 * transactions >= percent * limit
+    some(:at_least(limit)) => 100 * transactions >= percent * limit
+    none => false
+  }
+
+  match threshold.needs {
+    :either => by_sales or by_transactions
+    :both => by_sales and by_transactions
+  }
+}
+
 pub fn Threshold.is_met(self, totals: Totals) -> Bool {
   claim result == meets(self, totals.sales.units, totals.transactions)
 
@@ -63,6 +84,8 @@ pub fn Threshold.is_met(self, totals: Totals) -> Bool {
 
 // Like `is_met`, with each limit lowered to `approaching_percent` of itself.
 pub fn Threshold.is_near(self, totals: Totals) -> Bool {
+  claim result == approaches(self, totals.sales.units, totals.transactions)
+
   // A seller can't be over the threshold and told that they're well below it.
   claim if meets(self, totals.sales.units, totals.transactions) { result }
 

@@ -20,6 +20,8 @@ test "approaching begins at the region's share of the limit" {
   expect not both.is_near(Totals { sales: 5000, transactions: 7 })
   expect both.is_near(Totals { sales: 800, transactions: 8 })
   expect Threshold { ..either, approaching_percent: 50 }.is_near(Totals { sales: 500 })
+  expect not Threshold { ..either, approaching_percent: 95 }.is_near(Totals { sales: 949.99 })
+  expect Threshold { ..either, approaching_percent: 95 }.is_near(Totals { sales: 950 })
 }
 
 test "a seller with no sales isn't approaching a limit of nothing" {

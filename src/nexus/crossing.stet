@@ -1,6 +1,6 @@
 // Finds the sale that took a seller over a region's threshold.
 import time { Date }
-import ./period { Day, Period, day_of }
+import ./period { Day, Period, day_of, is_tested, start_day }
 import ./threshold { Threshold, Totals, meets }
 import ./timeline { Event, cents_since, is_in_order }
 import ./totals { Tally, is_total_of, running_totals, transactions_since }
@@ -29,8 +29,8 @@ internal spec fn satisfies_test(
   as_of: Date,
 ) -> Bool {
   0 <= at < events.size
-    and period.has_tested(events[at].date, events.get(at + 1)?.date, as_of)
-    and is_met_at(threshold, events, at, period.first_day(events[at].date))
+    and is_tested(period, events[at].date, events.get(at + 1)?.date, as_of)
+    and is_met_at(threshold, events, at, start_day(period, events[at].date))
 }
 
 internal fn find_crossing(
@@ -52,7 +52,7 @@ internal fn find_crossing(
 
   // The trigger is the earliest sale that brought that test's period to the threshold.
   claim if result is some(crossing) {
-    first_day = period.first_day(events[crossing.tested_at].date)
+    first_day = start_day(period, events[crossing.tested_at].date)
     crossing.sale_at <= crossing.tested_at
       and is_total_of(crossing.totals, events[..crossing.tested_at + 1], first_day)
       and events[crossing.sale_at].kind != :refund

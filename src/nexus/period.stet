@@ -25,6 +25,8 @@ pub table Frequency | months: Int {
   yearly            | 12
 }
 
+pub const last_date = Date { year: 9999, month: 12, day: 31 }
+
 // A date that the report needs is after the year 9999.
 pub data BeyondCalendar {}
 
@@ -40,8 +42,63 @@ const days_per_month = 31
 
 pub fn day_of(date: Date) -> Day { month_of(date) * days_per_month + date.day - 1 }
 
+pub proof fn days_are_in_date_order(a: Date, b: Date) {
+  claim (day_of(a) < day_of(b)) == (time.epoch_day(a) < time.epoch_day(b))
+  claim (day_of(a) == day_of(b)) == (a == b)
+
+  time.epoch_day_is_monotonic(a, b)
+}
+
+// The first day of the period that's being measured on `date`. Claims say this, `test_day` and
+// `is_tested`, and not the methods below, so that they don't move with a slip in those.
+pub spec fn start_day(period: Period, date: Date) -> Day {
+  opaque
+  match period {
+    :year_to_date(year) => 31 * opening_month(:yearly, year.first_month, date)
+    :rolling(rolling) => 31 * (12 * date.year + date.month - 1 - rolling.months) + date.day
+    :completed(completed) => 31 * (closing_month(completed, date) + 1 - completed.months)
+  }
+}
+
+// The day on which the region tests a total that includes the sales of `date`.
+pub spec fn test_day(period: Period, date: Date) -> Day {
+  opaque
+  :completed(completed) = period else return day_of(date)
+  month = closing_month(completed, date)
+  31 * month + time.month_length(month.floor_div(12), month.floor_mod(12) + 1) - 1
+}
+
+// A completed period's test only sees the total after the last event before it.
+pub spec fn is_tested(period: Period, date: Date, next: Date?, as_of: Date) -> Bool {
+  if period is not :completed(_) { return true }
+  match next {
+    some(later) => test_day(period, date) < day_of(later)
+    none => test_day(period, date) <= day_of(as_of)
+  }
+}
+
+// The first month of the region's month, quarter or year that `date` is in.
+spec fn opening_month(unit: Frequency, first_month: time.Month, date: Date) -> Int {
+  elapsed = 12 * date.year + date.month - first_month
+  first_month - 1 + match unit {
+    :monthly => elapsed
+    :quarterly => 3 * elapsed.floor_div(3)
+    :yearly => 12 * elapsed.floor_div(12)
+  }
+}
+
+spec fn closing_month(completed: Completed, date: Date) -> Int {
+  opening_month(completed.tested, completed.first_month, date) + match completed.tested {
+    :monthly => 0
+    :quarterly => 2
+    :yearly => 11
+  }
+}
+
 // Returns the first day of the period that's being measured on this date.
 pub fn Period.first_day(self, date: Date) -> Day {
+  claim result == start_day(self, date)
+
   // A sale is always in the period that's being measured on its own date.
   claim result <= day_of(date)
 
@@ -56,11 +113,15 @@ pub fn Period.first_day(self, date: Date) -> Day {
 // A sale that has dropped out of the period never comes back into it.
 pub proof fn periods_move_forward(period: Period, earlier: Date, later: Date) {
   require day_of(earlier) <= day_of(later)
-  claim period.first_day(earlier) <= period.first_day(later)
+  claim start_day(period, earlier) <= start_day(period, later)
 }
 
 // Returns `first_day` as a date. A period that would begin before the calendar begins with it.
 pub fn Period.first_date(self, date: Date) -> Date {
+  claim every sold_on: Date {
+    (day_of(sold_on) >= day_of(result)) == (day_of(sold_on) >= start_day(self, date))
+  }
+
   day = max(@first_day(date), 0)
   month = year_month(day / days_per_month) else panic("a period begins on or before its date")
   Date.of(month.year, month.month, day % days_per_month + 1)
@@ -70,6 +131,11 @@ pub fn Period.first_date(self, date: Date) -> Date {
 
 // Returns the date on which the region tests a total that includes this date's sales.
 pub fn Period.test_date(self, date: Date) -> Date {
+  claim succeeds == (test_day(self, date) <= day_of(last_date))
+  claim if succeeds {
+    day_of(result) == test_day(self, date) and day_of(result) >= day_of(date)
+  }
+
   :completed(completed) = self else return date
   month = year_month(completed.last_month(month_of(date))) else fail BeyondCalendar {}
   month.last_day()
@@ -78,6 +144,8 @@ pub fn Period.test_date(self, date: Date) -> Date {
 // Whether the region has tested, by the end of `as_of`, the total that stood after an event on
 // `date`. `next` is the date of the event after that one, if there is any by `as_of`.
 pub fn Period.has_tested(self, date: Date, next: Date?, as_of: Date) -> Bool {
+  claim result == is_tested(self, date, next, as_of)
+
   :completed(completed) = self else return true
   last_month = completed.last_month(month_of(date))
   if next is some(later) { return month_of(later) > last_month }

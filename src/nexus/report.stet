@@ -2,7 +2,7 @@
 import json { Json }
 import time { Date }
 import ./crossing { find_crossing, satisfies_test }
-import ./period { Period, day_of }
+import ./period { Period, day_of, start_day }
 import ./records { BookedSale, Name, Presence, Sale }
 import ./region { Region, excludes }
 import ./threshold { Headroom, Totals, meets }
@@ -71,7 +71,7 @@ internal fn standing(
 
   claim if succeeds and result is :approaching(progress) | :below(progress) {
     progress.totals.sales.units
-      == sales.sum(booked => counted_cents(region, booked, region.period.first_day(as_of), as_of))
+      == sales.sum(booked => counted_cents(region, booked, start_day(region.period, as_of), as_of))
   }
 
   // Nobody whose totals meet the threshold is told that they're below it.

@@ -1,5 +1,5 @@
 // Adds up a region's events over a measuring period.
-import ./period { Day, Period, day_of, periods_move_forward }
+import ./period { Day, Period, day_of, periods_move_forward, start_day }
 import ./threshold { Money, Totals }
 import ./timeline { Event, cents_since, is_in_order }
 
@@ -40,7 +40,7 @@ internal fn running_totals(events: [Event], period: Period) -> List<Totals> {
   proved require is_in_order(events)
   claim result.size == events.size
   claim every at, totals in result {
-    is_total_of(totals, events[..at + 1], period.first_day(events[at].date))
+    is_total_of(totals, events[..at + 1], start_day(period, events[at].date))
   }
 
   var running = List<Totals>()
@@ -48,9 +48,9 @@ internal fn running_totals(events: [Event], period: Period) -> List<Totals> {
   var window = Window { first_day: period.first_day(first.date) }
   for at, event in events {
     invariant running.size == at and window.events == events[..at]
-    invariant window.first_day == period.first_day(events[max(at - 1, 0)].date)
+    invariant window.first_day == start_day(period, events[max(at - 1, 0)].date)
     invariant every done, totals in running {
-      is_total_of(totals, events[..done + 1], period.first_day(events[done].date))
+      is_total_of(totals, events[..done + 1], start_day(period, events[done].date))
     }
 
     proof periods_move_forward(period, events[max(at - 1, 0)].date, event.date)

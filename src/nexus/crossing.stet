@@ -33,6 +33,28 @@ internal spec fn satisfies_test(
     and is_met_at(threshold, events, at, start_day(period, events[at].date))
 }
 
+// The crossing's test was satisfied, and no test before it. Its sale is the earliest that brought
+// that test's period to the threshold.
+internal spec fn is_first_crossing(
+  threshold: Threshold,
+  period: Period,
+  events: [Event],
+  as_of: Date,
+  crossing: Crossing,
+) -> Bool {
+  last = events.get(crossing.tested_at) else return false
+  first_day = start_day(period, last.date)
+  satisfies_test(threshold, period, events, crossing.tested_at, as_of)
+    and (every at in 0..crossing.tested_at {
+      not satisfies_test(threshold, period, events, at, as_of)
+    })
+    and is_total_of(crossing.totals, events[..crossing.tested_at + 1], first_day)
+    and crossing.sale_at <= crossing.tested_at
+    and events[crossing.sale_at].kind != :refund
+    and is_met_at(threshold, events, crossing.sale_at, first_day)
+    and every at in 0..crossing.sale_at { not is_met_at(threshold, events, at, first_day) }
+}
+
 internal fn find_crossing(
   threshold: Threshold,
   period: Period,
@@ -40,24 +62,12 @@ internal fn find_crossing(
   as_of: Date,
 ) -> Crossing? {
   proved require is_in_order(events)
-
-  // No test was satisfied before the one that's reported, or at all if none is.
-  claim every at in 0..(result?.tested_at else events.size) {
-    not satisfies_test(threshold, period, events, at, as_of)
+  claim if result is some(crossing) {
+    is_first_crossing(threshold, period, events, as_of, crossing)
   }
 
-  claim if result is some(crossing) {
-    satisfies_test(threshold, period, events, crossing.tested_at, as_of)
-  }
-
-  // The trigger is the earliest sale that brought that test's period to the threshold.
-  claim if result is some(crossing) {
-    first_day = start_day(period, events[crossing.tested_at].date)
-    crossing.sale_at <= crossing.tested_at
-      and is_total_of(crossing.totals, events[..crossing.tested_at + 1], first_day)
-      and events[crossing.sale_at].kind != :refund
-      and is_met_at(threshold, events, crossing.sale_at, first_day)
-      and every at in 0..crossing.sale_at { not is_met_at(threshold, events, at, first_day) }
+  claim if result is none {
+    every at in 0..events.size { not satisfies_test(threshold, period, events, at, as_of) }
   }
 
   for at, totals in running_totals(events, period) {

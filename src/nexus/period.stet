@@ -60,6 +60,14 @@ pub spec fn start_day(period: Period, date: Date) -> Day {
   }
 }
 
+// Whether `start` is the first real date on or after `start_day`, which may be February 30.
+pub spec fn is_start_date(period: Period, date: Date, start: Date) -> Bool {
+  opaque
+  every sold_on: Date {
+    (day_of(sold_on) >= day_of(start)) == (day_of(sold_on) >= start_day(period, date))
+  }
+}
+
 // The day on which the region tests a total that includes the sales of `date`.
 pub spec fn test_day(period: Period, date: Date) -> Day {
   opaque
@@ -116,11 +124,17 @@ pub proof fn periods_move_forward(period: Period, earlier: Date, later: Date) {
   claim start_day(period, earlier) <= start_day(period, later)
 }
 
+// A later sale is never tested before an earlier one.
+pub proof fn tests_move_forward(period: Period, earlier: Date, later: Date) {
+  require day_of(earlier) <= day_of(later)
+
+  about test_day(period, earlier), test_day(period, later)
+  claim test_day(period, earlier) <= test_day(period, later)
+}
+
 // Returns `first_day` as a date. A period that would begin before the calendar begins with it.
 pub fn Period.first_date(self, date: Date) -> Date {
-  claim every sold_on: Date {
-    (day_of(sold_on) >= day_of(result)) == (day_of(sold_on) >= start_day(self, date))
-  }
+  claim is_start_date(self, date, result)
 
   day = max(@first_day(date), 0)
   month = year_month(day / days_per_month) else panic("a period begins on or before its date")

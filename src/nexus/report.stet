@@ -1,8 +1,8 @@
 // Where a seller stands in one region: required to register, approaching, or below the threshold.
 import json { Json }
 import time { Date }
-import ./crossing { find_crossing, satisfies_test }
-import ./period { Period, day_of, start_day }
+import ./crossing { Crossing, find_crossing, is_first_crossing, satisfies_test }
+import ./period { Period, day_of, start_day, test_day, is_start_date }
 import ./records { BookedSale, Name, Presence, Sale }
 import ./region { Region, excludes }
 import ./threshold { Headroom, Totals, meets }
@@ -32,9 +32,40 @@ pub Trigger is Json { tag = :member("type") }
 
 // Returns the date on which the duty to register arose.
 pub fn Trigger.date(self) -> Date {
+  claim if self is :sale(by) { result == by.met_on }
+  claim if self is :presence(presence) { result == presence.since }
+
   match self {
     :sale(trigger) => trigger.met_on
     :presence(presence) => presence.since
+  }
+}
+
+spec fn is_trigger(region: Region, presence: Presence, as_of: Date) -> Bool {
+  day_of(presence.since) <= day_of(as_of) and any kind in region.presence { kind == presence.kind }
+}
+
+// Whether this gives the sale, the period and the totals of the first crossing.
+spec fn is_sale_trigger(region: Region, events: [Event], as_of: Date, by: SaleTrigger) -> Bool {
+  any crossing: Crossing {
+    is_first_crossing(region.threshold, region.period, events, as_of, crossing)
+      and by.sale == events[crossing.sale_at].sale
+      and by.totals == crossing.totals
+      and is_start_date(region.period, events[crossing.tested_at].date, by.measured_from)
+      and day_of(by.met_on) == test_day(region.period, events[crossing.tested_at].date)
+  }
+}
+
+spec fn has_happened(
+  region: Region,
+  events: [Event],
+  presences: [Presence],
+  as_of: Date,
+  trigger: Trigger,
+) -> Bool {
+  match trigger {
+    :sale(by) => is_sale_trigger(region, events, as_of, by)
+    :presence(presence) => presences.has(presence) and is_trigger(region, presence, as_of)
   }
 }
 
@@ -62,6 +93,26 @@ internal fn standing(
           and day_of(registration.trigger.date()) <= day_of(presence.since)
       }
     }
+  }
+
+  // Nor is it later than any test that the sales satisfied.
+  claim if succeeds and timeline(region, sales, as_of) returns counted {
+    every at in 0..counted.size {
+      if satisfies_test(region.threshold, region.period, counted, at, as_of) {
+        result is :required(registration)
+          and day_of(registration.trigger.date()) <= test_day(region.period, counted[at].date)
+      }
+    }
+  }
+
+  // The events that the report names did satisfy the region's test.
+  claim if succeeds
+      and result is :required(registration)
+      and timeline(region, sales, as_of) returns counted {
+    has_happened(region, counted, presences, as_of, registration.trigger)
+      and if registration.hastened_by is some(later) {
+        has_happened(region, counted, presences, as_of, later)
+      }
   }
 
   // A sale that the region excludes is never the trigger, and adds nothing to the total.
@@ -113,6 +164,18 @@ data Duty { trigger: Trigger, deadline: Date }
 
 fn sale_duty(region: Region, events: [Event], as_of: Date) -> Duty? {
   proved require is_in_order(events)
+  claim if succeeds and result is some(duty) {
+    duty.trigger is :sale(by) and is_sale_trigger(region, events, as_of, by)
+  }
+
+  claim if succeeds {
+    every at in 0..events.size {
+      if satisfies_test(region.threshold, region.period, events, at, as_of) {
+        result is some(duty)
+          and day_of(duty.trigger.date()) <= test_day(region.period, events[at].date)
+      }
+    }
+  }
 
   crossing = try find_crossing(region.threshold, region.period, events, as_of)
   last_date = events[crossing.tested_at].date
@@ -128,13 +191,11 @@ fn sale_duty(region: Region, events: [Event], as_of: Date) -> Duty? {
 
 fn presence_duty(region: Region, presences: [Presence], as_of: Date) -> Duty? {
   first = try presences
-    .filter(presence => is_trigger(region, presence, as_of))
+    .filter(
+      presence => region.presence.has(presence.kind) and day_of(presence.since) <= day_of(as_of)
+    )
     .min_by(presence => day_of(presence.since))
   Duty { trigger: :presence(first), deadline: region.presence_deadline.date(first.since) }
-}
-
-fn is_trigger(region: Region, presence: Presence, as_of: Date) -> Bool {
-  region.presence.has(presence.kind) and day_of(presence.since) <= day_of(as_of)
 }
 
 // Reports the earlier trigger and the earlier deadline. On a tie, `a` comes first.

@@ -11,6 +11,7 @@ test due {
   :first_of_month_after_days(30), "2026-04-01" => "2026-05-01"
   :first_of_month_after_days(30), "2026-04-02" => "2026-06-01"
   :first_of_next_year, "2026-01-01"            => "2027-01-01"
+  :first_of_next_year, "2026-12-31"            => "2027-01-01"
 }
 
 test "a deadline past the end of the calendar is refused" {

@@ -2,7 +2,8 @@
 import json { Json }
 import time { Date }
 import ./crossing { Crossing, find_crossing, is_first_crossing, satisfies_test }
-import ./period { Period, day_of, start_day, test_day, is_start_date }
+import ./deadline { Deadline, is_due_on }
+import ./period { Day, Period, day_of, is_start_date, start_day, test_day }
 import ./records { BookedSale, Name, Presence, Sale }
 import ./region { Region, excludes }
 import ./threshold { Headroom, Totals, meets }
@@ -69,6 +70,22 @@ spec fn has_happened(
   }
 }
 
+spec fn is_deadline_of(region: Region, trigger: Trigger, due: Date) -> Bool {
+  match trigger {
+    :sale(by) => is_due_on(region.deadline, by.met_on, due)
+    :presence(presence) => is_due_on(region.presence_deadline, presence.since, due)
+  }
+}
+
+// Whether `date` is no later than the rule allows, for a duty that arose on the day `arose_on`.
+spec fn is_in_time(date: Date, rule: Deadline, arose_on: Day) -> Bool {
+  every start: Date {
+    every due: Date {
+      if day_of(start) == arose_on and is_due_on(rule, start, due) { day_of(date) <= day_of(due) }
+    }
+  }
+}
+
 internal fn standing(
   region: Region,
   sales: [BookedSale],
@@ -113,6 +130,34 @@ internal fn standing(
       and if registration.hastened_by is some(later) {
         has_happened(region, counted, presences, as_of, later)
       }
+  }
+
+  // The deadline is that of an event which the report names, and is never before the trigger.
+  claim if succeeds and result is :required(registration) {
+    is_deadline_of(
+      region,
+      registration.hastened_by else registration.trigger,
+      registration.deadline,
+    ) and day_of(registration.deadline) >= day_of(registration.trigger.date())
+  }
+
+  // Registering on it is in time for every presence and every satisfied test, named or not.
+  claim if succeeds and result is :required(registration) {
+    every presence in presences {
+      if is_trigger(region, presence, as_of) {
+        is_in_time(registration.deadline, region.presence_deadline, day_of(presence.since))
+      }
+    }
+  }
+
+  claim if succeeds
+      and result is :required(registration)
+      and timeline(region, sales, as_of) returns counted {
+    every at, event in counted {
+      if satisfies_test(region.threshold, region.period, counted, at, as_of) {
+        is_in_time(registration.deadline, region.deadline, test_day(region.period, event.date))
+      }
+    }
   }
 
   // A sale that the region excludes is never the trigger, and adds nothing to the total.

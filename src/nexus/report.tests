@@ -59,6 +59,16 @@ test "the earliest presence that the region counts is the trigger" {
   expect standing(region, [], presences, on("2026-03-31")) is :below(_)
 }
 
+test "a presence has its own deadline, which later sales can bring forward" {
+  region = Region { ..north(), presence_deadline: :first_of_month(3) }
+  staff = present(:staff, "2026-02-15")
+  expect required(region, [], [staff]).deadline == on("2026-05-01")
+
+  hastened = required(region, sold(1000), [staff])
+  expect hastened.trigger == :presence(staff)
+  expect hastened.deadline == on("2026-04-09") and hastened.hastened_by is some(:sale(_))
+}
+
 test "a presence comes before a sale on the same day" {
   expect required(north(), sold(1000), [present(:staff, "2026-03-10")]).trigger is :presence(_)
 }

@@ -17,6 +17,34 @@ internal spec fn is_in_order(events: [Event]) -> Bool {
   }
 }
 
+// Within a day, no sale comes after a refund.
+internal spec fn has_refunds_last(events: [Event]) -> Bool {
+  every later in 0..events.size {
+    every earlier in 0..later {
+      if events[earlier].kind == :refund and events[later].kind != :refund {
+        day_of(events[earlier].date) < day_of(events[later].date)
+      }
+    }
+  }
+}
+
+// No sale of an order comes before its transaction.
+spec fn has_transactions_first(events: [Event]) -> Bool {
+  every at, event in events {
+    if event.kind == :transaction { sales_of(events[..at], event.sale.order) == 0 }
+  }
+}
+
+// Whether the event is this sale or one of its refunds, with that record's own date and amount.
+spec fn is_event_of(event: Event, booked: BookedSale) -> Bool {
+  event.sale == booked.sale
+    and if event.kind == :refund {
+      any paid in booked.repayments { event.date == paid.date and event.amount == paid.amount }
+    } else {
+      event.date == booked.sale.date and event.amount == booked.sale.amount
+    }
+}
+
 // The sales, less their refunds, in a period that begins on `first_day`.
 internal spec fn cents_since(events: [Event], first_day: Day) -> Int {
   events.sum(event => if day_of(event.sale.date) >= first_day { signed_cents(event) } else { 0 })
@@ -63,7 +91,11 @@ spec fn is_counted(region: Region, sale: Sale, as_of: Date) -> Bool {
 // Lists the events up to the end of `as_of`. A day's sales keep their order, and come before its
 // refunds.
 internal fn timeline(region: Region, sales: [BookedSale], as_of: Date) -> List<Event> {
-  claim is_in_order(result)
+  claim is_in_order(result), has_refunds_last(result), has_transactions_first(result)
+  claim every event in result {
+    any booked in sales { is_event_of(event, booked) }
+  }
+
   claim every event in result {
     not excludes(region, event.sale) and day_of(event.date) <= day_of(as_of)
   }
@@ -80,6 +112,10 @@ internal fn timeline(region: Region, sales: [BookedSale], as_of: Date) -> List<E
 
   var events = List<Event>()
   for at, booked in sales {
+    invariant every event in events {
+      any each in sales { is_event_of(event, each) }
+    }
+
     invariant every event in events {
       event.kind != :transaction
         and not excludes(region, event.sale)
@@ -112,7 +148,7 @@ internal fn timeline(region: Region, sales: [BookedSale], as_of: Date) -> List<E
 
 fn refund_events(booked: BookedSale, as_of: Date) -> List<Event> {
   claim every event in result {
-    event.kind == :refund and event.sale == booked.sale and day_of(event.date) <= day_of(as_of)
+    event.kind == :refund and is_event_of(event, booked) and day_of(event.date) <= day_of(as_of)
   }
 
   claim every first_day: Day {
@@ -133,13 +169,18 @@ fn refund_events(booked: BookedSale, as_of: Date) -> List<Event> {
   events
 }
 
+spec fn is_same_record(a: Event, b: Event) -> Bool {
+  a.sale == b.sale
+    and a.date == b.date
+    and a.amount == b.amount
+    and (a.kind == :refund) == (b.kind == :refund)
+}
+
 // Makes the first sale of each order its transaction.
 fn with_transactions(take events: List<Event>) -> List<Event> {
   proved require every event in events { event.kind != :transaction }
-  claim result.size == events.size
-  claim every at, event in result {
-    event.sale == events[at].sale and event.date == events[at].date
-  }
+  claim result.size == events.size, has_transactions_first(result)
+  claim every at, event in result { is_same_record(event, events[at]) }
 
   claim every first_day: Day {
     cents_since(result, first_day) == cents_since(events, first_day)
@@ -151,6 +192,9 @@ fn with_transactions(take events: List<Event>) -> List<Event> {
 
   var marked = List<Event>(), orders = Set<Text>()
   for at, event in events {
+    // The prover can find these two by itself, but only after a long search.
+    invariant marked.size == at and has_transactions_first(marked)
+    invariant every done, each in marked { is_same_record(each, events[done]) }
     invariant every first_day: Day {
       cents_since(marked, first_day) == cents_since(events[..at], first_day)
     }

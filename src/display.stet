@@ -2,8 +2,9 @@
 import json { Json }
 import printf
 import time { Date }
+import ./nexus/progress { Progress }
 import ./nexus/records { Presence }
-import ./nexus/report { Progress, Registration, Report, Trigger }
+import ./nexus/report { Registration, Report, Trigger }
 import ./nexus/threshold { Headroom, Totals }
 
 data Document { as_of: Date, reports: List<Report> }

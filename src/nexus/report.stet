@@ -3,12 +3,12 @@ import json { Json }
 import time { Date }
 import ./crossing { Crossing, find_crossing, is_first_crossing, satisfies_test }
 import ./deadline { Deadline, is_due_on }
-import ./period { Day, Period, day_of, is_start_date, start_day, test_day }
+import ./period { Day, day_of, is_start_date, start_day, test_day }
+import ./progress { Progress, is_progress_of, is_safe_to_sell, measure_progress }
 import ./records { BookedSale, Name, Presence, Sale }
 import ./region { Region, excludes }
-import ./threshold { Headroom, Totals, meets }
+import ./threshold { Totals, approaches, meets }
 import ./timeline { Event, counted_cents, is_in_order, timeline }
-import ./totals { totals_since }
 
 pub data Report { region: Name, standing: Standing }
 
@@ -22,10 +22,6 @@ pub type Trigger = sale(SaleTrigger) | presence(Presence)
 
 // `totals` is what the region counted from `measured_from` until its test on `met_on`.
 pub data SaleTrigger { sale: Sale, measured_from: Date, met_on: Date, totals: Totals }
-
-// `totals` runs from `measured_from` to the end of the report's date. If it already meets the
-// threshold of a period that hasn't ended, `pending_test` is the date on which that's tested.
-pub data Progress { measured_from: Date, totals: Totals, headroom: Headroom, pending_test: Date? }
 
 pub Report is Json
 pub Standing is Json { tag = :member("status") }
@@ -170,6 +166,18 @@ internal fn standing(
       == sales.sum(booked => counted_cents(region, booked, start_day(region.period, as_of), as_of))
   }
 
+  claim if succeeds
+      and result is :approaching(progress) | :below(progress)
+      and timeline(region, sales, as_of) returns counted {
+    is_progress_of(progress, region.threshold, region.period, counted, as_of)
+      and is_safe_to_sell(progress, region.threshold, region.period, counted, as_of)
+  }
+
+  claim if succeeds and result is :approaching(progress) | :below(progress) {
+    (result is :approaching(_))
+      == approaches(region.threshold, progress.totals.sales.units, progress.totals.transactions)
+  }
+
   // Nobody whose totals meet the threshold is told that they're below it.
   claim if succeeds and result is :below(progress) {
     not meets(region.threshold, progress.totals.sales.units, progress.totals.transactions)
@@ -180,28 +188,8 @@ internal fn standing(
   by_presence = presence_duty(region, presences, as_of)
   if earliest(by_presence, by_sale) is some(registration) { return :required(registration) }
 
-  first_day = region.period.first_day(as_of)
-  totals = totals_since(events, first_day)
-  settled = events[..count_before_next_sale(events, region.period, as_of)]
-  progress = Progress {
-    measured_from: region.period.first_date(as_of),
-    totals,
-    headroom: region.threshold.headroom(totals_since(settled, first_day)),
-    pending_test: if region.threshold.is_met(totals) {
-      region.period.test_date(as_of)
-    } else {
-      none
-    },
-  }
-
-  if region.threshold.is_near(totals) { :approaching(progress) } else { :below(progress) }
-}
-
-// Returns how many of the events a further sale on `as_of` would be tested with. It comes before
-// that day's refunds, which so free no headroom yet, unless the test waits for the period's end.
-fn count_before_next_sale(events: [Event], period: Period, as_of: Date) -> Size {
-  if period is :completed(_) { return events.size }
-  events.find_where(event => event.kind == :refund and event.date == as_of) else events.size
+  so_far = measure_progress(region.threshold, region.period, events, as_of)
+  if region.threshold.is_near(so_far.totals) { :approaching(so_far) } else { :below(so_far) }
 }
 
 // One reason to register, with its own deadline.

@@ -1,7 +1,7 @@
-import ./period { Completed }
+import ./period { Completed, Period, Rolling }
 import ./records { PresenceKind, Repayment }
 import ./samples { north, on, sale }
-import ./threshold { Amount }
+import ./threshold { Amount, Headroom }
 
 fn sold(amount: Amount) -> List<BookedSale> { [BookedSale(sale("A", "2026-03-10", amount))] }
 
@@ -83,7 +83,8 @@ test "a later presence leaves the trigger alone, but can bring the deadline forw
 }
 
 test "a refund frees headroom from the next day, since a day's sales are tested before it" {
-  region = Region { ..north(), refunds: :deducted }
+  period = each(north().period, Period.rolling(Rolling { months: 12 }))
+  region = Region { ..north(), period, refunds: :deducted }
   var sales = sold(700)
   sales[0].repay(Repayment { date: on("2026-06-01"), amount: 200 })
   expect standing(region, sales, [], on("2026-06-01")) is :below(that_day)
@@ -91,4 +92,13 @@ test "a refund frees headroom from the next day, since a day's sales are tested 
     and that_day.headroom.sales == :left(299.99)
   expect standing(region, sales, [], on("2026-06-02")) is :below(next_day)
     and next_day.headroom.sales == :left(499.99)
+}
+
+test "a refund frees headroom at once in a period that's tested when it ends" {
+  period = Period.completed(Completed { months: 12, tested: :yearly })
+  region = Region { ..north(), period, refunds: :deducted }
+  var sales = sold(700)
+  sales[0].repay(Repayment { date: on("2026-06-01"), amount: 200 })
+  expect standing(region, sales, [], on("2026-06-01")) is :below(that_day)
+    and that_day.headroom.sales == :left(499.99)
 }

@@ -50,6 +50,28 @@ internal spec fn cents_since(events: [Event], first_day: Day) -> Int {
   events.sum(event => if day_of(event.sale.date) >= first_day { signed_cents(event) } else { 0 })
 }
 
+// What the refunds of one date take off a period that begins on `first_day`.
+internal spec fn cents_refunded_on(events: [Event], first_day: Day, date: Date) -> Int {
+  events.sum(
+    event => if event.kind == :refund
+        and event.date == date
+        and day_of(event.sale.date) >= first_day {
+      event.amount.units
+    } else {
+      0
+    }
+  )
+}
+
+// Whether a total can only fall as days drop out of its period.
+internal spec fn falls_as_days_leave(events: [Event]) -> Bool {
+  every earlier: Day {
+    every later: Day {
+      if earlier <= later { cents_since(events, later) <= cents_since(events, earlier) }
+    }
+  }
+}
+
 internal spec fn signed_cents(event: Event) -> Int {
   if event.kind == :refund { -event.amount.units } else { event.amount.units }
 }
@@ -61,6 +83,9 @@ internal spec fn counted_cents(
   first_day: Day,
   as_of: Date,
 ) -> Int {
+  // A refund never takes off more than its sale put on.
+  claim 0 <= result <= booked.sale.amount.units
+
   if not is_counted(region, booked.sale, as_of) or day_of(booked.sale.date) < first_day { return 0 }
   booked.sale.amount.units - match region.refunds {
     :deducted => repaid_cents(booked.repayments, as_of)
@@ -104,6 +129,8 @@ internal fn timeline(region: Region, sales: [BookedSale], as_of: Date) -> List<E
     cents_since(result, first_day)
       == sales.sum(booked => counted_cents(region, booked, first_day, as_of))
   }
+
+  claim falls_as_days_leave(result)
 
   // An order is one transaction however many parcels it has, or none if nothing in it counts.
   claim every order: Text {

@@ -1,0 +1,157 @@
+// How far a seller who needn't register yet has come toward a region's threshold.
+import time { Date }
+import ./crossing { satisfies_test }
+import ./period { Day, Period, day_of, is_start_date, periods_move_forward, start_day, test_day }
+import ./threshold { Headroom, Threshold, Totals, fits, meets }
+import ./timeline {
+  Event, cents_refunded_on, cents_since, falls_as_days_leave, has_refunds_last, is_in_order,
+}
+import ./totals { is_total_of, totals_since, transactions_since }
+
+// `totals` runs from `measured_from` to the end of the report's date. If it already meets the
+// threshold of a period that hasn't ended, `pending_test` is the date on which that's tested.
+pub data Progress { measured_from: Date, totals: Totals, headroom: Headroom, pending_test: Date? }
+
+internal spec fn is_progress_of(
+  progress: Progress,
+  threshold: Threshold,
+  period: Period,
+  events: [Event],
+  as_of: Date,
+) -> Bool {
+  is_met = meets(threshold, progress.totals.sales.units, progress.totals.transactions)
+  is_start_date(period, as_of, progress.measured_from)
+    and is_total_of(progress.totals, events, start_day(period, as_of))
+    and match progress.pending_test {
+      some(date) => is_met and day_of(date) == test_day(period, as_of)
+      none => not is_met
+    }
+}
+
+// Whether further sales on `as_of` stay under the threshold if they're within the headroom, and,
+// where one limit is enough, only then. There's nothing to promise if a test is already pending.
+internal spec fn is_safe_to_sell(
+  progress: Progress,
+  threshold: Threshold,
+  period: Period,
+  events: [Event],
+  as_of: Date,
+) -> Bool {
+  opaque
+  first_day = start_day(period, as_of)
+  cents = cents_before_next_sale(events, period, first_day, as_of)
+  transactions = transactions_since(events, first_day)
+  progress.pending_test is not none or every more: Totals {
+    is_within = fits(progress.headroom, more.sales.units, more.transactions)
+    is_met = meets(threshold, cents + more.sales.units, transactions + more.transactions)
+    if is_within { not is_met } else { is_met or threshold.needs == :both }
+  }
+}
+
+// The total that a further sale on `as_of` would be added to when it's tested.
+spec fn cents_before_next_sale(
+  events: [Event],
+  period: Period,
+  first_day: Day,
+  as_of: Date,
+) -> Int {
+  cents_since(events, first_day) + match period {
+    :year_to_date(_) | :rolling(_) => cents_refunded_on(events, first_day, as_of)
+    :completed(_) => 0
+  }
+}
+
+internal fn measure_progress(
+  threshold: Threshold,
+  period: Period,
+  events: [Event],
+  as_of: Date,
+) -> Progress {
+  proved require is_in_order(events), has_refunds_last(events), falls_as_days_leave(events)
+  proved require every event in events { day_of(event.date) <= day_of(as_of) }
+  proved require every at in 0..events.size {
+    not satisfies_test(threshold, period, events, at, as_of)
+  }
+
+  claim if succeeds { is_progress_of(result, threshold, period, events, as_of) }
+  claim if succeeds { is_safe_to_sell(result, threshold, period, events, as_of) }
+
+  first_day = period.first_day(as_of)
+  totals = totals_since(events, first_day)
+  settled = events[..count_before_next_sale(events, period, as_of)]
+  proof stays_under(threshold, period, events, settled.size, as_of)
+  Progress {
+    measured_from: period.first_date(as_of),
+    totals,
+    headroom: threshold.headroom(totals_since(settled, first_day)),
+    pending_test: if threshold.is_met(totals) { period.test_date(as_of) } else { none },
+  }
+}
+
+// Returns how many of the events a further sale on `as_of` would be tested with. It comes before
+// that day's refunds, which so free no headroom yet, unless the test waits for the period's end.
+fn count_before_next_sale(events: [Event], period: Period, as_of: Date) -> Size {
+  proved require is_in_order(events), has_refunds_last(events)
+  proved require every event in events { day_of(event.date) <= day_of(as_of) }
+  claim come_before_next_sale(events, result, period, as_of)
+
+  if period is :completed(_) { return events.size }
+  count = events.find_where(event => event.kind == :refund and event.date == as_of) else events.size
+  proof splits_at_refunds(events, count, as_of)
+  count
+}
+
+// Whether the first `count` events add up to what a further sale would be tested with.
+spec fn come_before_next_sale(events: [Event], count: Int, period: Period, as_of: Date) -> Bool {
+  0 <= count <= events.size and every first_day: Day {
+    cents_since(events[..count], first_day)
+        == cents_before_next_sale(events, period, first_day, as_of)
+      and transactions_since(events[..count], first_day) == transactions_since(events, first_day)
+  }
+}
+
+proof fn splits_at_refunds(events: [Event], count: Int, date: Date) {
+  require 0 <= count <= events.size
+  require every at, event in events {
+    (at >= count) == (event.kind == :refund and event.date == date)
+  }
+
+  claim every first_day: Day {
+    cents_since(events[..count], first_day)
+      == cents_since(events, first_day) + cents_refunded_on(events, first_day, date)
+  }
+
+  claim every first_day: Day {
+    transactions_since(events[..count], first_day) == transactions_since(events, first_day)
+  }
+}
+
+// The totals were under the threshold at their last test, and since then days have only left them.
+proof fn stays_under(
+  threshold: Threshold,
+  period: Period,
+  events: [Event],
+  count: Int,
+  as_of: Date,
+) {
+  require come_before_next_sale(events, count, period, as_of), falls_as_days_leave(events)
+  require every event in events { day_of(event.date) <= day_of(as_of) }
+  require not satisfies_test(threshold, period, events, count - 1, as_of)
+
+  spec now = start_day(period, as_of)
+  claim if period is not :completed(_) {
+    not meets(
+      threshold,
+      cents_since(events[..count], now),
+      transactions_since(events[..count], now),
+    )
+  }
+
+  if count > 0 and period is not :completed(_) {
+    then = start_day(period, events[count - 1].date)
+    periods_move_forward(period, events[count - 1].date, as_of)
+    prove cents_refunded_on(events, now, as_of) <= cents_refunded_on(events, then, as_of)
+    prove cents_since(events[..count], now) <= cents_since(events[..count], then)
+    prove transactions_since(events[..count], now) <= transactions_since(events[..count], then)
+  }
+}

@@ -14,6 +14,7 @@ pub type Books {
   place_by_sale: Map<SaleKey, Place> = Map(),
   places_by_order: Map<Text, List<Place>> = Map(),
 }
+  claim indexes_regions(@ledger_by_region, @ledgers)
 
 // One region's records. Every total in its report is at most `gross`, so none can overflow.
 data Ledger {
@@ -55,10 +56,35 @@ Problem is Shown {
   }
 }
 
-pub fn Books.new() -> Books { Books {} }
+spec fn has_key(region: Region, key: Str) -> Bool {
+  opaque
+  unicode.name_key(region.name) returns _ and unicode.name_key(region.name) == key
+}
+
+spec fn indexes_regions(index: Map<Text, Size>, ledgers: [Ledger]) -> Bool {
+  (every key: Text {
+    if index.get(key) is some(at) { at < ledgers.size and has_key(ledgers[at].region, key) }
+  })
+    and every at, ledger in ledgers {
+      every key: Text {
+        if has_key(ledger.region, key) { index.get(key) == at }
+      }
+    }
+}
+
+pub fn Books.new() -> Books {
+  claim result.ledgers.is_empty()
+
+  Books {}
+}
 
 pub fn Books.add_region(edit self, take region: Region) fails Problem {
   claim if fails { identical(self, old self) }
+  claim succeeds
+    == every ledger in old @ledgers { not has_key(ledger.region, unicode.name_key(region.name)) }
+  claim if succeeds {
+    @ledgers == old @ledgers + [Ledger { region, sales: [], presences: [], gross: 0 }]
+  }
 
   key = unicode.name_key(region.name)
   if @ledger_by_region.has(key) { fail :repeated_region(region.name) }
@@ -68,6 +94,23 @@ pub fn Books.add_region(edit self, take region: Region) fails Problem {
 
 pub fn Books.add_sale(edit self, take sale: Sale) fails Problem {
   claim if fails { identical(self, old self) }
+
+  // The sale goes to its own region, after those that are there, and nothing else changes.
+  claim @ledgers.size == old @ledgers.size
+  claim if succeeds {
+    any ledger in old @ledgers { has_key(ledger.region, unicode.name_key(sale.region)) }
+  }
+
+  claim if succeeds {
+    every at, was in old @ledgers {
+      @ledgers[at]
+        == if has_key(was.region, unicode.name_key(sale.region)) {
+          Ledger { ..was, sales: was.sales + [BookedSale(sale)], gross: was.gross + sale.amount }
+        } else {
+          was
+        }
+    }
+  }
 
   at = @find_ledger(sale.region)
 
@@ -95,6 +138,19 @@ pub fn Books.add_refund(edit self, refund: Refund) fails Problem {
 
 pub fn Books.add_presence(edit self, take presence: Presence) fails Problem {
   claim if fails { identical(self, old self) }
+  claim succeeds
+    == any ledger in old @ledgers { has_key(ledger.region, unicode.name_key(presence.region)) }
+
+  // The presence goes to its own region, and nothing else changes.
+  claim @ledgers.size == old @ledgers.size
+  claim every at, was in old @ledgers {
+    @ledgers[at]
+      == if has_key(was.region, unicode.name_key(presence.region)) {
+        Ledger { ..was, presences: was.presences + [presence] }
+      } else {
+        was
+      }
+  }
 
   at = @find_ledger(presence.region)
   @ledgers[at].presences.push(presence)
@@ -103,6 +159,15 @@ pub fn Books.add_presence(edit self, take presence: Presence) fails Problem {
 // Reports on each region at the end of `as_of`, in the order in which the regions were added.
 // Records with a later date are left out.
 pub fn Books.report(self, as_of: Date) -> List<Report> fails BeyondCalendar {
+  // So all that `standing` claims is true of each region's report, and of all that region's
+  // records.
+  claim if succeeds {
+    result.size == @ledgers.size and every at, ledger in @ledgers {
+      result[at].region == ledger.region.name
+        and result[at].standing == standing(ledger.region, ledger.sales, ledger.presences, as_of)
+    }
+  }
+
   @ledgers.map(ledger => Report {
     region: ledger.region.name,
     standing: standing(ledger.region, ledger.sales, ledger.presences, as_of),

@@ -72,6 +72,8 @@ pub type BookedSale {
 pub type RefundProblem = before_sale(Date) | more_than_remains(Amount)
 
 pub fn BookedSale.new(take sale: Sale) -> BookedSale {
+  claim result.sale == sale and result.repayments.is_empty()
+
   BookedSale { unrefunded: sale.amount, sale, repayments: [] }
 }
 
@@ -79,6 +81,7 @@ pub fn BookedSale.repay(edit self, repayment: Repayment) fails RefundProblem {
   claim succeeds
     == (day_of(repayment.date) >= day_of(@sale.date) and repayment.amount <= old @unrefunded)
   claim @repayments == if succeeds { old @repayments + [repayment] } else { old @repayments }
+  claim @sale == old @sale
 
   if day_of(repayment.date) < day_of(@sale.date) { fail :before_sale(@sale.date) }
   if repayment.amount > @unrefunded { fail :more_than_remains(@unrefunded) }

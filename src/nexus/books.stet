@@ -15,6 +15,11 @@ pub type Books {
   places_by_order: Map<Text, List<Place>> = Map(),
 }
   claim indexes_regions(@ledger_by_region, @ledgers)
+  claim indexes_sales(@place_by_sale, @ledgers)
+  claim indexes_orders(@places_by_order, @ledgers)
+  claim every ledger in @ledgers {
+    ledger.gross.units == ledger.sales.sum(booked => booked.sale.amount.units)
+  }
 
 // One region's records. Every total in its report is at most `gross`, so none can overflow.
 data Ledger {
@@ -72,6 +77,44 @@ spec fn indexes_regions(index: Map<Text, Size>, ledgers: [Ledger]) -> Bool {
     }
 }
 
+spec fn sale_at(ledgers: [Ledger], place: Place) -> Sale? {
+  ledger = try ledgers.get(place.ledger)
+  ledger.sales.get(place.sale)?.sale
+}
+
+spec fn key_of(sale: Sale) -> SaleKey {
+  SaleKey { order: sale.order, parcel: sale.parcel, goods: sale.goods }
+}
+
+spec fn indexes_sales(index: Map<SaleKey, Place>, ledgers: [Ledger]) -> Bool {
+  opaque
+  is_sound = every key: SaleKey {
+    if index.get(key) is some(place) {
+      sale_at(ledgers, place) is some(sale) and key_of(sale) == key
+    }
+  }
+
+  is_complete = every place: Place {
+    if sale_at(ledgers, place) is some(sale) { index.get(key_of(sale)) == place }
+  }
+
+  is_sound and is_complete
+}
+
+spec fn indexes_orders(index: Map<Text, List<Place>>, ledgers: [Ledger]) -> Bool {
+  opaque
+  every order: Text {
+    every place: Place {
+      times_listed(index, order, place)
+        == if sale_at(ledgers, place) is some(sale) and sale.order == order { 1 } else { 0 }
+    }
+  }
+}
+
+spec fn times_listed(index: Map<Text, List<Place>>, order: Str, place: Place) -> Int {
+  if index.get(order) is some(places) { places.count(each => each == place) } else { 0 }
+}
+
 pub fn Books.new() -> Books {
   claim result.ledgers.is_empty()
 
@@ -92,15 +135,28 @@ pub fn Books.add_region(edit self, take region: Region) fails Problem {
   @ledgers.push(Ledger { region })
 }
 
+spec fn has_room_for(ledgers: [Ledger], sale: Sale, region_key: Str) -> Bool {
+  any ledger in ledgers {
+    has_key(ledger.region, region_key) and ledger.gross.units + sale.amount.units <= Int.max_value()
+  }
+}
+
+spec fn is_new(ledgers: [Ledger], sale: Sale) -> Bool {
+  every place: Place {
+    if sale_at(ledgers, place) is some(other) { key_of(other) != key_of(sale) }
+  }
+}
+
 pub fn Books.add_sale(edit self, take sale: Sale) fails Problem {
   claim if fails { identical(self, old self) }
 
+  // A sale is only refused if its region is unknown, it's a repeat, or the total wouldn't fit.
+  claim succeeds
+    == (has_room_for(old @ledgers, sale, unicode.name_key(sale.region))
+      and is_new(old @ledgers, sale))
+
   // The sale goes to its own region, after those that are there, and nothing else changes.
   claim @ledgers.size == old @ledgers.size
-  claim if succeeds {
-    any ledger in old @ledgers { has_key(ledger.region, unicode.name_key(sale.region)) }
-  }
-
   claim if succeeds {
     every at, was in old @ledgers {
       @ledgers[at]
@@ -123,7 +179,13 @@ pub fn Books.add_sale(edit self, take sale: Sale) fails Problem {
   @place_by_sale[key] = place
   @places_by_order.get_or_insert(sale.order, []).push(place)
   @ledgers[at].gross = gross
+  spec added = sale
   @ledgers[at].sales.push(BookedSale(sale))
+  prove sale_at(old @ledgers, place) is none
+  prove every other: Place {
+    sale_at(@ledgers, other)
+      == if other == place { some(added) } else { sale_at(old @ledgers, other) }
+  }
 }
 
 pub fn Books.add_refund(edit self, refund: Refund) fails Problem {
@@ -134,6 +196,8 @@ pub fn Books.add_refund(edit self, refund: Refund) fails Problem {
   booked.repay(Repayment { date: refund.date, amount: refund.amount }) catch problem {
     fail :invalid_refund(refund.order, problem)
   }
+
+  prove every other: Place { sale_at(@ledgers, other) == sale_at(old @ledgers, other) }
 }
 
 pub fn Books.add_presence(edit self, take presence: Presence) fails Problem {

@@ -2,7 +2,7 @@
 // report. Each sale has to be added before its refunds, but the records needn't be in date order.
 import time { Date }
 import unicode
-import ./period { BeyondCalendar }
+import ./period { BeyondCalendar, day_of }
 import ./records { BookedSale, Goods, Presence, Refund, RefundProblem, Repayment, Sale }
 import ./region { Region }
 import ./report { Report, standing }
@@ -188,8 +188,47 @@ pub fn Books.add_sale(edit self, take sale: Sale) fails Problem {
   }
 }
 
+spec fn matches(ledgers: [Ledger], place: Place, refund: Refund) -> Bool {
+  sale_at(ledgers, place) is some(sale)
+    and sale.order == refund.order
+    and (if refund.parcel is some(parcel) { sale.parcel == parcel })
+    and (if refund.goods is some(goods) { sale.goods == goods })
+}
+
+spec fn is_only_match(ledgers: [Ledger], place: Place, refund: Refund) -> Bool {
+  matches(ledgers, place, refund) and every other: Place {
+    if matches(ledgers, other, refund) { other == place }
+  }
+}
+
+spec fn can_take(ledgers: [Ledger], place: Place, refund: Refund) -> Bool {
+  if not is_only_match(ledgers, place, refund) { return false }
+  booked = ledgers[place.ledger].sales[place.sale]
+  day_of(refund.date) >= day_of(booked.sale.date) and refund.amount <= booked.unrefunded
+}
+
 pub fn Books.add_refund(edit self, refund: Refund) fails Problem {
   claim if fails { identical(self, old self) }
+  claim succeeds == any place: Place { can_take(old @ledgers, place, refund) }
+
+  // The refund goes to the sale that it matches, and nothing else changes.
+  claim @ledgers.size == old @ledgers.size
+  claim every at, was in old @ledgers {
+    now = @ledgers[at]
+    now == Ledger { ..was, sales: now.sales } and now.sales.size == was.sales.size
+  }
+
+  claim if succeeds {
+    every at, ledger in old @ledgers {
+      every row, was in ledger.sales {
+        now = @ledgers[at].sales[row]
+        is_refunded = matches(old @ledgers, Place { ledger: at, sale: row }, refund)
+        paid = Repayment { date: refund.date, amount: refund.amount }
+        now.sale == was.sale
+          and now.repayments == if is_refunded { was.repayments + [paid] } else { was.repayments }
+      }
+    }
+  }
 
   place = @find_refunded(refund)
   edit booked = @ledgers[place.ledger].sales[place.sale]
@@ -245,15 +284,30 @@ fn Books.find_ledger(self, region: Str) -> Size fails Problem {
 
 // The sales of one order can differ in region, date and whether they count, so this never guesses.
 fn Books.find_refunded(self, refund: Refund) -> Place fails Problem {
+  claim if succeeds { is_only_match(@ledgers, result, refund) }
+  claim if fails {
+    every place: Place { not is_only_match(@ledgers, place, refund) }
+  }
+
   if refund.parcel is some(parcel) and refund.goods is some(goods) {
     key = SaleKey { order: refund.order, parcel, goods }
     return @place_by_sale.get(key) else fail :no_such_sale(refund.order)
   }
 
   places = @places_by_order.get(refund.order) else fail :no_such_sale(refund.order)
-  match places.filter(
-    place => could_be_for(refund, @ledgers[place.ledger].sales[place.sale].sale)
-  ) {
+  found =
+    places.filter(place => could_be_for(refund, @ledgers[place.ledger].sales[place.sale].sale))
+  prove every place: Place {
+    times_listed(@places_by_order, refund.order, place) == places.count(each => each == place)
+  }
+
+  prove every place: Place {
+    found.count(each => each == place) == if matches(@ledgers, place, refund) { 1 } else { 0 }
+  }
+
+  prove every place in found { matches(@ledgers, place, refund) }
+  prove if found.size > 1 { found[0] != found[1] }
+  match found {
     [] => fail :no_such_sale(refund.order)
     [place] => place
     else => fail :ambiguous_refund(refund.order)

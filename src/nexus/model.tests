@@ -2,12 +2,14 @@
 // up each period from the start. The model calls none of the library's rules.
 import time { Date }
 import ./books { Books }
+import ./deadline { Deadline }
 import ./period { Completed, Frequency, Period, Rolling, YearToDate }
+import ./progress { Progress }
 import ./records { Channel, Goods, Presence, PresenceKind, Refund, Sale }
 import ./region { MarketplaceSales, Refunds, Region }
-import ./report { Standing }
+import ./report { Registration, SaleTrigger, Standing, Trigger }
 import ./samples { on, sale }
-import ./threshold { Needs, Threshold, Totals }
+import ./threshold { Headroom, Money, Percent, Threshold, Totals }
 
 // Dates are near the ends of months, where periods begin and end, and take in a leap day.
 type MonthStep = Int where 0 <= it <= 15
@@ -18,24 +20,40 @@ data When { month: MonthStep, day: DayStep }
 type Order = a | b | c | d | e
 type Small = Int where 0 <= it <= 6
 type Length = Int where 1 <= it <= 13
+type Days = Int where 0 <= it <= 62
+type Product = books | food | seeds
 
-data Parcel { order: Order, when: When, channel: Channel, is_food: Bool, amount: Small }
+data Parcel { order: Order, when: When, channel: Channel, product: Product, amount: Small }
 data Return { parcel: Small, when: When, amount: Small }
 data Site { kind: PresenceKind, when: When }
 
 type Shape = year_to_date(time.Month) | rolling(Length) | completed(Length, Frequency, time.Month)
 
+type Grace =
+  | days_after(Days)
+  | days_after_month_end(Days)
+  | first_of_month(Length)
+  | first_of_month_after_days(Days)
+  | first_of_next_year
+
+data Limit { figure: Small, is_inclusive: Bool }
+type Limits = either | both | sales_only | transactions_only
+
 data World {
   shape: Shape,
-  sales_limit: Small,
-  transaction_limit: Small,
-  needs: Needs,
+  sales_limit: Limit,
+  transaction_limit: Limit,
+  limits: Limits,
+  approaching_percent: Percent,
+  grace: Grace,
   marketplace_sales: MarketplaceSales,
-  excludes_food: Bool,
+  exempt: (Product?, Product?),
   refunds: Refunds,
+  site_kinds: List<PresenceKind>,
+  site_grace: Grace,
   parcels: List<Parcel>,
   returns: List<Return>,
-  site: Site?,
+  sites: List<Site>,
   as_of: When,
 }
 
@@ -53,21 +71,58 @@ fn World.period(self) -> Period {
   }
 }
 
+fn Grace.deadline(self) -> Deadline {
+  match self {
+    :days_after(days) => :days_after(days)
+    :days_after_month_end(days) => :days_after_month_end(days)
+    :first_of_month(months) => :first_of_month(months)
+    :first_of_month_after_days(days) => :first_of_month_after_days(days)
+    :first_of_next_year => :first_of_next_year
+  }
+}
+
+// A region can't have a limit of "at least 0".
+fn Limit.count(self) -> Int {
+  if @is_inclusive { @figure + 1 } else { @figure }
+}
+
+fn Limit.money(self) -> Money { Money(2 * @count()) }
+
+fn World.threshold(self) -> Threshold {
+  (money, count) = (@sales_limit.money(), @transaction_limit.count())
+  Threshold {
+    sales: match @limits {
+      :transactions_only => none
+      _ if @sales_limit.is_inclusive => :at_least(money)
+      else => :more_than(money)
+    },
+    transactions: match @limits {
+      :sales_only => none
+      _ if @transaction_limit.is_inclusive => :at_least(count)
+      else => :more_than(count)
+    },
+    needs: if @limits == :both { :both } else { :either },
+    approaching_percent: @approaching_percent,
+  }
+}
+
 fn World.region(self) -> Region {
   Region {
     name: "North",
-    threshold: Threshold {
-      sales: :more_than(threshold.Money(2 * @sales_limit)),
-      transactions: :at_least(@transaction_limit + 1),
-      needs: @needs,
-    },
+    threshold: @threshold(),
     period: @period(),
-    deadline: :days_after(30),
+    deadline: @grace.deadline(),
     marketplace_sales: @marketplace_sales,
-    excluded_goods: if @excludes_food { [Goods("food")] } else { [] },
+    excluded_goods: [@exempt.0, @exempt.1].filter_map(product => Goods((try product).name)),
     refunds: @refunds,
-    presence: [:staff],
+    presence: @site_kinds,
+    presence_deadline: @site_grace.deadline(),
   }
+}
+
+// A site is named by its position.
+fn World.presence(self, at: Int) -> Presence {
+  Presence { region: "North", kind: @sites[at].kind, since: @sites[at].when.date(), label: "{at}" }
 }
 
 // A parcel is named by its position.
@@ -79,8 +134,8 @@ fn World.sale(self, at: Int) -> Sale {
     date: parcel.when.date(),
     region: "North",
     channel: parcel.channel,
-    goods: Goods(if parcel.is_food { "food" } else { "books" }),
-    amount: threshold.Money(parcel.amount),
+    goods: Goods(parcel.product.name),
+    amount: Money(parcel.amount),
   }
 }
 
@@ -99,7 +154,8 @@ fn World.valid_returns(self) -> List<Return> {
 }
 
 fn World.is_excluded(self, parcel: Parcel) -> Bool {
-  (parcel.is_food and @excludes_food)
+  @exempt.0 == parcel.product
+    or @exempt.1 == parcel.product
     or (parcel.channel == :marketplace and @marketplace_sales == :excluded)
 }
 
@@ -121,19 +177,11 @@ fn World.books(self, has_excluded: Bool = true) -> Books {
       order: @parcels[each.parcel].order.name,
       parcel: "{each.parcel}",
       date: each.when.date(),
-      amount: threshold.Money(each.amount),
+      amount: Money(each.amount),
     })
   }
 
-  if @site is some(site) {
-    books.add_presence(Presence {
-      region: "North",
-      kind: site.kind,
-      since: site.when.date(),
-      label: "site",
-    })
-  }
-
+  for at in 0..@sites.size { books.add_presence(@presence(at)) }
   books
 }
 
@@ -172,24 +220,89 @@ fn World.steps(self) -> List<Step> {
 fn add_up(steps: [Step], from: Date, to: Date) -> Totals {
   inside = steps.filter(step => step.sold_on >= from and step.date <= to)
   Totals {
-    sales: threshold.Money(inside.sum(step => step.amount)),
+    sales: Money(inside.sum(step => step.amount)),
     transactions: inside.count(step => step.is_new_order),
   }
 }
 
-fn World.is_enough(self, sales: threshold.Money, transactions: Int, percent: Int = 100) -> Bool {
-  limit = threshold.Money(2 * @sales_limit)
-  by_sales = if percent == 100 {
-    sales > limit
-  } else {
-    sales > 0 and sales * 100 >= limit * percent
+fn World.combine(self, by_sales: Bool, by_count: Bool) -> Bool {
+  match @limits {
+    :either => by_sales or by_count
+    :both => by_sales and by_count
+    :sales_only => by_sales
+    :transactions_only => by_count
   }
+}
 
-  by_count = transactions * 100 >= (@transaction_limit + 1) * percent
-  if @needs == :both { by_sales and by_count } else { by_sales or by_count }
+fn Limit.is_met_by_sales(self, sales: Money) -> Bool {
+  sales > @money() or (@is_inclusive and sales == @money())
+}
+
+fn Limit.is_met_by_count(self, count: Int) -> Bool {
+  count > @count() or (@is_inclusive and count == @count())
+}
+
+fn World.is_enough(self, totals: Totals) -> Bool {
+  @combine(
+    @sales_limit.is_met_by_sales(totals.sales),
+    @transaction_limit.is_met_by_count(totals.transactions),
+  )
+}
+
+fn World.is_close(self, totals: Totals) -> Bool {
+  Totals { sales, transactions } = totals
+  @combine(
+    sales > 0 and sales * 100 >= @sales_limit.money() * @approaching_percent,
+    transactions > 0 and transactions * 100 >= @transaction_limit.count() * @approaching_percent,
+  )
+}
+
+// Adds a cent or an order at a time, and stops when the next would meet the limit.
+fn World.headroom(self, totals: Totals) -> Headroom {
+  var money: Money = -0.01, count = -1
+  while not @sales_limit.is_met_by_sales(totals.sales + money + 0.01) { money += 0.01 }
+  while not @transaction_limit.is_met_by_count(totals.transactions + count + 1) { count += 1 }
+  Headroom {
+    sales: match @limits {
+      :transactions_only => :no_limit
+      else => if money < 0 { :reached } else { :left(money) }
+    },
+    transactions: match @limits {
+      :sales_only => :no_limit
+      else => if count < 0 { :reached } else { :left(count) }
+    },
+  }
 }
 
 fn next_day(date: Date) -> Date { date.plus_days(1) else panic("this year is in the calendar") }
+
+fn days_later(date: Date, days: Int) -> Date {
+  var later = date
+  for _ in 0..days { later = next_day(later) }
+  later
+}
+
+fn first_date_from(date: Date, is_wanted: fn(Date) -> Bool) -> Date {
+  var found = date
+  while not is_wanted(found) { found = next_day(found) }
+  found
+}
+
+fn Grace.end(self, start: Date) -> Date {
+  match self {
+    :days_after(days) => days_later(start, days)
+    :days_after_month_end(days) =>
+      days_later(first_date_from(start, date => next_day(date).day == 1), days)
+    :first_of_month(months) => {
+      var end = start
+      for _ in 0..months { end = first_date_from(next_day(end), date => date.day == 1) }
+      end
+    }
+    :first_of_month_after_days(days) =>
+      first_date_from(days_later(start, days), date => date.day == 1)
+    :first_of_next_year => first_date_from(start, date => date.year > start.year)
+  }
+}
 
 fn months_before(date: Date, months: Int) -> Date {
   date.plus_months(-months) else panic("this year is in the calendar")
@@ -216,65 +329,105 @@ fn World.period_start(self, date: Date) -> Date {
   }
 }
 
-fn World.expected(self) -> Text {
-  steps = @steps()
-  as_of = @as_of.date()
-  for date in on("2023-11-01").through(as_of) {
-    if @site is some(site) and site.kind == :staff and site.when.date() == date {
-      return "staff on {date}, due {date}"
-    }
-
-    if @period() is :completed(completed) and not ends_a_period(completed, date) { continue }
-    from = @period_start(date)
-    for at, step in steps {
-      if step.date > date { break }
-      so_far = add_up(steps[..at + 1], from, date)
-      seen = if @shape is :completed(..) { add_up(steps, from, date) } else { so_far }
-      if @is_enough(so_far.sales, so_far.transactions)
-          and @is_enough(seen.sales, seen.transactions) {
-        due = date.plus_days(30) else panic("this year is in the calendar")
-        hastened = @site is some(site) and site.kind == :staff and site.when.date() <= as_of
-        deadline = if hastened and @site is some(site) { min(due, site.when.date()) } else { due }
-        return "parcel {step.parcel}, {seen} from {from} to {date}, due {deadline}"
+// Returns the trigger if the region tests the sales on this date, and they satisfy it.
+fn World.sale_trigger(self, steps: [Step], date: Date) -> SaleTrigger? {
+  if @period() is :completed(completed) and not ends_a_period(completed, date) { return none }
+  from = @period_start(date)
+  for at, step in steps {
+    if step.date > date { break }
+    so_far = add_up(steps[..at + 1], from, date)
+    seen = if @shape is :completed(..) { add_up(steps, from, date) } else { so_far }
+    if @is_enough(so_far) and @is_enough(seen) {
+      return SaleTrigger {
+        sale: @sale(step.parcel),
+        measured_from: from,
+        met_on: date,
+        totals: seen,
       }
     }
   }
 
-  from = @period_start(as_of)
-  totals = add_up(steps, from, as_of)
-  word = if @is_enough(totals.sales, totals.transactions, 80) { "approaching" } else { "below" }
-  "{word}, {totals} from {from}"
+  none
 }
 
-fn describe(standing: Standing) -> Text {
-  match standing {
-    :required(registration) => match registration.trigger {
-      :presence(presence) => "{presence.kind} on {presence.since}, due {registration.deadline}"
-      :sale(by) => "parcel {by.sale.parcel}, {by.totals} from {by.measured_from} to {by.met_on}, "
-        + "due {registration.deadline}"
+data Duty { trigger: Trigger, due: Date }
+
+// Lists a duty for each site that the region counts, and for the first test that the sales satisfy.
+fn World.duties(self, steps: [Step]) -> List<Duty> {
+  var duties = List<Duty>()
+  presences = List.filled_by(@sites.size, at => @presence(at))
+  for date in on("2023-11-01").through(@as_of.date()) {
+    for presence in presences {
+      if presence.since == date and @site_kinds.has(presence.kind) {
+        duties.push(Duty { trigger: :presence(presence), due: @site_grace.end(date) })
+      }
     }
-    :approaching(progress) => "approaching, {progress.totals} from {progress.measured_from}"
-    :below(progress) => "below, {progress.totals} from {progress.measured_from}"
+
+    if duties.any(duty => duty.trigger is :sale(_)) { continue }
+    if @sale_trigger(steps, date) is some(by) {
+      duties.push(Duty { trigger: :sale(by), due: @grace.end(date) })
+    }
+  }
+
+  duties
+}
+
+fn World.expected(self) -> Standing {
+  steps = @steps()
+  duties = @duties(steps)
+  if duties.find_min_by(duty => duty.due) is some(soonest) {
+    return :required(Registration {
+      trigger: duties[0].trigger,
+      deadline: duties[soonest].due,
+      hastened_by: if soonest > 0 { duties[soonest].trigger } else { none },
+    })
+  }
+
+  as_of = @as_of.date()
+  from = @period_start(as_of)
+  totals = add_up(steps, from, as_of)
+  (tested_on, before_next_sale) = match @period() {
+    :completed(completed) => (first_date_from(as_of, date => ends_a_period(completed, date)), steps)
+    else => (as_of, steps.filter(step => step.amount >= 0 or step.date < as_of))
+  }
+
+  progress = Progress {
+    measured_from: from,
+    totals,
+    headroom: @headroom(add_up(before_next_sale, from, as_of)),
+    pending_test: if @is_enough(totals) { tested_on } else { none },
+  }
+
+  if @is_close(totals) { :approaching(progress) } else { :below(progress) }
+}
+
+// ## The tests
+
+// A site usually triggers a duty, which would hide what the sales do.
+fn World.with_and_without_sites(self) -> List<World> { [self, World { ..self, sites: [] }] }
+
+test "the library agrees with the model" (drawn: World) {
+  for world in drawn.with_and_without_sites() { expect world.standing() == world.expected() }
+}
+
+test "the report is the same without the sales that the region excludes" (drawn: World) {
+  for world in drawn.with_and_without_sites() {
+    expect world.standing() == world.standing(has_excluded: false)
   }
 }
 
-test "the library agrees with the model" (world: World) {
-  expect describe(world.standing()) == world.expected()
+test "later records never change a trigger that has been reported" (drawn: World, later: When) {
+  if later.date() < drawn.as_of.date() { return }
+  for world in drawn.with_and_without_sites() {
+    :required(then) = world.standing() else continue
+    expect World { ..world, as_of: later }.standing() is :required(now)
+      and now.trigger == then.trigger
+      and now.deadline <= then.deadline
+  }
 }
 
-test "the report is the same without the sales that the region excludes" (world: World) {
-  expect world.standing() == world.standing(has_excluded: false)
-}
-
-test "later records never change a trigger that has been reported" (world: World, later: When) {
-  if later.date() < world.as_of.date() { return }
-  :required(then) = world.standing() else return
-  expect World { ..world, as_of: later }.standing() is :required(now)
-    and now.trigger == then.trigger
-    and now.deadline <= then.deadline
-}
-
-test "selling the headroom on the report's date doesn't meet the threshold" (world: World) {
+test "selling the headroom on the report's date doesn't meet the threshold" (drawn: World) {
+  world = World { ..drawn, sites: [] }
   :approaching(progress) | :below(progress) = world.standing() else return
   :left(room) = progress.headroom.sales else return
   if progress.pending_test is not none or progress.headroom.transactions == :left(0) { return }

@@ -12,34 +12,41 @@ import ./samples { on, sale }
 import ./threshold { Headroom, Money, Percent, Threshold, Totals }
 
 // Dates are near the ends of months, where periods begin and end, and take in a leap day.
-type MonthStep = Int where 0 <= it <= 15
-type DayStep = Int where -3 <= it <= 1
-data When { month: MonthStep, day: DayStep }
+pub type MonthStep = Int where 0 <= it <= 15
+pub type DayStep = Int where -3 <= it <= 1
+pub data When { month: MonthStep, day: DayStep }
 
 // There are few orders and small amounts, so that orders are split and limits are hit exactly.
-type Order = a | b | c | d | e
-type Small = Int where 0 <= it <= 6
-type Length = Int where 1 <= it <= 13
-type Days = Int where 0 <= it <= 62
-type Product = books | food | seeds
+pub type Order = a | b | c | d | e
+pub type Small = Int where 0 <= it <= 6
+pub type Length = Int where 1 <= it <= 13
+pub type Days = Int where 0 <= it <= 62
+pub type Product = books | food | seeds
 
-data Parcel { order: Order, when: When, channel: Channel, product: Product, amount: Small }
-data Return { parcel: Small, when: When, amount: Small }
-data Site { kind: PresenceKind, when: When }
+pub data Parcel { order: Order, when: When, channel: Channel, product: Product, amount: Small }
+pub data Return { parcel: Small, when: When, amount: Small }
+pub data Site { kind: PresenceKind, when: When }
 
-type Shape = year_to_date(time.Month) | rolling(Length) | completed(Length, Frequency, time.Month)
+pub type Shape =
+  | year_to_date(time.Month)
+  | rolling(Length)
+  | completed(Length, Frequency, time.Month)
 
-type Grace =
+pub type Grace =
   | days_after(Days)
   | days_after_month_end(Days)
   | first_of_month(Length)
   | first_of_month_after_days(Days)
   | first_of_next_year
 
-data Limit { figure: Small, is_inclusive: Bool }
-type Limits = either | both | sales_only | transactions_only
+pub data Limit { figure: Small, is_inclusive: Bool }
+pub type Limits = either | both | sales_only | transactions_only
 
-data World {
+pub type Land = north | south | east
+
+// One region, and the shop's records for it.
+pub data World {
+  land: Land,
   shape: Shape,
   sales_limit: Limit,
   transaction_limit: Limit,
@@ -57,7 +64,7 @@ data World {
   as_of: When,
 }
 
-fn When.date(self) -> Date {
+pub fn When.date(self) -> Date {
   on("2023-12-01").plus_months(@month)?.plus_days(@day)
     else panic("these years are in the calendar")
 }
@@ -106,9 +113,9 @@ fn World.threshold(self) -> Threshold {
   }
 }
 
-fn World.region(self) -> Region {
+pub fn World.region(self) -> Region {
   Region {
-    name: "North",
+    name: @land.name,
     threshold: @threshold(),
     period: @period(),
     deadline: @grace.deadline(),
@@ -121,26 +128,41 @@ fn World.region(self) -> Region {
 }
 
 // A site is named by its position.
-fn World.presence(self, at: Int) -> Presence {
-  Presence { region: "North", kind: @sites[at].kind, since: @sites[at].when.date(), label: "{at}" }
+pub fn World.presence(self, at: Int) -> Presence {
+  Presence {
+    region: @land.name,
+    kind: @sites[at].kind,
+    since: @sites[at].when.date(),
+    label: "{at}",
+  }
 }
 
-// A parcel is named by its position.
-fn World.sale(self, at: Int) -> Sale {
+// A parcel is named by its region and its position.
+pub fn World.sale(self, at: Int) -> Sale {
   parcel = @parcels[at]
   Sale {
     order: parcel.order.name,
-    parcel: "{at}",
+    parcel: "{@land}{at}",
     date: parcel.when.date(),
-    region: "North",
+    region: @land.name,
     channel: parcel.channel,
     goods: Goods(parcel.product.name),
     amount: Money(parcel.amount),
   }
 }
 
+pub fn World.refund(self, back: Return) -> Refund {
+  sold = @sale(back.parcel)
+  Refund {
+    order: sold.order,
+    parcel: sold.parcel,
+    date: back.when.date(),
+    amount: Money(back.amount),
+  }
+}
+
 // The refunds that the books should accept: those of a parcel that's been sold, for what's left.
-fn World.valid_returns(self) -> List<Return> {
+pub fn World.valid_returns(self) -> List<Return> {
   var valid = List<Return>()
   for each in @returns {
     parcel = @parcels.get(each.parcel) else continue
@@ -159,12 +181,12 @@ fn World.is_excluded(self, parcel: Parcel) -> Bool {
     or (parcel.channel == :marketplace and @marketplace_sales == :excluded)
 }
 
-fn World.standing(self, has_excluded: Bool = true) -> Standing {
+pub fn World.standing(self, has_excluded: Bool = true) -> Standing {
   @books(has_excluded).report(@as_of.date())[0].standing
 }
 
 // Leaves out the excluded sales and their refunds unless `has_excluded`.
-fn World.books(self, has_excluded: Bool = true) -> Books {
+pub fn World.books(self, has_excluded: Bool = true) -> Books {
   var books = Books()
   books.add_region(@region())
   for at, parcel in @parcels {
@@ -173,12 +195,7 @@ fn World.books(self, has_excluded: Bool = true) -> Books {
 
   for each in @valid_returns() {
     if not has_excluded and @is_excluded(@parcels[each.parcel]) { continue }
-    books.add_refund(Refund {
-      order: @parcels[each.parcel].order.name,
-      parcel: "{each.parcel}",
-      date: each.when.date(),
-      amount: Money(each.amount),
-    })
+    books.add_refund(@refund(each))
   }
 
   for at in 0..@sites.size { books.add_presence(@presence(at)) }
@@ -372,7 +389,7 @@ fn World.duties(self, steps: [Step]) -> List<Duty> {
   duties
 }
 
-fn World.expected(self) -> Standing {
+pub fn World.expected(self) -> Standing {
   steps = @steps()
   duties = @duties(steps)
   if duties.find_min_by(duty => duty.due) is some(soonest) {
@@ -433,7 +450,7 @@ test "selling the headroom on the report's date doesn't meet the threshold" (dra
   if progress.pending_test is not none or progress.headroom.transactions == :left(0) { return }
 
   var books = world.books()
-  books.add_sale(sale("new", "{world.as_of.date()}", room))
+  books.add_sale(Sale { ..sale("new", "{world.as_of.date()}", room), region: world.land.name })
   expect books.report(world.as_of.date())[0].standing is :approaching(after) | :below(after)
     and after.pending_test is none
 }

@@ -1,0 +1,170 @@
+// Tries busy shops. The records that Stet generates for model.tests seldom share a day or refund a
+// sale, so these are drawn to, and are reported on the very dates of their records.
+import json
+import random { Rng }
+import ./books { Books }
+import ./formats
+import ./model {
+  Grace, Land, Limit, Limits, Order, Parcel, Product, Return, Shape, Site, When, World,
+}
+import ./period { Frequency }
+import ./records { Channel, PresenceKind, Sale }
+import ./region { MarketplaceSales }
+import ./samples { sale }
+
+fn one_of<T: Copy>(edit rng: Rng, choices: [T]) -> T { choices[rng.below(choices.size)] }
+
+fn draw_when(edit rng: Rng) -> When { When { month: rng.between(0, 15), day: rng.between(-3, 1) } }
+
+fn draw_limit(edit rng: Rng) -> Limit {
+  Limit { figure: rng.between(0, 6), is_inclusive: rng.chance(0.5) }
+}
+
+fn draw_shape(edit rng: Rng) -> Shape {
+  (months, first_month) = (rng.between(1, 13), rng.between(1, 12))
+  match rng.below(3) {
+    0 => :year_to_date(first_month)
+    1 => :rolling(months)
+    else => :completed(months, one_of(edit rng, Frequency.all), first_month)
+  }
+}
+
+fn draw_grace(edit rng: Rng) -> Grace {
+  days = rng.between(0, 62)
+  match rng.below(5) {
+    0 => :days_after(days)
+    1 => :days_after_month_end(days)
+    2 => :first_of_month(rng.between(1, 13))
+    3 => :first_of_month_after_days(days)
+    else => :first_of_next_year
+  }
+}
+
+fn draw_world(edit rng: Rng, land: Land) -> World {
+  days = List.filled_by(5, _ => draw_when(edit rng))
+  parcels = List.filled_by(7, _ => Parcel {
+    order: one_of(edit rng, Order.all),
+    when: one_of(edit rng, days),
+    channel: one_of(edit rng, Channel.all),
+    product: one_of(edit rng, Product.all),
+    amount: rng.between(0, 6),
+  })
+
+  returns = List.filled_by(8, _ => Return {
+    parcel: rng.below(parcels.size),
+    when: one_of(edit rng, days),
+    amount: rng.between(1, 3),
+  })
+
+  sites = List.filled_by(rng.below(4), _ => Site {
+    kind: one_of(edit rng, PresenceKind.all),
+    when: one_of(edit rng, days),
+  })
+
+  exempt = rng.sample(Product.all, rng.below(3))
+  World {
+    land,
+    shape: draw_shape(edit rng),
+    sales_limit: draw_limit(edit rng),
+    transaction_limit: draw_limit(edit rng),
+    limits: one_of(edit rng, Limits.all),
+    approaching_percent: rng.between(1, 100),
+    grace: draw_grace(edit rng),
+    marketplace_sales: one_of(edit rng, MarketplaceSales.all),
+    exempt: (exempt.get(0), exempt.get(1)),
+    refunds: if rng.chance(0.8) { :deducted } else { :ignored },
+    site_kinds: rng.sample(PresenceKind.all, rng.below(4)),
+    site_grace: draw_grace(edit rng),
+    parcels,
+    returns,
+    sites,
+    as_of: draw_when(edit rng),
+  }
+}
+
+fn report_days(world: World) -> List<When> {
+  var days = Set.of(world.parcels.map(each => each.when) + world.returns.map(each => each.when))
+  days.add(world.as_of)
+  days.keys()
+}
+
+// Fills the books from the bookkeeper's files, in which the regions' rows are mixed together.
+fn books_from_files(worlds: [World]) -> Books {
+  var orders = "order,parcel,date,region,channel,goods,amount\n"
+  var refunds = "order,parcel,date,amount\n", presences = "region,kind,since,label\n"
+  for at in 0..worlds[0].parcels.size {
+    for world in worlds {
+      Sale { order, parcel, date, region: to, channel, goods, amount } = world.sale(at)
+      orders.add("{order},{parcel},{date},{to},{channel},{goods},{amount}\n")
+    }
+  }
+
+  for world in worlds {
+    for back in world.valid_returns() {
+      sold = world.sale(back.parcel)
+      refunds.add("{sold.order},{sold.parcel},{back.when.date()},{back.amount}\n")
+    }
+
+    for at in 0..world.sites.size {
+      site = world.presence(at)
+      presences.add("{site.region},{site.kind},{site.since},{site.label}\n")
+    }
+  }
+
+  var shop = Books()
+  formats.add_regions(edit shop, json.encode(worlds.map(world => world.region())))
+  formats.add_orders(edit shop, orders)
+  formats.add_refunds(edit shop, refunds)
+  formats.add_presences(edit shop, presences)
+  shop
+}
+
+test "each of a shop's regions gets the model's report, though they share orders" (seed: u64) {
+  var rng = random.new(seed)
+  worlds = Land.all.map(land => draw_world(edit rng, land))
+  shop = books_from_files(worlds)
+  for at, world in worlds {
+    for as_of in report_days(world) {
+      reports = shop.report(as_of.date())
+      expect reports.map(each => each.region) == ["north", "south", "east"]
+      expect reports[at].standing == World { ..world, as_of }.expected()
+    }
+  }
+}
+
+test "all the headroom can be used at once, even on the day of a refund" (seed: u64) {
+  var rng = random.new(seed)
+  world = World { ..draw_world(edit rng, :north), sites: [], exempt: (none, none) }
+  for as_of in report_days(world) {
+    var shop = world.books()
+    :approaching(before) | :below(before) = shop.report(as_of.date())[0].standing else continue
+    if before.pending_test is not none { continue }
+
+    // Where there's no limit, or it's been reached, this sells more than any limit here.
+    orders = if before.headroom.transactions is :left(room) { room } else { 10 }
+    amount = if before.headroom.sales is :left(room) { room } else { 100 }
+    for order in 0..orders {
+      shop.add_sale(sale("new {order}", "{as_of.date()}", if order == 0 { amount } else { 0 }))
+    }
+
+    expect shop.report(as_of.date())[0].standing is :approaching(after) | :below(after)
+      and after.pending_test is none
+      and after.totals.transactions == before.totals.transactions + orders
+  }
+}
+
+test "refunding every sale doesn't undo a duty that has begun" (seed: u64) {
+  var rng = random.new(seed)
+  last = When { month: 15, day: 1 }
+  world = World { ..draw_world(edit rng, :north), sites: [], returns: [], as_of: last }
+  :required(registration) = world.standing() else return
+  if registration.trigger.date() == last.date() { return }
+
+  returns = List.filled_by(world.parcels.size, parcel => Return {
+    parcel,
+    when: last,
+    amount: world.parcels[parcel].amount,
+  })
+
+  expect World { ..world, returns }.standing() == :required(registration)
+}

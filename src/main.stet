@@ -38,6 +38,15 @@ fn load(file: cli.File, add: fn(Str) fails InvalidInput) {
 }
 
 fn read_books(options: Options) -> Books {
+  // A record that the books refuse stops the report.
+  claim if succeeds {
+    Books.add_region never failed and Books.add_sale never failed
+  }
+
+  claim if succeeds {
+    Books.add_refund never failed and Books.add_presence never failed
+  }
+
   var books = Books()
   load(options.regions, text => formats.add_regions(edit books, text))
   load(options.orders, text => formats.add_orders(edit books, text))

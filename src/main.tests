@@ -80,6 +80,51 @@ test "a record that can't be placed stops the report" with scenarios {
   })
 }
 
+test "a bad last row in any file of records stops the report" with scenarios {
+  (file, text, message) = each(
+    (
+      "orders",
+      orders + "1001,1,2026-02-03,Northland,direct,Furniture,1",
+      "parcel 1 of order 1001 already has a sale of furniture, on line 11",
+    ),
+    (
+      "orders",
+      orders + "9,1,2026-02-03,Northland,direct,food,92233720368547758",
+      "the sales to Northland are too large to add up, on line 11",
+    ),
+    (
+      "refunds",
+      refunds + "1002,1,,2026-04-01,1",
+      "several sales of order 1002 match this refund, so give its parcel and goods, on line 4",
+    ),
+    (
+      "refunds",
+      refunds + "1001,,,2026-02-02,1",
+      "this refund of order 1001 is before its sale on 2026-02-03, on line 4",
+    ),
+    (
+      "presence",
+      presence + "Nowhere,staff,2099-01-01,Bo",
+      "there's no test for the region Nowhere, on line 4",
+    ),
+  )
+  with_example(() => {
+    write_file(file, text)
+    expect run_command(everything)
+      == CommandResult { exit_code: 1, stderr: "nexus: {file}: {message}\n" }
+  })
+}
+
+test "a second test for one region stops the report" with scenarios {
+  with_example(() => {
+    write_file("regions", regions.replace("Westland", "EASTLAND"))
+    expect run_command(everything) == CommandResult {
+      exit_code: 1,
+      stderr: "nexus: regions: there are two tests for the region EASTLAND\n",
+    }
+  })
+}
+
 test "a deadline that's beyond the calendar stops the report" with scenarios {
   with_example(() => {
     write_file("orders", header + "1,1,9999-12-30,Eastland,direct,books,50000\n")

@@ -12,7 +12,7 @@ expect_exit() {
   shift
   code=0
   "$@" 2> err || code=$?
-  [ "$code" = "$expected" ] || { echo "$*: exited with $code, not $expected: $(cat err)"; exit 1; }
+  [ "$code" = "$expected" ] || { echo "$*: exited with $code, not $expected: $(cat err)" >&2; exit 1; }
 }
 
 nexus --refunds "$example/refunds.csv" --presence "$example/presence.csv" --as-of 2026-09-30 > out
@@ -27,3 +27,6 @@ expect_exit 1 nexus --refunds refunds.csv
 grep -qF "more than the 61000.00 that's left of its sale, on line 2" err
 
 expect_exit 2 nexus --refunds missing.csv
+
+# Not every system has a device that's always full.
+if [ -w /dev/full ]; then expect_exit 3 nexus > /dev/full; fi

@@ -64,6 +64,17 @@ test row_complaint {
   ",1,2026-03-01,North,direct,books,1"      => "order: can't be blank, on line 2"
 }
 
+test "a row that's only partly blank is refused, and not skipped" {
+  expect row_complaint(",,,,,,5") == "order: can't be blank, on line 2"
+}
+
+test "the rows after an empty one are still read" {
+  gap = each("\n", ",,,,,,\n", " , ,,,,,\r\n")
+  orders = header + gap + "A,1,2026-03-01,North,direct,books,5"
+  expect load(north, orders).report(on("2026-06-30"))[0].standing is :below(progress)
+    and progress.totals.sales == 5
+}
+
 test "a file with no header is refused, even if it has no other rows" {
   expect complaint(north, "") == "the first row has no column named order"
   expect complaint(north, "A,1,2026-03-01,North,direct,books,5")
@@ -78,6 +89,9 @@ test region_complaint {
   `"transactions": {"at_least": 10}`, `"needs": "both"` => `"[0].threshold": needs both limits, so give both`
   `"rolling", "months": 12`, `"completed", "months": 2, "tested": "quarterly"` => `"[0].period": must measure at least the months between two tests`
   `{"days_after": 30}`, `"first_of_next_year"`          => "accepted"
+  `"rolling", "months": 12`, `"year_to_date", "first_mont": 3` => `"[0].period": line 4: first_mont isn't allowed here. Did you mean first_month?`
+  `"sales"`, `"sale"`                                   => `"[0].threshold": line 3: sale isn't allowed here. Did you mean sales?`
+  `["staff"]`, `["staff"], "presence": []`              => `"[0].presence": appears twice`
   `"rolling", "months": 12`, `"year_to_date"`           => "accepted"
 }
 

@@ -55,6 +55,19 @@ test "a threshold that's met before its test gets a warning" with scenarios {
   })
 }
 
+test "a completed period's trigger has its sale's date, and its count the test's" with scenarios {
+  with_example(() => {
+    write_file("orders", header + "1,1,2026-05-01,Westland,direct,books,100000.01\n")
+    expect run_command("{sales_only} --as-of 2026-12-31").stdout.ends_with("""
+      Westland: required
+        Trigger:  order 1, parcel 1, on 2026-05-01
+        Counted:  100,000.01 in 1 transaction, from 2026-01-01 to 2026-12-31
+        Deadline: 2027-01-01
+
+      """)
+  })
+}
+
 test "a deadline that a later event brought forward names that event" with scenarios {
   with_example(() => {
     write_file("presence", "region,kind,since,label\nNorthland,stock,2026-06-20,Depot\n")

@@ -26,6 +26,13 @@ test "an order that's sent to two regions is one transaction in each" {
     == [Totals { sales: 120, transactions: 1 }, Totals { sales: 3, transactions: 1 }]
 }
 
+test "orders and parcels whose names differ only in case are different" {
+  var books = split_order()
+  books.add_sale(sale("a", "2026-03-01", 1, parcel: "x"))
+  books.add_sale(sale("a", "2026-03-01", 1, parcel: "X"))
+  expect totals(books)[0] == Totals { sales: 122, transactions: 2 }
+}
+
 test "a refund only has to say enough to pick out one sale" {
   var books = split_order()
   books.add_sale(sale("B", "2026-03-03", 50))

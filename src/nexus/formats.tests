@@ -51,6 +51,12 @@ test "a spreadsheet's export may have its own capitals, spaces, columns and empt
     and progress.totals.sales == 12.5
 }
 
+test "spaces around an order's name don't make it a second transaction" {
+  orders = header + "A,1,2026-03-01,North,direct,books,1\n A ,2,2026-03-01,North,direct,books,1\n"
+  expect load(north, orders).report(on("2026-06-30"))[0].standing is :below(progress)
+    and progress.totals.transactions == 1
+}
+
 fn row_complaint(row: Str) -> Text { complaint(north, header + row) }
 
 test row_complaint {

@@ -235,8 +235,6 @@ pub fn Books.add_refund(edit self, refund: Refund) fails Problem {
   booked.repay(Repayment { date: refund.date, amount: refund.amount }) catch problem {
     fail :invalid_refund(refund.order, problem)
   }
-
-  prove every other: Place { sale_at(@ledgers, other) == sale_at(old @ledgers, other) }
 }
 
 pub fn Books.add_presence(edit self, take presence: Presence) fails Problem {

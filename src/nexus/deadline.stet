@@ -37,8 +37,6 @@ pub proof fn deadlines_keep_order(deadline: Deadline, a: Date, due_a: Date, b: D
   about is_due_on(deadline, a, due_a), is_due_on(deadline, b, due_b)
   claim day_of(due_a) <= day_of(due_b)
 
-  days_are_in_date_order(b, a)
-  days_are_in_date_order(due_b, due_a)
   days_are_in_date_order(b.with_day(31), a.with_day(31))
 }
 
@@ -54,8 +52,6 @@ pub fn Deadline.date(self, arose_on: Date) -> Date {
     every b: Date {
       (day_of(a) < day_of(b)) == (time.epoch_day(a) < time.epoch_day(b))
     }
-  } by {
-    days_are_in_date_order(a, b)
   }
 
   @date_in_calendar(arose_on) else fail BeyondCalendar {}

@@ -45,8 +45,6 @@ pub fn day_of(date: Date) -> Day { month_of(date) * days_per_month + date.day - 
 pub proof fn days_are_in_date_order(a: Date, b: Date) {
   claim (day_of(a) < day_of(b)) == (time.epoch_day(a) < time.epoch_day(b))
   claim (day_of(a) == day_of(b)) == (a == b)
-
-  time.epoch_day_is_monotonic(a, b)
 }
 
 // The first day of the period that's being measured on `date`. Claims say this, `test_day` and

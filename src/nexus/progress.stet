@@ -149,9 +149,10 @@ proof fn stays_under(
 
   if count > 0 and period is not :completed(_) {
     then = start_day(period, events[count - 1].date)
+
+    // The period began no later at that test than it does now.
     periods_move_forward(period, events[count - 1].date, as_of)
     prove cents_refunded_on(events, now, as_of) <= cents_refunded_on(events, then, as_of)
-    prove cents_since(events[..count], now) <= cents_since(events[..count], then)
     prove transactions_since(events[..count], now) <= transactions_since(events[..count], then)
   }
 }

@@ -112,23 +112,26 @@ test "a large order triggers a duty" {
 ```
 
 ## What's proved, and what's tested
-Proved, for every call that returns:
-- An order is exactly one transaction in a region if any of its sales count there, and otherwise
-  none.
-- A sale that a region excludes adds no money and no transaction, and is never the trigger.
-- The totals after each event are exactly those of the period being measured. The search finds the
-  first test that they satisfy, and the earliest sale that took that period to the threshold.
-- A region is required exactly when a test was satisfied or a presence that it lists has begun, and
-  the trigger is never later than such a presence.
-- Adding the headroom to the totals that it was worked out from never meets a threshold that they
-  didn't already meet.
-- A sale's refunds never come before it, or add up to more than it.
-- A record that's refused leaves the books as they were.
+The proofs are about calls that return. They run from the records that are added to `Books` to the
+report that it gives, and the numbers are those of the rules in NOTES.md.
 
-Only tested, with examples: deciding which sales and presences a region counts, where periods begin
-and when they're tested, the order of events within a day, which totals the headroom is worked out
-from, where approaching begins, deadlines, matching records to regions and refunds to sales,
-putting the search's answer in the report, and reading and printing. Statuses, triggers and totals
-are also compared with a slow day-by-day model, on generated shops.
+| Rule | Proved | Only tested |
+|-|-|-|
+| 1. Parcels | An order is exactly one transaction in a region if any of its sales count there, and otherwise none. That transaction is the first of those sales. | |
+| 2. Trigger | A region is required exactly when its sales satisfied a test, or a presence that it lists has begun. The trigger is one of those, and none is on an earlier date. A sale that's named is the first that took that test's period to the threshold. | That a day's sales keep the order of their rows, and that a presence comes before them |
+| 3. Exclusions | A marketplace sale that the region excludes, or a sale of any of its excluded goods, adds no money and no transaction, and is never the trigger. | That goods are the same in any case, and that the whole report is the same without those sales |
+| 4. Refunds | A sale's refunds never come before it, or add up to more than it. | That a refund doesn't undo a duty, and that each of a sale's refunds is taken off on its own date |
+| 5. Headroom | Unless the report warns that the threshold is already met, adding the headroom to the totals that a further sale on the report's date would be tested with doesn't meet it. Where one limit is enough, anything more does. | Adding such sales to the books, and asking for the report again |
+| 6. Deadline | It's the very day that the region's rule gives for an event that the report names. It's never before the trigger, or after the deadline for any presence or satisfied test. | Which event is named when two deadlines tie |
+| 7. Records | A sale or a presence goes to the region that it names, and a refund to the one sale that it matches. A region is reported from all its records and no others. `Books` accepts every valid record, and one that it refuses changes nothing and stops the command's reading of the books. | That every file and row reaches `Books`, that a region's name is the same in any case, and the exit codes |
+
+It's also proved that periods begin and are tested on the days that are described above and in
+NOTES.md, that the totals shown are those of the period shown, that a day's refunds come after its
+sales, and that approaching begins exactly at the region's percentage. The proofs rely on what
+Stet's own library says about dates, lists and maps.
+
+Reading the files, a region's defaults and printing are only tested. So is that valid books get a
+report at all, unless it needs a date after the year 9999. Whole reports are compared with a slow
+day-by-day model, on generated shops with up to three regions (model.tests and shops.tests).
 
 Checked at run time: that no total is negative or overflows.

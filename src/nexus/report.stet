@@ -198,7 +198,9 @@ data Duty { trigger: Trigger, deadline: Date }
 fn sale_duty(region: Region, events: [Event], as_of: Date) -> Duty? {
   proved require is_in_order(events)
   claim if succeeds and result is some(duty) {
-    duty.trigger is :sale(by) and is_sale_trigger(region, events, as_of, by)
+    duty.trigger is :sale(by)
+      and is_sale_trigger(region, events, as_of, by)
+      and is_deadline_of(region, duty.trigger, duty.deadline)
   }
 
   claim if succeeds {
@@ -206,6 +208,7 @@ fn sale_duty(region: Region, events: [Event], as_of: Date) -> Duty? {
       if satisfies_test(region.threshold, region.period, events, at, as_of) {
         result is some(duty)
           and day_of(duty.trigger.date()) <= test_day(region.period, events[at].date)
+          and is_in_time(duty.deadline, region.deadline, test_day(region.period, events[at].date))
       }
     }
   }
@@ -223,6 +226,8 @@ fn sale_duty(region: Region, events: [Event], as_of: Date) -> Duty? {
 }
 
 fn presence_duty(region: Region, presences: [Presence], as_of: Date) -> Duty? {
+  claim if succeeds and result is some(duty) { is_deadline_of(region, duty.trigger, duty.deadline) }
+
   first = try presences
     .filter(
       presence => region.presence.has(presence.kind) and day_of(presence.since) <= day_of(as_of)

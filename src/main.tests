@@ -55,6 +55,29 @@ test "a threshold that's met before its test gets a warning" with scenarios {
   })
 }
 
+test "a seller who has met one limit isn't offered the room under the other" with scenarios {
+  region = `
+    [{"name": "North", "threshold": {"sales": {"more_than": 1000}, "transactions": {"at_least": 2}},
+      "period": {"kind": "completed", "months": 12, "tested": "yearly"},
+      "deadline": "first_of_next_year"}]
+    `
+  with_example(() => {
+    write_file("regions", region)
+    write_file(
+      "orders",
+      header + "1,1,2026-05-01,North,direct,books,5\n2,1,2026-05-01,North,direct,books,5\n",
+    )
+    expect run_command("{sales_only} --as-of 2026-06-01").stdout.ends_with("""
+      North: approaching
+        Counted:  10.00 in 2 transactions, since 2026-01-01
+        Warning:  the threshold is met, and the region tests it on 2026-12-31
+
+      """)
+    as_json = run_command("{sales_only} --as-of 2026-06-01 --json").stdout
+    expect as_json.contains(`"pending_test": "2026-12-31"`) and not as_json.contains("headroom")
+  })
+}
+
 test "a completed period's trigger has its sale's date, and its count the test's" with scenarios {
   with_example(() => {
     write_file("orders", header + "1,1,2026-05-01,Westland,direct,books,100000.01\n")

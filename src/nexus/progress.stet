@@ -29,7 +29,7 @@ internal spec fn is_progress_of(
 }
 
 // Whether further sales on `as_of` stay under the threshold if they're within the headroom, and,
-// where one limit is enough, only then. There's nothing to promise if a test is already pending.
+// where one limit is enough, only then.
 internal spec fn is_safe_to_sell(
   progress: Progress,
   threshold: Threshold,
@@ -41,7 +41,7 @@ internal spec fn is_safe_to_sell(
   first_day = start_day(period, as_of)
   cents = cents_before_next_sale(events, period, first_day, as_of)
   transactions = transactions_since(events, first_day)
-  progress.pending_test is not none or every more: Totals {
+  every more: Totals {
     is_within = fits(progress.headroom, more.sales.units, more.transactions)
     is_met = meets(threshold, cents + more.sales.units, transactions + more.transactions)
     if is_within { not is_met } else { is_met or threshold.needs == :both }

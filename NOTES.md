@@ -29,7 +29,7 @@ SPEC.md doesn't settle these. Each says what the program does today.
   refunds. So a refund frees headroom from the next day, unless the period is a `completed` one.
 - Headroom is for the report's date, and leaves no room for records that are dated after it.
 - If a `completed` period has met the threshold before its test, the region is approaching, with a
-  warning. The room under its other limit is still shown, though keeping to it won't avoid the duty.
+  warning and no headroom.
 - A `completed` period counts as tested on its last day. Its trigger is the first sale that took
   that period's totals to the threshold, even if a refund took them back under for a while.
 - A `rolling` period begins the day after the same date that many months ago. If that month is too

@@ -54,8 +54,8 @@ fn registration_lines(registration: Registration) -> List<Text> {
 fn progress_lines(progress: Progress) -> List<Text> {
   var details: List<Text> = [
     "Counted:  {totals_text(progress.totals)}, since {progress.measured_from}",
-    "Headroom: {headroom_text(progress.headroom)}",
   ]
+  if progress.headroom is some(headroom) { details.push("Headroom: {headroom_text(headroom)}") }
   if progress.pending_test is some(date) {
     details.push("Warning:  the threshold is met, and the region tests it on {date}")
   }

@@ -48,7 +48,6 @@ test "a threshold that's met before its test gets a warning" with scenarios {
     expect run_command("{sales_only} --as-of 2026-06-01").stdout.ends_with("""
       Westland: approaching
         Counted:  100,000.01 in 1 transaction, since 2026-01-01
-        Headroom: sales limit reached
         Warning:  the threshold is met, and the region tests it on 2026-12-31
 
       """)

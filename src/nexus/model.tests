@@ -411,7 +411,11 @@ pub fn World.expected(self) -> Standing {
   progress = Progress {
     measured_from: from,
     totals,
-    headroom: @headroom(add_up(before_next_sale, from, as_of)),
+    headroom: if @is_enough(totals) {
+      none
+    } else {
+      @headroom(add_up(before_next_sale, from, as_of))
+    },
     pending_test: if @is_enough(totals) { tested_on } else { none },
   }
 
@@ -446,8 +450,9 @@ test "later records never change a trigger that has been reported" (drawn: World
 test "selling the headroom on the report's date doesn't meet the threshold" (drawn: World) {
   world = World { ..drawn, sites: [] }
   :approaching(progress) | :below(progress) = world.standing() else return
-  :left(room) = progress.headroom.sales else return
-  if progress.pending_test is not none or progress.headroom.transactions == :left(0) { return }
+  headroom = progress.headroom else return
+  :left(room) = headroom.sales else return
+  if headroom.transactions == :left(0) { return }
 
   var books = world.books()
   books.add_sale(Sale { ..sale("new", "{world.as_of.date()}", room), region: world.land.name })

@@ -9,8 +9,9 @@ import ./timeline {
 import ./totals { is_total_of, totals_since, transactions_since }
 
 // `totals` runs from `measured_from` to the end of the report's date. If it already meets the
-// threshold of a period that hasn't ended, `pending_test` is the date on which that's tested.
-pub data Progress { measured_from: Date, totals: Totals, headroom: Headroom, pending_test: Date? }
+// threshold of a period that hasn't ended, `pending_test` is the date on which that's tested, and
+// there's no headroom.
+pub data Progress { measured_from: Date, totals: Totals, headroom: Headroom?, pending_test: Date? }
 
 internal spec fn is_progress_of(
   progress: Progress,
@@ -22,6 +23,7 @@ internal spec fn is_progress_of(
   is_met = meets(threshold, progress.totals.sales.units, progress.totals.transactions)
   is_start_date(period, as_of, progress.measured_from)
     and is_total_of(progress.totals, events, start_day(period, as_of))
+    and (progress.headroom is none) == is_met
     and match progress.pending_test {
       some(date) => is_met and day_of(date) == test_day(period, as_of)
       none => not is_met
@@ -38,11 +40,12 @@ internal spec fn is_safe_to_sell(
   as_of: Date,
 ) -> Bool {
   opaque
+  headroom = progress.headroom else return true
   first_day = start_day(period, as_of)
   cents = cents_before_next_sale(events, period, first_day, as_of)
   transactions = transactions_since(events, first_day)
   every more: Totals {
-    is_within = fits(progress.headroom, more.sales.units, more.transactions)
+    is_within = fits(headroom, more.sales.units, more.transactions)
     is_met = meets(threshold, cents + more.sales.units, transactions + more.transactions)
     if is_within { not is_met } else { is_met or threshold.needs == :both }
   }
@@ -78,13 +81,14 @@ internal fn measure_progress(
 
   first_day = period.first_day(as_of)
   totals = totals_since(events, first_day)
+  is_met = threshold.is_met(totals)
   settled = events[..count_before_next_sale(events, period, as_of)]
   proof stays_under(threshold, period, events, settled.size, as_of)
   Progress {
     measured_from: period.first_date(as_of),
     totals,
-    headroom: threshold.headroom(totals_since(settled, first_day)),
-    pending_test: if threshold.is_met(totals) { period.test_date(as_of) } else { none },
+    headroom: if is_met { none } else { threshold.headroom(totals_since(settled, first_day)) },
+    pending_test: if is_met { period.test_date(as_of) } else { none },
   }
 }
 

@@ -89,9 +89,9 @@ test "a refund frees headroom from the next day, since a day's sales are tested 
   sales[0].repay(Repayment { date: on("2026-06-01"), amount: 200 })
   expect standing(region, sales, [], on("2026-06-01")) is :below(that_day)
     and that_day.totals.sales == 500
-    and that_day.headroom.sales == :left(299.99)
+    and that_day.headroom?.sales == :left(299.99)
   expect standing(region, sales, [], on("2026-06-02")) is :below(next_day)
-    and next_day.headroom.sales == :left(499.99)
+    and next_day.headroom?.sales == :left(499.99)
 }
 
 test "a refund frees headroom at once in a period that's tested when it ends" {
@@ -100,5 +100,5 @@ test "a refund frees headroom at once in a period that's tested when it ends" {
   var sales = sold(700)
   sales[0].repay(Repayment { date: on("2026-06-01"), amount: 200 })
   expect standing(region, sales, [], on("2026-06-01")) is :below(that_day)
-    and that_day.headroom.sales == :left(499.99)
+    and that_day.headroom?.sales == :left(499.99)
 }

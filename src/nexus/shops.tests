@@ -138,11 +138,11 @@ test "all the headroom can be used at once, even on the day of a refund" (seed: 
   for as_of in report_days(world) {
     var shop = world.books()
     :approaching(before) | :below(before) = shop.report(as_of.date())[0].standing else continue
-    if before.pending_test is not none { continue }
+    headroom = before.headroom else continue
 
     // Where there's no limit, or it's been reached, this sells more than any limit here.
-    orders = if before.headroom.transactions is :left(room) { room } else { 10 }
-    amount = if before.headroom.sales is :left(room) { room } else { 100 }
+    orders = if headroom.transactions is :left(room) { room } else { 10 }
+    amount = if headroom.sales is :left(room) { room } else { 100 }
     for order in 0..orders {
       shop.add_sale(sale("new {order}", "{as_of.date()}", if order == 0 { amount } else { 0 }))
     }

@@ -57,6 +57,22 @@ test "spaces around an order's name don't make it a second transaction" {
     and progress.totals.transactions == 1
 }
 
+test "a no-break space after an order's name doesn't make it a second transaction" {
+  orders =
+    header + "A,1,2026-03-01,North,direct,books,1\nA\u{a0},2,2026-03-01,North,direct,books,1\n"
+  expect load(north, orders).report(on("2026-06-30"))[0].standing is :below(progress)
+    and progress.totals.transactions == 1
+}
+
+test "a no-break space after the heading parcel doesn't send a refund to another parcel" {
+  orders = header + "A,1,2026-03-01,North,direct,books,10\n"
+  expect load(
+    north,
+    orders,
+    "order,parcel\u{a0},date,amount\nA,2,2026-03-02,5",
+  ) fails InvalidInput { message: "no sale matches this refund of order A, on line 2" }
+}
+
 fn row_complaint(row: Str) -> Text { complaint(north, header + row) }
 
 test row_complaint {

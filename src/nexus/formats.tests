@@ -1,7 +1,9 @@
+import random { Rng }
+import unicode
 import ./period { Completed, YearToDate }
 import ./records { Goods }
 import ./samples { on }
-import ./threshold { Threshold }
+import ./threshold { Threshold, Totals }
 
 const north = `
   [{
@@ -179,4 +181,40 @@ test "every field of a region can be set" {
     presence: [],
     presence_deadline: :first_of_month(2),
   }
+}
+
+// Spaces, line breaks, direction marks and byte-order marks, which no spreadsheet shows.
+const unseen = " \t\n\u{a0}\u{2003}\u{202f}\u{3000}\u{200b}\u{200e}\u{feff}"
+
+// Returns a row whose cells look the same, but may not be the same bytes.
+fn retyped(edit rng: Rng, cells: [Str]) -> Text {
+  chars = unseen.char_list()
+  var row = List<Text>()
+  for cell in cells {
+    var text = if rng.chance(0.5) { unicode.nfd(cell) } else { unicode.nfc(cell) }
+    for _ in 0..rng.below(3) {
+      char = chars[rng.below(chars.size)]
+      text = if rng.chance(0.5) { "{char}{text}" } else { "{text}{char}" }
+    }
+
+    row.push("\"{text}\"")
+  }
+
+  row.join(",")
+}
+
+test "orders, parcels, goods and headings that look the same are the same" (seed: u64) {
+  var rng = random.new(seed)
+  rest = ",2026-03-01,North,direct,books,10\n"
+  var orders = retyped(edit rng, ["order", "parcel"]) + ",date,region,channel,goods,amount\n"
+  for parcel in ["\u{f1}1", "\u{f1}2"] { orders.add(retyped(edit rng, ["\u{e9}", parcel]) + rest) }
+
+  orders.add("B,1,2026-03-01,North,direct,{retyped(edit rng, ["food"])},100\n")
+  var refunds = retyped(edit rng, ["order", "parcel", "date", "amount"]) + "\n"
+  refunds.add(retyped(edit rng, ["\u{e9}", "\u{f1}2"]) + ",2026-03-02,3\n")
+  expect load(north, orders, refunds).report(on("2026-06-30"))[0].standing is :below(progress)
+    and progress.totals == Totals { sales: 17, transactions: 1 }
+
+  orders.add(retyped(edit rng, ["\u{e9}", "\u{f1}1"]) + rest)
+  expect complaint(north, orders).contains("already has a sale of books")
 }

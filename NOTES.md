@@ -37,7 +37,9 @@ SPEC.md doesn't settle these. Each says what the program does today.
 - Any staff or stock of a kind that the region lists triggers it, however briefly they're there.
 - Deadlines aren't moved for weekends or holidays.
 - A seller with nothing counted is never approaching, even where the limit is 0.
-- Region names, goods and CSV column names ignore case. Order and parcel names don't.
+- Region names, goods and CSV column names ignore case. Order and parcel names don't. Spaces and
+  invisible marks around an order, a parcel, goods or a column's name are dropped, and it doesn't
+  matter how an accent was typed.
 - Goods that aren't in a region's `excluded_goods` count, so a misspelling errs toward registering.
 - The report is refused if a region's sales add up to more than 92,233,720,368,547,758.07, or if it
   needs a date after the year 9999.

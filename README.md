@@ -84,7 +84,7 @@ use formats.stet to fill it from the text of the files above. From a module in s
 import time { Date }
 import ./nexus/books { Books }
 import ./nexus/period { Rolling }
-import ./nexus/records { Goods, Sale }
+import ./nexus/records { Goods, Reference, Sale }
 import ./nexus/region { Region }
 import ./nexus/threshold { Threshold }
 
@@ -98,8 +98,8 @@ test "a large order triggers a duty" {
     deadline: :days_after(30),
   })
   shop.add_sale(Sale {
-    order: "1001",
-    parcel: "1",
+    order: Reference("1001"),
+    parcel: Reference("1"),
     date,
     region: "Eastland",
     channel: :direct,
@@ -117,7 +117,7 @@ report that it gives, and the numbers are those of the rules in NOTES.md.
 
 | Rule | Proved | Only tested |
 |-|-|-|
-| 1. Parcels | An order is exactly one transaction in a region if any of its sales count there, and otherwise none. That transaction is the first of those sales. | |
+| 1. Parcels | An order is exactly one transaction in a region if any of its sales count there, and otherwise none. That transaction is the first of those sales. | That names which look the same are one order |
 | 2. Trigger | A region is required exactly when its sales satisfied a test, or a presence that it lists has begun. The trigger is one of those, and none is on an earlier date. A sale that's named is the first that took that test's period to the threshold. | That a day's sales keep the order of their rows, and that a presence comes before them |
 | 3. Exclusions | A marketplace sale that the region excludes, or a sale of any of its excluded goods, adds no money and no transaction, and is never the trigger. | That goods are the same in any case, and that the whole report is the same without those sales |
 | 4. Refunds | A sale's refunds never come before it, or add up to more than it. | That a refund doesn't undo a duty, and that each of a sale's refunds is taken off on its own date |

@@ -3,7 +3,7 @@
 import time { Date }
 import unicode
 import ./period { BeyondCalendar, day_of }
-import ./records { BookedSale, Goods, Presence, Refund, RefundProblem, Repayment, Sale }
+import ./records { BookedSale, Goods, Presence, Reference, Refund, RefundProblem, Repayment, Sale }
 import ./region { Region }
 import ./report { Report, standing }
 import ./threshold { Money }
@@ -12,7 +12,7 @@ pub type Books {
   ledgers: List<Ledger> = [],
   ledger_by_region: Map<Text, Size> = Map(),  // by `unicode.name_key`
   place_by_sale: Map<SaleKey, Place> = Map(),
-  places_by_order: Map<Text, List<Place>> = Map(),
+  places_by_order: Map<Reference, List<Place>> = Map(),
 }
   claim indexes_regions(@ledger_by_region, @ledgers)
   claim indexes_sales(@place_by_sale, @ledgers)
@@ -29,18 +29,18 @@ data Ledger {
   gross: Money = 0,
 }
 
-data SaleKey { order: Text, parcel: Text, goods: Goods }
+data SaleKey { order: Reference, parcel: Reference, goods: Goods }
 data Place { ledger: Size, sale: Size }
 
 // Why a record was refused. The books are then as they were before.
 pub type Problem =
   | repeated_region(Text)
   | unknown_region(Text)
-  | repeated_sale(order: Text, parcel: Text, goods: Goods)
+  | repeated_sale(order: Reference, parcel: Reference, goods: Goods)
   | too_much_money(region: Text)
-  | no_such_sale(order: Text)
-  | ambiguous_refund(order: Text)
-  | invalid_refund(order: Text, RefundProblem)
+  | no_such_sale(order: Reference)
+  | ambiguous_refund(order: Reference)
+  | invalid_refund(order: Reference, RefundProblem)
 
 Problem is Shown {
   fn text(self) -> Text {
@@ -101,9 +101,9 @@ spec fn indexes_sales(index: Map<SaleKey, Place>, ledgers: [Ledger]) -> Bool {
   is_sound and is_complete
 }
 
-spec fn indexes_orders(index: Map<Text, List<Place>>, ledgers: [Ledger]) -> Bool {
+spec fn indexes_orders(index: Map<Reference, List<Place>>, ledgers: [Ledger]) -> Bool {
   opaque
-  every order: Text {
+  every order: Reference {
     every place: Place {
       times_listed(index, order, place)
         == if sale_at(ledgers, place) is some(sale) and sale.order == order { 1 } else { 0 }
@@ -111,7 +111,7 @@ spec fn indexes_orders(index: Map<Text, List<Place>>, ledgers: [Ledger]) -> Bool
   }
 }
 
-spec fn times_listed(index: Map<Text, List<Place>>, order: Str, place: Place) -> Int {
+spec fn times_listed(index: Map<Reference, List<Place>>, order: Reference, place: Place) -> Int {
   if index.get(order) is some(places) { places.count(each => each == place) } else { 0 }
 }
 

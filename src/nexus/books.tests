@@ -1,6 +1,10 @@
 import ./samples { north, on, sale }
 import ./threshold { Totals }
 
+const order_a = Reference("A")
+const order_z = Reference("Z")
+const parcel_1 = Reference("1")
+
 // Order A has books and food in its first parcel, to North, and books in its second, to South.
 fn split_order() -> Books {
   var books = Books()
@@ -19,7 +23,9 @@ fn totals(books: Books) -> List<Totals> {
   })
 }
 
-fn refund_of(order: Str) -> Refund { Refund { order, date: on("2026-04-01"), amount: 1 } }
+fn refund_of(order: Str) -> Refund {
+  Refund { order: Reference(order), date: on("2026-04-01"), amount: 1 }
+}
 
 test "an order that's sent to two regions is one transaction in each" {
   expect totals(split_order())
@@ -33,33 +39,45 @@ test "orders and parcels whose names differ only in case are different" {
   expect totals(books)[0] == Totals { sales: 122, transactions: 2 }
 }
 
+test "a caller's spaces around an order's name don't make it another order" {
+  var books = split_order()
+  books.add_sale(sale(" A ", "2026-03-01", 1, parcel: "3"))
+  expect totals(books)[0] == Totals { sales: 121, transactions: 1 }
+}
+
 test "a refund only has to say enough to pick out one sale" {
   var books = split_order()
   books.add_sale(sale("B", "2026-03-03", 50))
   books.add_refund(refund_of("B"))
-  books.add_refund(Refund { ..refund_of("A"), parcel: "2" })
+  books.add_refund(Refund { ..refund_of("A"), parcel: Reference("2") })
   books.add_refund(Refund { ..refund_of("A"), goods: Goods("food") })
-  books.add_refund(Refund { ..refund_of("A"), parcel: "1", goods: Goods("books") })
+  books.add_refund(Refund { ..refund_of("A"), parcel: Reference("1"), goods: Goods("books") })
   expect totals(books).map(each => each.sales) == [167, 2]
 }
 
 test "a refund that can't be placed is refused" {
   var books = split_order()
-  expect books.add_refund(refund_of("A")) fails :ambiguous_refund("A")
-  expect books.add_refund(Refund { ..refund_of("A"), parcel: "1" }) fails :ambiguous_refund("A")
-  expect books.add_refund(refund_of("Z")) fails :no_such_sale("Z")
-  expect books.add_refund(Refund { ..refund_of("A"), parcel: "3" }) fails :no_such_sale("A")
+  expect books.add_refund(refund_of("A")) fails :ambiguous_refund(order_a)
   expect books.add_refund(Refund {
     ..refund_of("A"),
-    parcel: "2",
+    parcel: Reference("1"),
+  }) fails :ambiguous_refund(order_a)
+
+  expect books.add_refund(refund_of("Z")) fails :no_such_sale(order_z)
+  expect books.add_refund(Refund { ..refund_of("A"), parcel: Reference("3") }) fails :no_such_sale(
+    order_a
+  )
+  expect books.add_refund(Refund {
+    ..refund_of("A"),
+    parcel: Reference("2"),
     goods: Goods("food"),
-  }) fails :no_such_sale("A")
+  }) fails :no_such_sale(order_a)
 
   expect books.add_refund(Refund {
     ..refund_of("A"),
-    parcel: "2",
+    parcel: Reference("2"),
     amount: 4,
-  }) fails :invalid_refund("A", :more_than_remains(3))
+  }) fails :invalid_refund(order_a, :more_than_remains(3))
 }
 
 test "a record for a region with no test is refused" {
@@ -76,7 +94,7 @@ test "a record for a region with no test is refused" {
 test "a region or a sale can't be added twice" {
   var books = split_order()
   expect books.add_region(Region { ..north(), name: " north" }) fails :repeated_region(_)
-  expect books.add_sale(sale("A", "2026-03-01", 100)) fails :repeated_sale("A", "1", _)
+  expect books.add_sale(sale("A", "2026-03-01", 100)) fails :repeated_sale(order_a, parcel_1, _)
 }
 
 test "sales can come to the largest amount, and no more" {

@@ -5,7 +5,7 @@
 import csv { Csv }
 import json
 import ./books { Books, Problem }
-import ./records { Presence, Refund, Sale }
+import ./records { Presence, Refund, Sale, trim_unseen }
 import ./region { Region }
 
 pub data InvalidInput { message: Text }
@@ -39,7 +39,7 @@ fn each_row<T: Csv + Owned>(text: Str, optional_columns: [Str], add: fn(take T) 
   options = csv.RecordOptions { allow_missing: optional_columns, trim_cells: true }
   {
     var reader = csv.named_reader(text, ',')
-    reader.rename_columns(name => name.trim().lower_ascii())
+    reader.rename_columns(name => trim_unseen(name).lower_ascii())
 
     // Otherwise an empty file, or one record with no header, would pass for having no records.
     for column in csv.column_names<T>() {

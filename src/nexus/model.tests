@@ -5,7 +5,7 @@ import ./books { Books }
 import ./deadline { Deadline }
 import ./period { Completed, Frequency, Period, Rolling, YearToDate }
 import ./progress { Progress }
-import ./records { Channel, Goods, Presence, PresenceKind, Refund, Sale }
+import ./records { Channel, Goods, Presence, PresenceKind, Reference, Refund, Sale }
 import ./region { MarketplaceSales, Refunds, Region }
 import ./report { Registration, SaleTrigger, Standing, Trigger }
 import ./samples { on, sale }
@@ -141,8 +141,8 @@ pub fn World.presence(self, at: Int) -> Presence {
 pub fn World.sale(self, at: Int) -> Sale {
   parcel = @parcels[at]
   Sale {
-    order: parcel.order.name,
-    parcel: "{@land}{at}",
+    order: Reference(parcel.order.name),
+    parcel: Reference("{@land}{at}"),
     date: parcel.when.date(),
     region: @land.name,
     channel: parcel.channel,

@@ -7,10 +7,34 @@ import ./threshold { Amount }
 
 pub type Name = Text where not it.is_blank(), "can't be blank"
 
+// Drops the spaces and invisible marks that come along when a name is pasted into a spreadsheet.
+internal fn trim_unseen(text: Str) -> Str {
+  unicode.trim_where(text, char => char.is_space() or unicode.is_default_ignorable(char))
+}
+
+// The name of an order or a parcel. Its case counts, but not what's unseen around it, or how its
+// accents were typed.
+pub type Reference { name: Name }
+
+pub fn Reference.new(name: Str) -> Reference { Reference { name: unicode.nfc(trim_unseen(name)) } }
+
+pub Reference is Equal
+
+pub Reference is Shown {
+  fn text(self) -> Text { @name }
+}
+
+pub Reference is FromText {
+  misfit = "can't be blank"
+  fn read(text: Str) -> Reference? {
+    if trim_unseen(text).is_empty() { none } else { Reference(text) }
+  }
+}
+
 // A kind of goods, such as clothing. Two that differ only in case are equal.
 pub type Goods { key: Text }
 
-pub fn Goods.new(name: Str) -> Goods { Goods { key: unicode.name_key(name) } }
+pub fn Goods.new(name: Str) -> Goods { Goods { key: unicode.name_key(trim_unseen(name)) } }
 
 pub Goods is Equal
 
@@ -21,7 +45,7 @@ pub Goods is Shown {
 pub Goods is FromText {
   misfit = "can't be blank"
   fn read(text: Str) -> Goods? {
-    if unicode.trim(text).is_empty() { none } else { Goods(text) }
+    if trim_unseen(text).is_empty() { none } else { Goods(text) }
   }
 }
 
@@ -29,8 +53,8 @@ pub type Channel = direct | marketplace
 
 // The goods of one kind in one parcel of an order. `region` is where the parcel was sent.
 pub data Sale {
-  order: Name,
-  parcel: Name,
+  order: Reference,
+  parcel: Reference,
   date: Date,
   region: Name,
   channel: Channel,
@@ -40,8 +64,8 @@ pub data Sale {
 
 // `parcel` and `goods` are only needed to tell the sales of one order apart.
 pub data Refund {
-  order: Name,
-  parcel: Name? = none,
+  order: Reference,
+  parcel: Reference? = none,
   goods: Goods? = none,
   date: Date,
   amount: Amount,

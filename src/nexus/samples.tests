@@ -1,7 +1,7 @@
 // Helpers that the library's tests share.
 import time { Date }
 import ./period { YearToDate }
-import ./records { Goods, Sale }
+import ./records { Goods, Reference, Sale }
 import ./region { Region }
 import ./threshold { Amount, Threshold }
 
@@ -20,8 +20,8 @@ pub fn north() -> Region {
 // A direct sale of books to North.
 pub fn sale(order: Str, date: Str, amount: Amount, parcel: Str = "1") -> Sale {
   Sale {
-    order,
-    parcel,
+    order: Reference(order),
+    parcel: Reference(parcel),
     date: on(date),
     region: "North",
     channel: :direct,

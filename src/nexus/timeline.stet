@@ -1,7 +1,7 @@
 // Turns a region's sales into the events that it counts, in the order in which they happened.
 import time { Date }
 import ./period { Day, day_of }
-import ./records { BookedSale, Repayment, Sale }
+import ./records { BookedSale, Reference, Repayment, Sale }
 import ./region { Region, excludes }
 import ./threshold { Amount }
 
@@ -97,15 +97,20 @@ spec fn repaid_cents(repayments: [Repayment], as_of: Date) -> Int {
   repayments.sum(paid => if day_of(paid.date) <= day_of(as_of) { paid.amount.units } else { 0 })
 }
 
-spec fn transactions_of(events: [Event], order: Str) -> Int {
+spec fn transactions_of(events: [Event], order: Reference) -> Int {
   events.count(event => event.kind == :transaction and event.sale.order == order)
 }
 
-spec fn sales_of(events: [Event], order: Str) -> Int {
+spec fn sales_of(events: [Event], order: Reference) -> Int {
   events.count(event => event.kind != :refund and event.sale.order == order)
 }
 
-spec fn counted_sales_of(region: Region, sales: [BookedSale], order: Str, as_of: Date) -> Int {
+spec fn counted_sales_of(
+  region: Region,
+  sales: [BookedSale],
+  order: Reference,
+  as_of: Date,
+) -> Int {
   sales.count(booked => booked.sale.order == order and is_counted(region, booked.sale, as_of))
 }
 
@@ -133,7 +138,7 @@ internal fn timeline(region: Region, sales: [BookedSale], as_of: Date) -> List<E
   claim falls_as_days_leave(result)
 
   // An order is one transaction however many parcels it has, or none if nothing in it counts.
-  claim every order: Text {
+  claim every order: Reference {
     transactions_of(result, order) == min(counted_sales_of(region, sales, order, as_of), 1)
   }
 
@@ -154,7 +159,7 @@ internal fn timeline(region: Region, sales: [BookedSale], as_of: Date) -> List<E
         == sales[..at].sum(each => counted_cents(region, each, first_day, as_of))
     }
 
-    invariant every order: Text {
+    invariant every order: Reference {
       sales_of(events, order) == counted_sales_of(region, sales[..at], order, as_of)
     }
 
@@ -213,11 +218,11 @@ fn with_transactions(take events: List<Event>) -> List<Event> {
     cents_since(result, first_day) == cents_since(events, first_day)
   }
 
-  claim every order: Text {
+  claim every order: Reference {
     transactions_of(result, order) == min(sales_of(events, order), 1)
   }
 
-  var marked = List<Event>(), orders = Set<Text>()
+  var marked = List<Event>(), orders = Set<Reference>()
   for at, event in events {
     // The prover can find these two by itself, but only after a long search.
     invariant marked.size == at and has_transactions_first(marked)
@@ -226,8 +231,8 @@ fn with_transactions(take events: List<Event>) -> List<Event> {
       cents_since(marked, first_day) == cents_since(events[..at], first_day)
     }
 
-    invariant every order: Text { orders.has(order) == (sales_of(events[..at], order) > 0) }
-    invariant every order: Text {
+    invariant every order: Reference { orders.has(order) == (sales_of(events[..at], order) > 0) }
+    invariant every order: Reference {
       transactions_of(marked, order) == min(sales_of(events[..at], order), 1)
     }
 

@@ -88,6 +88,11 @@ test row_complaint {
   ",1,2026-03-01,North,direct,books,1"      => "order: can't be blank, on line 2"
 }
 
+test "61.000 isn't taken for 61.00, since it may be sixty-one thousand" {
+  expect row_complaint("A,1,2026-03-01,North,direct,books,61.000")
+    == "amount: must be a number with at most 2 decimal places, on line 2"
+}
+
 test "a row that's only partly blank is refused, and not skipped" {
   expect row_complaint(",,,,,,5") == "order: can't be blank, on line 2"
 }

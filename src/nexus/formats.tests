@@ -3,7 +3,7 @@ import unicode
 import ./period { Completed, YearToDate }
 import ./records { Goods }
 import ./samples { on }
-import ./threshold { Threshold, Totals }
+import ./threshold { Money, Threshold, Totals }
 
 const north = `
   [{
@@ -222,4 +222,31 @@ test "orders, parcels, goods and headings that look the same are the same" (seed
 
   orders.add(retyped(edit rng, ["\u{e9}", "\u{f1}1"]) + rest)
   expect complaint(north, orders).contains("already has a sale of books")
+}
+
+// Returns what's counted after a sale and a refund, or none if either is refused.
+fn net_sales(sold: Str, refunded: Str) -> Money? {
+  books = load(
+    north.replace("1000", "1000000000"),
+    header + "A,1,2026-03-01,North,direct,books,\"{sold}\"",
+    "order,date,amount\nA,2026-03-01,\"{refunded}\"",
+  ) catch _ {
+    return none
+  }
+
+  :below(progress) = books.report(on("2026-06-30"))[0].standing else panic("the limit is high")
+  progress.totals.sales
+}
+
+type Digits = Int where 1 <= it <= 999
+
+test "an amount is read as its writer meant it, or refused" (digits: Digits) {
+  amount = Money(digits * each(1, 10, 100, 1000))
+  plain = "{amount}".trim_suffix(".00") + each("", ".0", ".00", ".0000")
+  expect net_sales(plain, "0") == amount and net_sales("1000000", plain) == 1_000_000 - amount
+
+  (thousands_mark, cents) = each((",", ""), (",", ".00"), (".", ""), (".", ",00"), (" ", ",00"))
+  grouped = amount.text().with_commas().trim_suffix(".00").replace(",", thousands_mark) + cents
+  if net_sales(grouped, "0") is some(net) { expect net == amount }
+  if net_sales("1000000", grouped) is some(net) { expect net == 1_000_000 - amount }
 }

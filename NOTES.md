@@ -41,5 +41,7 @@ SPEC.md doesn't settle these. Each says what the program does today.
   invisible marks around an order, a parcel, goods or a column's name are dropped, and it doesn't
   matter how an accent was typed.
 - Goods that aren't in a region's `excluded_goods` count, so a misspelling errs toward registering.
+- Zeros after an amount's two decimals are allowed, as in 61.0000. But 61.000 is refused, since it
+  may mean sixty-one thousand. In the regions' JSON, a point is always a decimal point.
 - The report is refused if a region's sales add up to more than 92,233,720,368,547,758.07, or if it
   needs a date after the year 9999.

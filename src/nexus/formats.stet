@@ -36,13 +36,15 @@ pub fn add_presences(edit books: Books, text: Str) fails InvalidInput {
 
 fn each_row<T: Csv + Owned>(text: Str, optional_columns: [Str], add: fn(take T) fails Problem)
     fails InvalidInput {
+  columns = csv.column_names<T>()
+  has_amounts = columns.has("amount")
   options = csv.RecordOptions { allow_missing: optional_columns, trim_cells: true }
   {
     var reader = csv.named_reader(text, ',')
     reader.rename_columns(name => trim_unseen(name).lower_ascii())
 
     // Otherwise an empty file, or one record with no header, would pass for having no records.
-    for column in csv.column_names<T>() {
+    for column in columns {
       if not reader.names.has(column) and not optional_columns.has(column) {
         fail InvalidInput { message: "the first row has no column named {column}" }
       }
@@ -50,6 +52,12 @@ fn each_row<T: Csv + Owned>(text: Str, optional_columns: [Str], add: fn(take T) 
 
     while reader.next() {
       if reader.row.all(cell => cell.is_blank()) { continue }
+      if has_amounts and reader.get("amount") is some(cell) and could_be_thousands(cell) {
+        fail InvalidInput {
+          message: "amount: must be a number with at most 2 decimal places, on line {reader.line}",
+        }
+      }
+
       add(reader.decode<T>(options)) catch Problem(problem) {
         fail InvalidInput { message: "{problem}, on line {reader.line}" }
       }
@@ -57,4 +65,10 @@ fn each_row<T: Csv + Owned>(text: Str, optional_columns: [Str], add: fn(take T) 
   } catch e {
     fail InvalidInput { message: "{e}" }
   }
+}
+
+// Money would read 61.000 as 61.00, but in many currencies it's written for sixty-one thousand.
+fn could_be_thousands(amount: Str) -> Bool {
+  (_, decimals) = amount.trim().cut('.')
+  decimals?.size == 3
 }

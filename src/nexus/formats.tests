@@ -53,6 +53,11 @@ test "a spreadsheet's export may have its own capitals, spaces, columns and empt
     and progress.totals.sales == 12.5
 }
 
+test "two of the columns that are ignored may have one name" {
+  orders = "{header.trim()},note,note\nA,1,2026-03-01,North,direct,books,5,gift,late\n"
+  expect complaint(north, orders) == "accepted"
+}
+
 test "spaces around an order's name don't make it a second transaction" {
   orders = header + "A,1,2026-03-01,North,direct,books,1\n A ,2,2026-03-01,North,direct,books,1\n"
   expect load(north, orders).report(on("2026-06-30"))[0].standing is :below(progress)

@@ -255,3 +255,21 @@ test "an amount is read as its writer meant it, or refused" (digits: Digits) {
   if net_sales(grouped, "0") is some(net) { expect net == amount }
   if net_sales("1000000", grouped) is some(net) { expect net == 1_000_000 - amount }
 }
+
+test "other columns change neither the report nor the line of an error" (names: List<Text>) {
+  others = (names + names + ["Note", "note", "a\nb", "a\nb"]).filter(
+    name => not csv.column_names<Sale>().has(trim_unseen(name).lower_ascii())
+  )
+  headings = others.map(name => "\"{name.replace("\"", "\"\"")}\",").join("") + header
+  row = "A,1,2026-03-01,North,direct,books,5\n"
+  wide_row = "1.000,".repeat(others.size) + row
+  as_of = on("2026-06-30")
+  expect load(north, headings + wide_row).report(as_of) == load(north, header + row).report(as_of)
+  expect complaint(north, headings + wide_row + wide_row)
+    == "parcel 1 of order A already has a sale of books, on line {headings.count("\n") + 2}"
+}
+
+test "a column that's read can't be there twice" {
+  name = each("amount", " Amount", "order")
+  expect complaint(north, "{name},{header}") == "two columns have the same name, on line 1"
+}

@@ -37,11 +37,10 @@ pub fn add_presences(edit books: Books, text: Str) fails InvalidInput {
 fn each_row<T: Csv + Owned>(text: Str, optional_columns: [Str], add: fn(take T) fails Problem)
     fails InvalidInput {
   columns = csv.column_names<T>()
-  has_amounts = columns.has("amount")
   options = csv.RecordOptions { allow_missing: optional_columns, trim_cells: true }
   {
-    var reader = csv.named_reader(text, ',')
-    reader.rename_columns(name => trim_unseen(name).lower_ascii())
+    tidied = with_tidy_header(text, columns)
+    var reader = csv.named_reader(tidied, ',')
 
     // Otherwise an empty file, or one record with no header, would pass for having no records.
     for column in columns {
@@ -52,7 +51,7 @@ fn each_row<T: Csv + Owned>(text: Str, optional_columns: [Str], add: fn(take T) 
 
     while reader.next() {
       if reader.row.all(cell => cell.is_blank()) { continue }
-      if has_amounts and reader.get("amount") is some(cell) and could_be_thousands(cell) {
+      if reader.get("amount") is some(cell) and could_be_thousands(cell) {
         fail InvalidInput {
           message: "amount: must be a number with at most 2 decimal places, on line {reader.line}",
         }
@@ -64,6 +63,23 @@ fn each_row<T: Csv + Owned>(text: Str, optional_columns: [Str], add: fn(take T) 
     }
   } catch e {
     fail InvalidInput { message: "{e}" }
+  }
+}
+
+// Spells `columns` as the records do, and numbers the other columns, since the reader refuses a
+// name that's there twice. Those keep their line breaks, so that every row stays on its line.
+fn with_tidy_header(text: Str, columns: [Text]) -> Text fails csv.ParseError {
+  var header = csv.reader(text, ','), changes = List<csv.Change>()
+  if not header.next() { return text }
+  for at, heading in header.row {
+    name = trim_unseen(heading).lower_ascii()
+    changes.push(
+      :set(header.row_number, at, if columns.has(name) { name } else { "{at} {heading}" })
+    )
+  }
+
+  csv.with_changes(text, csv.Writer.for_programs(','), changes) catch csv.MissingRow(_) {
+    panic("the header was just read")
   }
 }
 

@@ -31,7 +31,7 @@ Headroom is the most that can be added without reaching a limit. `--json` prints
 option that's given twice is refused, so put all the orders in one file.
 
 It exits with 0 after any report, 1 for an invalid record, 2 for a wrong option or a file that can't
-be read, and 3 if the output was lost. Two million rows take about 4 seconds and 1.2 GB.
+be read, and 3 if the output was lost. Two million rows take about 4 seconds and 2 GB.
 
 ### Regions
 A JSON list, as in [example/regions.json](example/regions.json). Every region that the records name

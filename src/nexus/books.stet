@@ -11,12 +11,10 @@ import ./threshold { Money }
 pub type Books {
   ledgers: List<Ledger> = [],
   ledger_by_region: Map<Text, Size> = Map(),  // by `unicode.name_key`
-  place_by_sale: Map<SaleKey, Place> = Map(),
-  places_by_order: Map<Reference, List<Place>> = Map(),
+  matches_by_key: Map<SaleKey, Matches> = Map(),
 }
   claim indexes_regions(@ledger_by_region, @ledgers)
-  claim indexes_sales(@place_by_sale, @ledgers)
-  claim indexes_orders(@places_by_order, @ledgers)
+  claim indexes_sales(@matches_by_key, @ledgers)
   claim every ledger in @ledgers {
     ledger.gross.units == ledger.sales.sum(booked => booked.sale.amount.units)
   }
@@ -29,7 +27,12 @@ data Ledger {
   gross: Money = 0,
 }
 
-data SaleKey { order: Reference, parcel: Reference, goods: Goods }
+// What a refund may say of its sale. Each sale has four keys, so that no refund needs a search.
+data SaleKey { order: Reference, parcel: Reference?, goods: Goods? }
+
+// The first and the last sale that a key matches, which are the same if there's only one.
+data Matches { first: Place, last: Place }
+
 data Place { ledger: Size, sale: Size }
 
 // Why a record was refused. The books are then as they were before.
@@ -82,37 +85,33 @@ spec fn sale_at(ledgers: [Ledger], place: Place) -> Sale? {
   ledger.sales.get(place.sale)?.sale
 }
 
-spec fn key_of(sale: Sale) -> SaleKey {
-  SaleKey { order: sale.order, parcel: sale.parcel, goods: sale.goods }
+spec fn matches(ledgers: [Ledger], place: Place, key: SaleKey) -> Bool {
+  sale_at(ledgers, place) is some(sale) and describes(key, sale)
 }
 
-spec fn indexes_sales(index: Map<SaleKey, Place>, ledgers: [Ledger]) -> Bool {
+spec fn describes(key: SaleKey, sale: Sale) -> Bool {
+  sale.order == key.order
+    and (if key.parcel is some(parcel) { sale.parcel == parcel })
+    and (if key.goods is some(goods) { sale.goods == goods })
+}
+
+spec fn indexes_sales(index: Map<SaleKey, Matches>, ledgers: [Ledger]) -> Bool {
   opaque
   is_sound = every key: SaleKey {
-    if index.get(key) is some(place) {
-      sale_at(ledgers, place) is some(sale) and key_of(sale) == key
+    if index.get(key) is some(found) {
+      matches(ledgers, found.first, key) and matches(ledgers, found.last, key)
     }
   }
 
-  is_complete = every place: Place {
-    if sale_at(ledgers, place) is some(sale) { index.get(key_of(sale)) == place }
+  is_complete = every key: SaleKey {
+    every place: Place {
+      if matches(ledgers, place, key) {
+        index.get(key) is some(found) and (found.first != found.last or found.first == place)
+      }
+    }
   }
 
   is_sound and is_complete
-}
-
-spec fn indexes_orders(index: Map<Reference, List<Place>>, ledgers: [Ledger]) -> Bool {
-  opaque
-  every order: Reference {
-    every place: Place {
-      times_listed(index, order, place)
-        == if sale_at(ledgers, place) is some(sale) and sale.order == order { 1 } else { 0 }
-    }
-  }
-}
-
-spec fn times_listed(index: Map<Reference, List<Place>>, order: Reference, place: Place) -> Int {
-  if index.get(order) is some(places) { places.count(each => each == place) } else { 0 }
 }
 
 pub fn Books.new() -> Books {
@@ -143,7 +142,9 @@ spec fn has_room_for(ledgers: [Ledger], sale: Sale, region_key: Str) -> Bool {
 
 spec fn is_new(ledgers: [Ledger], sale: Sale) -> Bool {
   every place: Place {
-    if sale_at(ledgers, place) is some(other) { key_of(other) != key_of(sale) }
+    if sale_at(ledgers, place) is some(other) {
+      (other.order, other.parcel, other.goods) != (sale.order, sale.parcel, sale.goods)
+    }
   }
 }
 
@@ -172,12 +173,11 @@ pub fn Books.add_sale(edit self, take sale: Sale) fails Problem {
 
   // A row that's there twice would be counted twice, and a refund couldn't say which it's for.
   key = SaleKey { order: sale.order, parcel: sale.parcel, goods: sale.goods }
-  if @place_by_sale.has(key) { fail :repeated_sale(sale.order, sale.parcel, sale.goods) }
+  if @matches_by_key.has(key) { fail :repeated_sale(sale.order, sale.parcel, sale.goods) }
   gross = @ledgers[at].gross.checked_add(sale.amount) else fail :too_much_money(sale.region)
 
   place = Place { ledger: at, sale: @ledgers[at].sales.size }
-  @place_by_sale[key] = place
-  @places_by_order.get_or_insert(sale.order, []).push(place)
+  index_sale(edit @matches_by_key, sale, place)
   @ledgers[at].gross = gross
   spec added = sale
   @ledgers[at].sales.push(BookedSale(sale))
@@ -188,16 +188,35 @@ pub fn Books.add_sale(edit self, take sale: Sale) fails Problem {
   }
 }
 
-spec fn matches(ledgers: [Ledger], place: Place, refund: Refund) -> Bool {
-  sale_at(ledgers, place) is some(sale)
-    and sale.order == refund.order
-    and (if refund.parcel is some(parcel) { sale.parcel == parcel })
-    and (if refund.goods is some(goods) { sale.goods == goods })
+fn index_sale(edit index: Map<SaleKey, Matches>, sale: Sale, place: Place) {
+  claim every key: SaleKey {
+    index.get(key)
+      == if describes(key, sale) {
+        some(Matches { first: (old index).get(key)?.first else place, last: place })
+      } else {
+        (old index).get(key)
+      }
+  }
+
+  Sale { order, parcel, goods, .. } = sale
+  alone = Matches { first: place, last: place }
+  index.get_or_insert(SaleKey { order, parcel, goods }, alone).last = place
+  index.get_or_insert(SaleKey { order, parcel, goods: none }, alone).last = place
+  index.get_or_insert(SaleKey { order, parcel: none, goods }, alone).last = place
+  index.get_or_insert(SaleKey { order, parcel: none, goods: none }, alone).last = place
+}
+
+spec fn is_for(ledgers: [Ledger], place: Place, refund: Refund) -> Bool {
+  matches(ledgers, place, SaleKey {
+    order: refund.order,
+    parcel: refund.parcel,
+    goods: refund.goods,
+  })
 }
 
 spec fn is_only_match(ledgers: [Ledger], place: Place, refund: Refund) -> Bool {
-  matches(ledgers, place, refund) and every other: Place {
-    if matches(ledgers, other, refund) { other == place }
+  is_for(ledgers, place, refund) and every other: Place {
+    if is_for(ledgers, other, refund) { other == place }
   }
 }
 
@@ -222,7 +241,7 @@ pub fn Books.add_refund(edit self, refund: Refund) fails Problem {
     every at, ledger in old @ledgers {
       every row, was in ledger.sales {
         now = @ledgers[at].sales[row]
-        is_refunded = matches(old @ledgers, Place { ledger: at, sale: row }, refund)
+        is_refunded = is_for(old @ledgers, Place { ledger: at, sale: row }, refund)
         paid = Repayment { date: refund.date, amount: refund.amount }
         now.sale == was.sale
           and now.repayments == if is_refunded { was.repayments + [paid] } else { was.repayments }
@@ -287,32 +306,8 @@ fn Books.find_refunded(self, refund: Refund) -> Place fails Problem {
     every place: Place { not is_only_match(@ledgers, place, refund) }
   }
 
-  if refund.parcel is some(parcel) and refund.goods is some(goods) {
-    key = SaleKey { order: refund.order, parcel, goods }
-    return @place_by_sale.get(key) else fail :no_such_sale(refund.order)
-  }
-
-  places = @places_by_order.get(refund.order) else fail :no_such_sale(refund.order)
-  found =
-    places.filter(place => could_be_for(refund, @ledgers[place.ledger].sales[place.sale].sale))
-  prove every place: Place {
-    times_listed(@places_by_order, refund.order, place) == places.count(each => each == place)
-  }
-
-  prove every place: Place {
-    found.count(each => each == place) == if matches(@ledgers, place, refund) { 1 } else { 0 }
-  }
-
-  prove every place in found { matches(@ledgers, place, refund) }
-  prove if found.size > 1 { found[0] != found[1] }
-  match found {
-    [] => fail :no_such_sale(refund.order)
-    [place] => place
-    else => fail :ambiguous_refund(refund.order)
-  }
-}
-
-fn could_be_for(refund: Refund, sale: Sale) -> Bool {
-  (refund.parcel is none or refund.parcel == sale.parcel)
-    and (refund.goods is none or refund.goods == sale.goods)
+  key = SaleKey { order: refund.order, parcel: refund.parcel, goods: refund.goods }
+  found = @matches_by_key.get(key) else fail :no_such_sale(refund.order)
+  if found.first != found.last { fail :ambiguous_refund(refund.order) }
+  found.first
 }

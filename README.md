@@ -78,15 +78,16 @@ Dates are like 2026-09-30. Amounts are in the region's own currency, with at mos
 
 ## The library
 It's the folder src/nexus, which reads no files and no clock. Start at `Books` in books.stet, and
-use formats.stet to fill it from the text of the files above. From a module in src/:
+use formats.stet to fill it from the text of the files above. To use it from another project, run
+`stet add DIR/src/nexus tax/books` there, where DIR is this folder.
 
 ```stet
 import time { Date }
-import ./nexus/books { Books }
-import ./nexus/period { Rolling }
-import ./nexus/records { Goods, Reference, Sale }
-import ./nexus/region { Region }
-import ./nexus/threshold { Threshold }
+import tax/books { Books }
+import tax/books/period { Rolling }
+import tax/books/records { Goods, Reference, Sale }
+import tax/books/region { Region }
+import tax/books/threshold { Threshold }
 
 test "a large order triggers a duty" {
   date = Date { year: 2026, month: 3, day: 10 }

@@ -1,5 +1,8 @@
 // The library's entry point. Add the regions, then the sales, refunds and presences, and ask for a
 // report. Each sale has to be added before its refunds, but the records needn't be in date order.
+
+pub module
+
 import time { Date }
 import unicode
 import ./period { BeyondCalendar, day_of }

@@ -1,4 +1,7 @@
 // How long a region gives a seller to register.
+
+pub module
+
 import time { Date }
 import ./period { BeyondCalendar, Months, day_of, days_are_in_date_order }
 import ./threshold { Count }
@@ -41,7 +44,7 @@ pub proof fn deadlines_keep_order(deadline: Deadline, a: Date, due_a: Date, b: D
 }
 
 // Returns the last day on which to register.
-pub fn Deadline.date(self, arose_on: Date) -> Date {
+pub fn Deadline.date(self, arose_on: Date) -> Date fails BeyondCalendar {
   claim if succeeds { is_due_on(self, arose_on, result) }
   claim if succeeds { day_of(result) >= day_of(arose_on) }
   claim if fails {

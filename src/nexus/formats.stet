@@ -2,6 +2,9 @@
 //
 // Each function stops at the first record that it can't use. The records before that one have been
 // added by then, so don't report on those books.
+
+pub module
+
 import csv { Csv }
 import json
 import ./books { Books, Problem }

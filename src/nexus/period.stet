@@ -1,4 +1,7 @@
 // Measuring periods: which days a region adds up, and when it looks at the total.
+
+pub module
+
 import json { Json }
 import time { Date }
 
@@ -25,7 +28,7 @@ pub table Frequency | months: Int {
   yearly            | 12
 }
 
-pub const last_date = Date { year: 9999, month: 12, day: 31 }
+pub const last_date: Date = Date { year: 9999, month: 12, day: 31 }
 
 // A date that the report needs is after the year 9999.
 pub data BeyondCalendar {}
@@ -142,7 +145,7 @@ pub fn Period.first_date(self, date: Date) -> Date {
 }
 
 // Returns the date on which the region tests a total that includes this date's sales.
-pub fn Period.test_date(self, date: Date) -> Date {
+pub fn Period.test_date(self, date: Date) -> Date fails BeyondCalendar {
   claim succeeds == (test_day(self, date) <= day_of(last_date))
   claim if succeeds {
     day_of(result) == test_day(self, date) and day_of(result) >= day_of(date)

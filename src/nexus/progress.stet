@@ -1,4 +1,7 @@
 // How far a seller who needn't register yet has come toward a region's threshold.
+
+pub module
+
 import time { Date }
 import ./crossing { satisfies_test }
 import ./period { Day, Period, day_of, is_start_date, periods_move_forward, start_day, test_day }

@@ -1,4 +1,7 @@
 // What the bookkeeper supplies about the shop: its sales, its refunds and where it has a presence.
+
+pub module
+
 import csv { Csv }
 import time { Date }
 import unicode

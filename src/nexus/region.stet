@@ -1,4 +1,7 @@
 // A region's test for when a seller has to register.
+
+pub module
+
 import json { Json }
 import ./deadline { Deadline }
 import ./period { Period }

@@ -1,4 +1,7 @@
 // Where a seller stands in one region: required to register, approaching, or below the threshold.
+
+pub module
+
 import json { Json }
 import time { Date }
 import ./crossing { Crossing, find_crossing, is_first_crossing, satisfies_test }

@@ -1,5 +1,7 @@
 // A region's threshold: how much a seller may sell there, in money and in transactions.
 
+pub module
+
 // Money is in the currency of the region that it belongs to. Nothing is converted.
 pub type Money = Decimal(2)
 pub type Amount = Money where it >= 0, "can't be negative"

@@ -114,6 +114,35 @@ spec fn counted_sales_of(
   sales.count(booked => booked.sale.order == order and is_counted(region, booked.sale, as_of))
 }
 
+spec fn times_sold(events: [Event], sale: Sale) -> Int {
+  events.count(event => event.kind != :refund and event.sale == sale)
+}
+
+spec fn times_counted(region: Region, sales: [BookedSale], sale: Sale, as_of: Date) -> Int {
+  sales.count(booked => booked.sale == sale and is_counted(region, booked.sale, as_of))
+}
+
+// What the region takes off on `date`, for this sale, from a period that begins on `first_day`.
+spec fn deducted_cents(
+  region: Region,
+  booked: BookedSale,
+  first_day: Day,
+  date: Date,
+  as_of: Date,
+) -> Int {
+  if region.refunds == :ignored or not is_counted(region, booked.sale, as_of) { return 0 }
+  cents_repaid_on(booked, first_day, date, as_of)
+}
+
+spec fn cents_repaid_on(booked: BookedSale, first_day: Day, date: Date, as_of: Date) -> Int {
+  if day_of(booked.sale.date) < first_day or day_of(date) > day_of(as_of) { return 0 }
+  cents_paid_on(booked.repayments, date)
+}
+
+spec fn cents_paid_on(repayments: [Repayment], date: Date) -> Int {
+  repayments.sum(paid => if paid.date == date { paid.amount.units } else { 0 })
+}
+
 spec fn is_counted(region: Region, sale: Sale, as_of: Date) -> Bool {
   not excludes(region, sale) and day_of(sale.date) <= day_of(as_of)
 }
@@ -136,6 +165,18 @@ internal fn timeline(region: Region, sales: [BookedSale], as_of: Date) -> List<E
   }
 
   claim falls_as_days_leave(result)
+
+  // No sale is left out or repeated, even a free one, and each refund comes off on its own date.
+  claim every sale: Sale {
+    times_sold(result, sale) == times_counted(region, sales, sale, as_of)
+  }
+
+  claim every first_day: Day {
+    every date: Date {
+      cents_refunded_on(result, first_day, date)
+        == sales.sum(booked => deducted_cents(region, booked, first_day, date, as_of))
+    }
+  }
 
   // An order is one transaction however many parcels it has, or none if nothing in it counts.
   claim every order: Reference {
@@ -161,6 +202,17 @@ internal fn timeline(region: Region, sales: [BookedSale], as_of: Date) -> List<E
 
     invariant every order: Reference {
       sales_of(events, order) == counted_sales_of(region, sales[..at], order, as_of)
+    }
+
+    invariant every sale: Sale {
+      times_sold(events, sale) == times_counted(region, sales[..at], sale, as_of)
+    }
+
+    invariant every first_day: Day {
+      every date: Date {
+        cents_refunded_on(events, first_day, date)
+          == sales[..at].sum(each => deducted_cents(region, each, first_day, date, as_of))
+      }
     }
 
     if not region.counts(booked.sale) or day_of(booked.sale.date) > day_of(as_of) { continue }
@@ -192,8 +244,22 @@ fn refund_events(booked: BookedSale, as_of: Date) -> List<Event> {
       }
   }
 
+  claim every first_day: Day {
+    every date: Date {
+      cents_refunded_on(result, first_day, date) == cents_repaid_on(booked, first_day, date, as_of)
+    }
+  }
+
   var events = List<Event>()
-  for paid in booked.repayments {
+  for at, paid in booked.repayments {
+    invariant every first_day: Day {
+      every date: Date {
+        is_deducted = day_of(booked.sale.date) >= first_day and day_of(date) <= day_of(as_of)
+        cents_refunded_on(events, first_day, date)
+          == if is_deducted { cents_paid_on(booked.repayments[..at], date) } else { 0 }
+      }
+    }
+
     if day_of(paid.date) > day_of(as_of) { continue }
     events.push(Event { kind: :refund, sale: booked.sale, date: paid.date, amount: paid.amount })
   }
@@ -222,6 +288,13 @@ fn with_transactions(take events: List<Event>) -> List<Event> {
     transactions_of(result, order) == min(sales_of(events, order), 1)
   }
 
+  claim every sale: Sale { times_sold(result, sale) == times_sold(events, sale) }
+  claim every first_day: Day {
+    every date: Date {
+      cents_refunded_on(result, first_day, date) == cents_refunded_on(events, first_day, date)
+    }
+  }
+
   var marked = List<Event>(), orders = Set<Reference>()
   for at, event in events {
     // The prover can find these two by itself, but only after a long search.
@@ -234,6 +307,14 @@ fn with_transactions(take events: List<Event>) -> List<Event> {
     invariant every order: Reference { orders.has(order) == (sales_of(events[..at], order) > 0) }
     invariant every order: Reference {
       transactions_of(marked, order) == min(sales_of(events[..at], order), 1)
+    }
+
+    invariant every sale: Sale { times_sold(marked, sale) == times_sold(events[..at], sale) }
+    invariant every first_day: Day {
+      every date: Date {
+        cents_refunded_on(marked, first_day, date)
+          == cents_refunded_on(events[..at], first_day, date)
+      }
     }
 
     is_first = event.kind != :refund and orders.add(event.sale.order)

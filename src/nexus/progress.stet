@@ -5,7 +5,7 @@ pub module
 import time { Date }
 import ./crossing { satisfies_test }
 import ./period { Day, Period, day_of, is_start_date, periods_move_forward, start_day, test_day }
-import ./threshold { Headroom, Threshold, Totals, fits, meets }
+import ./threshold { Headroom, Threshold, Totals, exceeds, fits, meets }
 import ./timeline {
   Event, cents_refunded_on, cents_since, falls_as_days_leave, has_refunds_last, is_in_order,
 }
@@ -33,8 +33,8 @@ internal spec fn is_progress_of(
     }
 }
 
-// Whether further sales on `as_of` stay under the threshold if they're within the headroom, and,
-// where one limit is enough, only then.
+// Whether further sales on `as_of` stay under the threshold if they're within the headroom, and
+// meet it exactly when they go past it.
 internal spec fn is_safe_to_sell(
   progress: Progress,
   threshold: Threshold,
@@ -50,7 +50,8 @@ internal spec fn is_safe_to_sell(
   every more: Totals {
     is_within = fits(headroom, more.sales.units, more.transactions)
     is_met = meets(threshold, cents + more.sales.units, transactions + more.transactions)
-    if is_within { not is_met } else { is_met or threshold.needs == :both }
+    (if is_within { not is_met })
+      and is_met == exceeds(headroom, threshold.needs, more.sales.units, more.transactions)
   }
 }
 

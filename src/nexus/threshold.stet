@@ -120,7 +120,18 @@ pub spec fn fits(headroom: Headroom, cents: Int, transactions: Int) -> Bool {
     and (if headroom.transactions is :left(room) { transactions <= room })
 }
 
-// Using up the headroom never meets the threshold. Where one limit is enough, anything more does.
+// Whether growing by this much goes past the headroom of as many limits as the threshold needs.
+pub spec fn exceeds(headroom: Headroom, needs: Needs, cents: Int, transactions: Int) -> Bool {
+  by_sales = headroom.sales == :reached or (headroom.sales is :left(room) and cents > room.units)
+  by_transactions = headroom.transactions == :reached
+    or (headroom.transactions is :left(room) and transactions > room)
+  match needs {
+    :either => by_sales or by_transactions
+    :both => by_sales and by_transactions
+  }
+}
+
+// Using up the headroom never meets the threshold, and going past it does.
 pub proof fn headroom_is_exact(
   threshold: Threshold,
   totals: Totals,
@@ -133,7 +144,7 @@ pub proof fn headroom_is_exact(
   spec is_within = fits(threshold.headroom(totals), cents, transactions)
   spec is_met = meets(threshold, totals.sales.units + cents, totals.transactions + transactions)
   claim if is_within { not is_met }
-  claim if threshold.needs == :either and not is_within { is_met }
+  claim is_met == exceeds(threshold.headroom(totals), threshold.needs, cents, transactions)
 }
 
 table Needs.is_satisfied(self, by_sales: Bool, by_transactions: Bool) -> Bool {

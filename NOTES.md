@@ -14,6 +14,15 @@ SPEC.md doesn't settle these. Each says what the program does today.
    region counts.
 5. **What if a region changed its test?** A region has one test, which is applied to all the
    records that are supplied.
+6. **Can two channels use one name for different orders?** No. The shop's order 1001 and a
+   marketplace's order 1001 are one transaction, and are only refused if they share a parcel and
+   goods. That undercounts, so give them different names. The alternative is to tell orders apart by
+   channel too, or to refuse an order that has two.
+7. **Are two identical refund rows two refunds?** Yes, while the sale covers both. So overlapping
+   exports deduct a refund twice. The alternative is to refuse the repeat, or to give refunds names.
+8. **Can a refunded sale be a `completed` period's trigger?** Yes. It's the first sale that took the
+   period's totals to the threshold, even if a refund then took them back under. The alternative is
+   the sale after which they stayed over. The deadline is the same either way.
 
 ## Rules that must always hold
 1. An order shipped in several parcels counts as one transaction in a region.
@@ -30,8 +39,7 @@ SPEC.md doesn't settle these. Each says what the program does today.
 - Headroom is for the report's date, and leaves no room for records that are dated after it.
 - If a `completed` period has met the threshold before its test, the region is approaching, with a
   warning and no headroom.
-- A `completed` period counts as tested on its last day. Its trigger is the first sale that took
-  that period's totals to the threshold, even if a refund took them back under for a while.
+- A `completed` period counts as tested on its last day.
 - A `rolling` period begins the day after the same date that many months ago. If that month is too
   short to have the date, the period begins on the 1st of the next.
 - Any staff or stock of a kind that the region lists triggers it, however briefly they're there.

@@ -25,7 +25,8 @@ That prints [example/report.txt](example/report.txt), which begins:
       Counted:  41,250.00 in 1 transaction, since 2025-10-01
       Headroom: 8,749.99 of sales
 
-Headroom is the most that can be added without reaching a limit. `--json` prints
+Headroom is the most that can be added without reaching a limit. There's none if the threshold is
+already met, and only waits for its period to end. `--json` prints
 [example/report.json](example/report.json) instead. `--refunds` and `--presence` are optional, and
 `--as-of` is today unless you give it. Records dated after it are checked, but not counted. An
 option that's given twice is refused, so put all the orders in one file.
@@ -122,7 +123,7 @@ report that it gives, and the numbers are those of the rules in NOTES.md.
 | 2. Trigger | A region is required exactly when its sales satisfied a test, or a presence that it lists has begun. The trigger is one of those, and none is on an earlier date. A sale that's named is the first that took that test's period to the threshold. | That a day's sales keep the order of their rows, and that a presence comes before them |
 | 3. Exclusions | A marketplace sale that the region excludes, or a sale of any of its excluded goods, adds no money and no transaction, and is never the trigger. | That goods are the same in any case, and that the whole report is the same without those sales |
 | 4. Refunds | A sale's refunds never come before it, or add up to more than it. Where they're deducted, each comes off on its own date. | That a refund doesn't undo a duty |
-| 5. Headroom | A region that isn't required has headroom, unless its threshold is already met. Adding the headroom to the totals that a further sale on the report's date would be tested with doesn't meet it. Going past it does, on either limit or on both, as the region needs. | Adding such sales to the books, and asking for the report again |
+| 5. Headroom | A region that isn't required has headroom, unless the report warns that its threshold is already met. Adding the headroom to the totals that a further sale on the report's date would be tested with doesn't meet it. Going past it does, on either limit or on both, as the region needs. | Adding such sales to the books, and asking for the report again |
 | 6. Deadline | It's the very day that the region's rule gives for an event that the report names. It's never before the trigger, or after the deadline for any presence or satisfied test. | Which event is named when two deadlines tie |
 | 7. Records | A sale or a presence goes to the region that it names, and a refund to the one sale that it matches. A region is reported from all its records and no others. `Books` accepts every valid record, and one that it refuses changes nothing and stops the command's reading of the books. | That every file and row reaches `Books`, that a region's name is the same in any case, and the exit codes |
 

@@ -19,7 +19,12 @@ internal fn trim_unseen(text: Str) -> Str {
 // accents were typed.
 pub type Reference { name: Name }
 
-pub fn Reference.new(name: Str) -> Reference { Reference { name: unicode.nfc(trim_unseen(name)) } }
+// For a name that may be blank, use `Reference.read`.
+pub fn Reference.new(name: Str) -> Reference {
+  require not trim_unseen(name).is_empty()
+
+  Reference { name: unicode.nfc(trim_unseen(name)) }
+}
 
 pub Reference is Equal
 

@@ -1,39 +1,39 @@
 # Notes
 
 ## Open questions
-SPEC.md doesn't settle these. Each says what the program does today.
-
-1. **Does a duty ever lapse?** No. Once a region's test has been met, the region is reported as
-   required, even if sales fall or the staff leave. Deregistering is the bookkeeper's decision.
-2. **Which period does a refund belong to?** That of its sale, from the refund's date on. Refunding
-   last year's sale gives no headroom this year. A region that deducts refunds in the period in
-   which they're paid can't be described.
-3. **Is a fully refunded order still a transaction?** Yes, and so is a free one.
-4. **When does an order count if its parcels ship in different periods?** Each parcel's amount
-   counts on its own date. The one transaction counts on the date of the first parcel that the
-   region counts.
-5. **What if a region changed its test?** A region has one test, which is applied to all the
-   records that are supplied.
-6. **Can two channels use one name for different orders?** No. The shop's order 1001 and a
-   marketplace's order 1001 are one transaction, and are only refused if they share a parcel and
-   goods. That undercounts, so give them different names. The alternative is to tell orders apart by
-   channel too, or to refuse an order that has two.
-7. **Are two identical refund rows two refunds?** Yes, while the sale covers both. So overlapping
-   exports deduct a refund twice. The alternative is to refuse the repeat, or to give refunds names.
-8. **Can a refunded sale be a `completed` period's trigger?** Yes. It's the first sale that took the
-   period's totals to the threshold, even if a refund then took them back under. The alternative is
-   the sale after which they stayed over. The deadline is the same either way.
+None.
 
 ## Rules that must always hold
-1. An order shipped in several parcels counts as one transaction in a region.
+1. An order counts as one transaction in a region, however many parcels it has, and orders from
+   different channels never count as one.
 2. The reported trigger is the earliest event that satisfies that region's test.
 3. Sales that a region excludes never move me closer to its threshold.
 4. A refund never takes off more than its sale put on, and never undoes a duty that has begun.
 5. I can sell the headroom that I'm shown without reaching the threshold.
 6. My deadline is never before its trigger, and never later than the region allows.
 7. No record is silently dropped. One that can't be placed stops the report.
+8. A refund that I've supplied twice is never deducted twice.
+9. A refund comes off only the one sale that it names. If that's in doubt, the report stops.
 
 ## Other rules
+- A duty never lapses. Once a region's test has been met, the region is reported as required, even
+  if sales fall or the staff leave. Deregistering is the bookkeeper's decision.
+- A refund belongs to its sale's period, from the refund's date on. So refunding last year's sale
+  gives no headroom this year.
+- A fully refunded order is still a transaction, and so is a free one.
+- Each parcel's amount counts on its own date. The order's one transaction counts on the date of the
+  first parcel that the region counts.
+- A region has one test, which is applied to all the records that are supplied.
+- A `completed` period's trigger is the first sale that took its totals to the threshold, even if a
+  refund then took them back under.
+- An order is known by its channel and its name together. Two channels' orders may have the same
+  name, parcel and goods, but a row that's repeated within one channel is refused.
+- A refund has to match exactly one sale in all that it gives of order, channel, parcel and goods,
+  whether or not the region counts that sale. In the library, that's among the sales added so far.
+- A refund is refused if an earlier one has the same sale, date and amount, however each is written.
+  That holds where refunds are ignored too, and after the report's date. It's the reason that's
+  given even if the repeat is also more than what's left of the sale.
+- Wherever the text report names a marketplace's sale, it says "marketplace order".
 - Within a day, a presence comes first, then the sales in the order of their rows, then the
   refunds. So a refund frees headroom from the next day, unless the period is a `completed` one.
 - Headroom is for the report's date, and leaves no room for records that are dated after it.

@@ -17,7 +17,7 @@ That prints [example/report.txt](example/report.txt), which begins:
     As of 2026-09-30
 
     Northland: required
-      Trigger:  order 1004, parcel 2, on 2026-06-10
+      Trigger:  marketplace order 1004, parcel 2, on 2026-06-10
       Counted:  100,500.00 in 2 transactions, from 2026-01-01 to 2026-06-10
       Deadline: 2026-08-01
 

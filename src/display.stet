@@ -3,7 +3,7 @@ import json { Json }
 import printf
 import time { Date }
 import ./nexus/progress { Progress }
-import ./nexus/records { Presence }
+import ./nexus/records { Presence, Sale }
 import ./nexus/report { Registration, Report, Trigger }
 import ./nexus/threshold { Headroom, Totals }
 
@@ -65,9 +65,18 @@ fn progress_lines(progress: Progress) -> List<Text> {
 
 fn trigger_text(trigger: Trigger) -> Text {
   match trigger {
-    :sale(by) => "order {by.sale.order}, parcel {by.sale.parcel}, on {by.sale.date}"
+    :sale(by) => sale_text(by.sale)
     :presence(presence) => presence_text(presence)
   }
+}
+
+fn sale_text(sale: Sale) -> Text {
+  what = match sale.channel {
+    :direct => "order"
+    :marketplace => "marketplace order"
+  }
+
+  "{what} {sale.order}, parcel {sale.parcel}, on {sale.date}"
 }
 
 fn presence_text(presence: Presence) -> Text {

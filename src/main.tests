@@ -98,6 +98,21 @@ test "a deadline that a later event brought forward names that event" with scena
   })
 }
 
+test "a marketplace's sale is named as one when it brings a deadline forward" with scenarios {
+  region = `
+    [{"name": "North", "threshold": {"sales": {"at_least": 5}}, "period": {"kind": "year_to_date"},
+      "deadline": {"days_after": 1}, "presence_deadline": {"days_after": 60}}]
+    `
+  with_example(() => {
+    write_file("regions", region)
+    write_file("orders", header + "7,1,2026-05-02,North,marketplace,books,5\n")
+    write_file("presence", "region,kind,since,label\nNorth,stock,2026-05-01,Depot\n")
+    expect run_command("{sales_only} --presence presence").stdout.ends_with(
+      "Deadline: 2026-05-03, brought forward by marketplace order 7, parcel 1, on 2026-05-02\n"
+    )
+  })
+}
+
 test "a record can't put control characters in the report" with scenarios {
   with_example(() => {
     write_file("presence", "region,kind,since,label\nWestland,staff,2026-06-20,\"a\nb\u{1b}\"\n")

@@ -73,8 +73,8 @@ Dates are like 2026-09-30. Amounts are in the region's own currency, with at mos
 
 | File | Columns | Rows |
 |-|-|-|
-| Orders | `order`, `parcel`, `date`, `region`, `channel`, `goods`, `amount` | One for each kind of goods in each parcel, and a repeat is refused. `channel` is `direct` or `marketplace` |
-| Refunds | `order`, `parcel`, `goods`, `date`, `amount` | Each has to match exactly one row of the orders, and can't be before it or exceed what's left of it. Leave out `parcel` or `goods` if the rest is enough |
+| Orders | `order`, `parcel`, `date`, `region`, `channel`, `goods`, `amount` | One for each kind of goods in each parcel, and a repeat is refused. `channel` is `direct` or `marketplace`. An order is known by its channel and its name together |
+| Refunds | `order`, `channel`, `parcel`, `goods`, `date`, `amount` | Each has to match exactly one row of the orders, and can't be before it or exceed what's left of it. Leave out `channel`, `parcel` or `goods`, as a column or a cell, if the rest is enough |
 | Presence | `region`, `kind`, `since`, `label` | `kind` is `staff`, `stock` or `marketplace_stock`, and `label` says who or what it is |
 
 ## The library

@@ -145,7 +145,7 @@ test "a bad last row in any file of records stops the report" with scenarios {
     (
       "refunds",
       refunds + "1002,1,,2026-04-01,1",
-      "several sales of order 1002 match this refund, so give its parcel and goods, on line 4",
+      "several sales of order 1002 match this refund, so give its channel, parcel and goods, on line 4",
     ),
     (
       "refunds",
@@ -224,5 +224,128 @@ test "a reader that goes away ends the tool with 141" with scenarios {
     process = start_command(sales_only)
     process.close_output()
     expect process.wait_for_exit(1m) == 141
+  })
+}
+
+// ## Orders that share a name
+
+const over_1000 = `"threshold": {"sales": {"more_than": 1000}}`
+const deducted = `"refunds": "deducted"`
+
+// Reports on North alone, which measures the year to date, and has these other fields.
+fn run_north(fields: [Str], order_rows: [Str], refund_lines: [Str]) -> CommandResult {
+  common = `"name": "North", "period": {"kind": "year_to_date"}, "deadline": {"days_after": 30}`
+  write_file("regions", "[\{{common}, {fields.join(", ")}}]")
+  write_file("orders", header + order_rows.join("\n"))
+  write_file("refunds", refund_lines.join("\n"))
+  run_command("{sales_only} --refunds refunds --as-of 2026-09-30")
+}
+
+test "the shop's order 1001 and a marketplace's are two transactions" with scenarios {
+  with_example(() => {
+    result = run_north(
+      [`"threshold": {"transactions": {"at_least": 2}}`],
+      [
+        "1001,1,2026-03-01,North,direct,toys,10.00",
+        "1001,1,2026-04-01,North,marketplace,books,20.00",
+      ],
+      ["order,date,amount"],
+    )
+    expect result == CommandResult {
+      stdout: """
+        As of 2026-09-30
+
+        North: required
+          Trigger:  marketplace order 1001, parcel 1, on 2026-04-01
+          Counted:  30.00 in 2 transactions, from 2026-01-01 to 2026-04-01
+          Deadline: 2026-05-01
+
+        """,
+    }
+  })
+}
+
+test "a refund only needs a channel if the rest matches a sale in each" with scenarios {
+  with_example(() => {
+    result = run_north(
+      [`"threshold": {"sales": {"more_than": 1000}, "transactions": {"at_least": 10}}`, deducted],
+      [
+        "1001,1,2026-03-01,North,direct,toys,100.00",
+        "1001,1,2026-03-02,North,marketplace,toys,100.00",
+        "1001,2,2026-03-03,North,direct,toys,50.00",
+        "1001,2,2026-03-04,North,marketplace,books,70.00",
+      ],
+      [
+        "order,channel,parcel,goods,date,amount",
+        "1001,direct,1,,2026-03-10,25.00",
+        "1001,marketplace,1,,2026-03-10,25.00",
+        "1001,,,books,2026-03-10,25.00",
+      ],
+    )
+    expect result == CommandResult {
+      stdout: """
+        As of 2026-09-30
+
+        North: below threshold
+          Counted:  245.00 in 2 transactions, since 2026-01-01
+          Headroom: 755.00 of sales; 7 transactions
+
+        """,
+    }
+  })
+}
+
+fn run_without_marketplace(refund_lines: [Str]) -> CommandResult {
+  run_north(
+    [over_1000, deducted, `"marketplace_sales": "excluded"`],
+    [
+      "1001,1,2026-03-01,North,direct,toys,500.00",
+      "1001,1,2026-03-02,North,marketplace,toys,400.00",
+    ],
+    refund_lines,
+  )
+}
+
+test "a refund of an excluded marketplace order doesn't come off the shop's" with scenarios {
+  with_example(() => {
+    result = run_without_marketplace([
+      "order,channel,date,amount",
+      "1001,marketplace,2026-03-10,400.00",
+      "1001,direct,2026-03-11,30.00",
+    ])
+    expect result == CommandResult {
+      stdout: """
+        As of 2026-09-30
+
+        North: below threshold
+          Counted:  470.00 in 1 transaction, since 2026-01-01
+          Headroom: 530.00 of sales
+
+        """,
+    }
+  })
+}
+
+test "a refund's channel isn't guessed from which sale counts, or is large enough" with scenarios {
+  with_example(() => {
+    result =
+      run_without_marketplace(["order,parcel,goods,date,amount", "1001,1,toys,2026-03-10,450.00"])
+    message = "several sales of order 1001 match this refund, so give its channel, parcel and goods"
+    expect result
+      == CommandResult { exit_code: 1, stderr: "nexus: refunds: {message}, on line 2\n" }
+  })
+}
+
+const orders_a_and_b: [Str] = [
+  "A,1,2026-03-01,North,direct,toys,800.00", "B,1,2026-04-01,North,direct,toys,600.00",
+]
+
+test "a marketplace's refund doesn't match the shop's order" with scenarios {
+  with_example(() => {
+    lines = ["order,channel,date,amount", "A,marketplace,2026-03-10,300.00"]
+    expect run_north([over_1000, deducted], orders_a_and_b, lines) == CommandResult {
+      exit_code: 1,
+      stderr: "nexus: refunds: no sale matches this refund of order A, on line 2\n",
+    }
   })
 }

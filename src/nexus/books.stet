@@ -6,7 +6,9 @@ pub module
 import time { Date }
 import unicode
 import ./period { BeyondCalendar, day_of }
-import ./records { BookedSale, Goods, Presence, Reference, Refund, RefundProblem, Repayment, Sale }
+import ./records {
+  BookedSale, Channel, Goods, Presence, Reference, Refund, RefundProblem, Repayment, Sale,
+}
 import ./region { Region }
 import ./report { Report, standing }
 import ./threshold { Money }
@@ -30,11 +32,14 @@ data Ledger {
   gross: Money = 0,
 }
 
-// What a refund may say of its sale. Each sale has four keys, so that no refund needs a search.
+// What a refund may say of its sale, apart from the channel. Each sale has four keys, so that no
+// refund needs a search.
 data SaleKey { order: Reference, parcel: Reference?, goods: Goods? }
 
-// The first and the last sale that a key matches, which are the same if there's only one.
-data Matches { first: Place, last: Place }
+// The sales that a key matches in each channel.
+data Matches { direct: Found = :no_sale, marketplace: Found = :no_sale }
+
+type Found = no_sale | one(Place) | several
 
 data Place { ledger: Size, sale: Size }
 
@@ -58,7 +63,7 @@ Problem is Shown {
       :too_much_money(region) => "the sales to {region} are too large to add up"
       :no_such_sale(order) => "no sale matches this refund of order {order}"
       :ambiguous_refund(order) =>
-        "several sales of order {order} match this refund, so give its parcel and goods"
+        "several sales of order {order} match this refund, so give its channel, parcel and goods"
       :invalid_refund(order, :before_sale(date)) =>
         "this refund of order {order} is before its sale on {date}"
       :invalid_refund(order, :more_than_remains(amount)) =>
@@ -88,8 +93,10 @@ spec fn sale_at(ledgers: [Ledger], place: Place) -> Sale? {
   ledger.sales.get(place.sale)?.sale
 }
 
-spec fn matches(ledgers: [Ledger], place: Place, key: SaleKey) -> Bool {
-  sale_at(ledgers, place) is some(sale) and describes(key, sale)
+spec fn matches(ledgers: [Ledger], place: Place, key: SaleKey, channel: Channel?) -> Bool {
+  sale_at(ledgers, place) is some(sale)
+    and describes(key, sale)
+    and (if channel is some(given) { sale.channel == given })
 }
 
 spec fn describes(key: SaleKey, sale: Sale) -> Bool {
@@ -100,21 +107,21 @@ spec fn describes(key: SaleKey, sale: Sale) -> Bool {
 
 spec fn indexes_sales(index: Map<SaleKey, Matches>, ledgers: [Ledger]) -> Bool {
   opaque
-  is_sound = every key: SaleKey {
-    if index.get(key) is some(found) {
-      matches(ledgers, found.first, key) and matches(ledgers, found.last, key)
-    }
-  }
-
-  is_complete = every key: SaleKey {
-    every place: Place {
-      if matches(ledgers, place, key) {
-        index.get(key) is some(found) and (found.first != found.last or found.first == place)
+  every key: SaleKey {
+    every channel: Channel {
+      match look_up(index, key, channel) {
+        :no_sale => every place: Place { not matches(ledgers, place, key, channel) }
+        :one(only) => every place: Place {
+          matches(ledgers, place, key, channel) == (place == only)
+        }
+        :several => any a: Place {
+          any b: Place {
+            a != b and matches(ledgers, a, key, channel) and matches(ledgers, b, key, channel)
+          }
+        }
       }
     }
   }
-
-  is_sound and is_complete
 }
 
 pub fn Books.new() -> Books {
@@ -146,7 +153,8 @@ spec fn has_room_for(ledgers: [Ledger], sale: Sale, region_key: Str) -> Bool {
 spec fn is_new(ledgers: [Ledger], sale: Sale) -> Bool {
   every place: Place {
     if sale_at(ledgers, place) is some(other) {
-      (other.order, other.parcel, other.goods) != (sale.order, sale.parcel, sale.goods)
+      (other.channel, other.order, other.parcel, other.goods)
+        != (sale.channel, sale.order, sale.parcel, sale.goods)
     }
   }
 }
@@ -176,7 +184,10 @@ pub fn Books.add_sale(edit self, take sale: Sale) fails Problem {
 
   // A row that's there twice would be counted twice, and a refund couldn't say which it's for.
   key = SaleKey { order: sale.order, parcel: sale.parcel, goods: sale.goods }
-  if @matches_by_key.has(key) { fail :repeated_sale(sale.order, sale.parcel, sale.goods) }
+  if look_up(@matches_by_key, key, sale.channel) != :no_sale {
+    fail :repeated_sale(sale.order, sale.parcel, sale.goods)
+  }
+
   gross = @ledgers[at].gross.checked_add(sale.amount) else fail :too_much_money(sale.region)
 
   place = Place { ledger: at, sale: @ledgers[at].sales.size }
@@ -193,28 +204,44 @@ pub fn Books.add_sale(edit self, take sale: Sale) fails Problem {
 
 fn index_sale(edit index: Map<SaleKey, Matches>, sale: Sale, place: Place) {
   claim every key: SaleKey {
-    index.get(key)
-      == if describes(key, sale) {
-        some(Matches { first: (old index).get(key)?.first else place, last: place })
-      } else {
-        (old index).get(key)
-      }
+    every each: Channel {
+      was = look_up(old index, key, each)
+      look_up(index, key, each)
+        == if describes(key, sale) and each == sale.channel { was.plus(:one(place)) } else { was }
+    }
   }
 
-  Sale { order, parcel, goods, .. } = sale
-  alone = Matches { first: place, last: place }
-  index.get_or_insert(SaleKey { order, parcel, goods }, alone).last = place
-  index.get_or_insert(SaleKey { order, parcel, goods: none }, alone).last = place
-  index.get_or_insert(SaleKey { order, parcel: none, goods }, alone).last = place
-  index.get_or_insert(SaleKey { order, parcel: none, goods: none }, alone).last = place
+  Sale { order, channel, parcel, goods, .. } = sale
+  index.get_or_insert(SaleKey { order, parcel, goods }, Matches {}).add(channel, place)
+  index.get_or_insert(SaleKey { order, parcel, goods: none }, Matches {}).add(channel, place)
+  index.get_or_insert(SaleKey { order, parcel: none, goods }, Matches {}).add(channel, place)
+  index.get_or_insert(SaleKey { order, parcel: none, goods: none }, Matches {}).add(channel, place)
+}
+
+fn Matches.add(edit self, channel: Channel, place: Place) {
+  match channel {
+    :direct => @direct = @direct.plus(:one(place))
+    :marketplace => @marketplace = @marketplace.plus(:one(place))
+  }
+}
+
+fn Found.plus(self, other: Found) -> Found {
+  if self == :no_sale { other } else if other == :no_sale { self } else { :several }
+}
+
+// With no channel, this looks in both.
+fn look_up(index: Map<SaleKey, Matches>, key: SaleKey, channel: Channel?) -> Found {
+  found = index.get(key) else return :no_sale
+  match channel {
+    some(:direct) => found.direct
+    some(:marketplace) => found.marketplace
+    none => found.direct.plus(found.marketplace)
+  }
 }
 
 spec fn is_for(ledgers: [Ledger], place: Place, refund: Refund) -> Bool {
-  matches(ledgers, place, SaleKey {
-    order: refund.order,
-    parcel: refund.parcel,
-    goods: refund.goods,
-  })
+  key = SaleKey { order: refund.order, parcel: refund.parcel, goods: refund.goods }
+  matches(ledgers, place, key, refund.channel)
 }
 
 spec fn is_only_match(ledgers: [Ledger], place: Place, refund: Refund) -> Bool {
@@ -310,7 +337,9 @@ fn Books.find_refunded(self, refund: Refund) -> Place fails Problem {
   }
 
   key = SaleKey { order: refund.order, parcel: refund.parcel, goods: refund.goods }
-  found = @matches_by_key.get(key) else fail :no_such_sale(refund.order)
-  if found.first != found.last { fail :ambiguous_refund(refund.order) }
-  found.first
+  match look_up(@matches_by_key, key, refund.channel) {
+    :no_sale => fail :no_such_sale(refund.order)
+    :one(place) => place
+    :several => fail :ambiguous_refund(refund.order)
+  }
 }

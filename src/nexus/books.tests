@@ -45,6 +45,15 @@ test "a caller's spaces around an order's name don't make it another order" {
   expect totals(books)[0] == Totals { sales: 121, transactions: 1 }
 }
 
+test "two channels' orders may share a name, a parcel and goods, but one channel's can't" {
+  var books = split_order()
+  twin = Sale { ..sale("A", "2026-03-01", 100), channel: :marketplace }
+  books.add_sale(twin)
+  books.add_sale(Sale { ..twin, parcel: Reference("2") })
+  expect books.add_sale(twin) fails :repeated_sale(order_a, parcel_1, _)
+  expect totals(books)[0] == Totals { sales: 320, transactions: 2 }
+}
+
 test "a refund only has to say enough to pick out one sale" {
   var books = split_order()
   books.add_sale(sale("B", "2026-03-03", 50))

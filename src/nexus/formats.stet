@@ -30,7 +30,7 @@ pub fn add_orders(edit books: Books, text: Str) fails InvalidInput {
 }
 
 pub fn add_refunds(edit books: Books, text: Str) fails InvalidInput {
-  each_row<Refund>(text, ["parcel", "goods"], refund => books.add_refund(refund))
+  each_row<Refund>(text, ["channel", "parcel", "goods"], refund => books.add_refund(refund))
 }
 
 pub fn add_presences(edit books: Books, text: Str) fails InvalidInput {

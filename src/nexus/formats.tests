@@ -80,6 +80,29 @@ test "a no-break space after the heading parcel doesn't send a refund to another
   ) fails InvalidInput { message: "no sale matches this refund of order A, on line 2" }
 }
 
+// Returns what's counted, or the complaint. North leaves out the marketplace's order A.
+fn after_refund(order: Str, channel: Str) -> Text {
+  orders = header
+    + "A,1,2026-03-01,North,direct,books,10\n"
+    + "A,1,2026-03-01,North,marketplace,books,10\n"
+    + "B,1,2026-03-01,North,direct,books,10\n"
+  refunds = "order, Channel\u{a0},date,amount\n{order},{channel},2026-03-02,1\n"
+  books = load(north, orders, refunds) catch e { return e.message }
+  :below(progress) = books.report(on("2026-06-30"))[0].standing else panic("the limit is high")
+  "{progress.totals.sales}"
+}
+
+test after_refund {
+  "A", "direct"        => "19.00"
+  "A", " marketplace " => "20.00"
+  "B", ""              => "19.00"
+  "B", " "             => "19.00"
+  "A", ""              => "several sales of order A match this refund, so give its channel, parcel and goods, on line 2"
+  "B", "marketplace"   => "no sale matches this refund of order B, on line 2"
+  "B", "amazon"        => "channel: must be one of the allowed values (direct, marketplace), on line 2"
+  "B", "Direct"        => "channel: must be one of the allowed values (direct, marketplace), on line 2"
+}
+
 fn row_complaint(row: Str) -> Text { complaint(north, header + row) }
 
 test row_complaint {

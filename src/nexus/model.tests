@@ -213,7 +213,11 @@ fn World.steps(self) -> List<Step> {
   for date in Set.of(dates).keys().sorted() {
     for at, parcel in @parcels {
       if parcel.when.date() != date or @is_excluded(parcel) { continue }
-      is_new_order = steps.all(step => @parcels[step.parcel].order != parcel.order)
+      is_new_order = steps.all(step => {
+        earlier = @parcels[step.parcel]
+        earlier.channel != parcel.channel or earlier.order != parcel.order
+      })
+
       steps.push(Step { parcel: at, date, sold_on: date, amount: parcel.amount, is_new_order })
     }
 

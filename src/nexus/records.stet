@@ -59,7 +59,8 @@ pub Goods is FromText {
 
 pub type Channel = direct | marketplace
 
-// The goods of one kind in one parcel of an order. `region` is where the parcel was sent.
+// The goods of one kind in one parcel of an order. `region` is where the parcel was sent. An order
+// is known by `channel` and `order` together, since each channel numbers its own.
 pub data Sale {
   order: Reference,
   parcel: Reference,
@@ -70,9 +71,10 @@ pub data Sale {
   amount: Amount,
 }
 
-// `parcel` and `goods` are only needed to tell the sales of one order apart.
+// `channel`, `parcel` and `goods` are only needed to tell apart the sales that share an `order`.
 pub data Refund {
   order: Reference,
+  channel: Channel? = none,
   parcel: Reference? = none,
   goods: Goods? = none,
   date: Date,

@@ -1,7 +1,7 @@
 // Turns a region's sales into the events that it counts, in the order in which they happened.
 import time { Date }
 import ./period { Day, day_of }
-import ./records { BookedSale, Reference, Repayment, Sale }
+import ./records { BookedSale, Channel, Reference, Repayment, Sale }
 import ./region { Region, excludes }
 import ./threshold { Amount }
 
@@ -10,6 +10,13 @@ internal type EventKind = transaction | further_sale | refund
 
 // `date` is the sale's own, unless this is a refund of it.
 internal data Event { kind: EventKind, sale: read Sale, date: Date, amount: Amount }
+
+// Each channel numbers its own orders, so a name alone doesn't say which order it is.
+data Order { channel: Channel, name: Reference }
+
+spec fn is_part_of(sale: Sale, order: Order) -> Bool {
+  sale.channel == order.channel and sale.order == order.name
+}
 
 internal spec fn is_in_order(events: [Event]) -> Bool {
   every later in 0..events.size {
@@ -31,7 +38,8 @@ internal spec fn has_refunds_last(events: [Event]) -> Bool {
 // No sale of an order comes before its transaction.
 spec fn has_transactions_first(events: [Event]) -> Bool {
   every at, event in events {
-    if event.kind == :transaction { sales_of(events[..at], event.sale.order) == 0 }
+    order = Order { channel: event.sale.channel, name: event.sale.order }
+    if event.kind == :transaction { sales_of(events[..at], order) == 0 }
   }
 }
 
@@ -97,21 +105,16 @@ spec fn repaid_cents(repayments: [Repayment], as_of: Date) -> Int {
   repayments.sum(paid => if day_of(paid.date) <= day_of(as_of) { paid.amount.units } else { 0 })
 }
 
-spec fn transactions_of(events: [Event], order: Reference) -> Int {
-  events.count(event => event.kind == :transaction and event.sale.order == order)
+spec fn transactions_of(events: [Event], order: Order) -> Int {
+  events.count(event => event.kind == :transaction and is_part_of(event.sale, order))
 }
 
-spec fn sales_of(events: [Event], order: Reference) -> Int {
-  events.count(event => event.kind != :refund and event.sale.order == order)
+spec fn sales_of(events: [Event], order: Order) -> Int {
+  events.count(event => event.kind != :refund and is_part_of(event.sale, order))
 }
 
-spec fn counted_sales_of(
-  region: Region,
-  sales: [BookedSale],
-  order: Reference,
-  as_of: Date,
-) -> Int {
-  sales.count(booked => booked.sale.order == order and is_counted(region, booked.sale, as_of))
+spec fn counted_sales_of(region: Region, sales: [BookedSale], order: Order, as_of: Date) -> Int {
+  sales.count(booked => is_part_of(booked.sale, order) and is_counted(region, booked.sale, as_of))
 }
 
 spec fn times_sold(events: [Event], sale: Sale) -> Int {
@@ -179,7 +182,7 @@ internal fn timeline(region: Region, sales: [BookedSale], as_of: Date) -> List<E
   }
 
   // An order is one transaction however many parcels it has, or none if nothing in it counts.
-  claim every order: Reference {
+  claim every order: Order {
     transactions_of(result, order) == min(counted_sales_of(region, sales, order, as_of), 1)
   }
 
@@ -200,7 +203,7 @@ internal fn timeline(region: Region, sales: [BookedSale], as_of: Date) -> List<E
         == sales[..at].sum(each => counted_cents(region, each, first_day, as_of))
     }
 
-    invariant every order: Reference {
+    invariant every order: Order {
       sales_of(events, order) == counted_sales_of(region, sales[..at], order, as_of)
     }
 
@@ -284,7 +287,7 @@ fn with_transactions(take events: List<Event>) -> List<Event> {
     cents_since(result, first_day) == cents_since(events, first_day)
   }
 
-  claim every order: Reference {
+  claim every order: Order {
     transactions_of(result, order) == min(sales_of(events, order), 1)
   }
 
@@ -295,7 +298,7 @@ fn with_transactions(take events: List<Event>) -> List<Event> {
     }
   }
 
-  var marked = List<Event>(), orders = Set<Reference>()
+  var marked = List<Event>(), orders = Set<Order>()
   for at, event in events {
     // The prover can find these two by itself, but only after a long search.
     invariant marked.size == at and has_transactions_first(marked)
@@ -304,8 +307,8 @@ fn with_transactions(take events: List<Event>) -> List<Event> {
       cents_since(marked, first_day) == cents_since(events[..at], first_day)
     }
 
-    invariant every order: Reference { orders.has(order) == (sales_of(events[..at], order) > 0) }
-    invariant every order: Reference {
+    invariant every order: Order { orders.has(order) == (sales_of(events[..at], order) > 0) }
+    invariant every order: Order {
       transactions_of(marked, order) == min(sales_of(events[..at], order), 1)
     }
 
@@ -317,7 +320,8 @@ fn with_transactions(take events: List<Event>) -> List<Event> {
       }
     }
 
-    is_first = event.kind != :refund and orders.add(event.sale.order)
+    is_first = event.kind != :refund
+      and orders.put(Order { channel: event.sale.channel, name: event.sale.order })
     marked.push(if is_first { Event { ..event, kind: :transaction } } else { event })
   }
 

@@ -77,6 +77,10 @@ Dates are like 2026-09-30. Amounts are in the region's own currency, with at mos
 | Refunds | `order`, `channel`, `parcel`, `goods`, `date`, `amount` | Each has to match exactly one row of the orders, and can't be before it or exceed what's left of it. Leave out `channel`, `parcel` or `goods`, as a column or a cell, if the rest is enough |
 | Presence | `region`, `kind`, `since`, `label` | `kind` is `staff`, `stock` or `marketplace_stock`, and `label` says who or what it is |
 
+A refund is refused if an earlier row has the same sale, date and amount, as happens when two exports
+overlap. The records can't tell such a repeat from two real refunds that are equal, so enter those as
+one row, with their sum.
+
 ## The library
 It's the folder src/nexus, which reads no files and no clock. Start at `Books` in books.stet, and
 use formats.stet to fill it from the text of the files above. To use it from another project, run

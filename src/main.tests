@@ -349,3 +349,52 @@ test "a marketplace's refund doesn't match the shop's order" with scenarios {
     }
   })
 }
+
+// ## Repeated refunds
+
+fn repeat_on_line(line: Int) -> CommandResult {
+  CommandResult {
+    exit_code: 1,
+    stderr: "nexus: refunds: this refund of order A repeats an earlier one, on line {line}\n",
+  }
+}
+
+test "a repeated refund stops the report, however it's written" with scenarios {
+  with_example(() => {
+    result = run_north([over_1000, deducted], orders_a_and_b, [
+      "order,parcel,goods,date,amount",
+      "A,,,2026-03-10,300.00",
+      "A,,,2026-03-11,5.00",
+      "A,1,Toys,2026-03-10,300",
+    ])
+    expect result == repeat_on_line(4)
+  })
+}
+
+test "a repeat is the reason even if it's ignored, after the report and too large" with scenarios {
+  with_example(() => {
+    lines = ["order,date,amount", "A,2026-10-05,800.00", "A,2026-10-05,800.00"]
+    expect run_north([over_1000], orders_a_and_b, lines) == repeat_on_line(3)
+  })
+}
+
+test "refunds that differ in date or amount are all deducted" with scenarios {
+  with_example(() => {
+    result = run_north([over_1000, deducted], orders_a_and_b, [
+      "order,date,amount",
+      "A,2026-03-10,200.00",
+      "A,2026-03-11,200.00",
+      "A,2026-03-10,199.99",
+    ])
+    expect result == CommandResult {
+      stdout: """
+        As of 2026-09-30
+
+        North: approaching
+          Counted:  800.01 in 2 transactions, since 2026-01-01
+          Headroom: 199.99 of sales
+
+        """,
+    }
+  })
+}

@@ -64,6 +64,7 @@ Problem is Shown {
       :no_such_sale(order) => "no sale matches this refund of order {order}"
       :ambiguous_refund(order) =>
         "several sales of order {order} match this refund, so give its channel, parcel and goods"
+      :invalid_refund(order, :repeated) => "this refund of order {order} repeats an earlier one"
       :invalid_refund(order, :before_sale(date)) =>
         "this refund of order {order} is before its sale on {date}"
       :invalid_refund(order, :more_than_remains(amount)) =>
@@ -253,7 +254,9 @@ spec fn is_only_match(ledgers: [Ledger], place: Place, refund: Refund) -> Bool {
 spec fn can_take(ledgers: [Ledger], place: Place, refund: Refund) -> Bool {
   if not is_only_match(ledgers, place, refund) { return false }
   booked = ledgers[place.ledger].sales[place.sale]
-  day_of(refund.date) >= day_of(booked.sale.date) and refund.amount <= booked.unrefunded
+  day_of(refund.date) >= day_of(booked.sale.date)
+    and refund.amount <= booked.unrefunded
+    and not booked.repayments.keys().has(Repayment { date: refund.date, amount: refund.amount })
 }
 
 pub fn Books.add_refund(edit self, refund: Refund) fails Problem {
@@ -274,7 +277,8 @@ pub fn Books.add_refund(edit self, refund: Refund) fails Problem {
         is_refunded = is_for(old @ledgers, Place { ledger: at, sale: row }, refund)
         paid = Repayment { date: refund.date, amount: refund.amount }
         now.sale == was.sale
-          and now.repayments == if is_refunded { was.repayments + [paid] } else { was.repayments }
+          and now.repayments.keys()
+            == if is_refunded { was.repayments.keys() + [paid] } else { was.repayments.keys() }
       }
     }
   }

@@ -1,3 +1,4 @@
+import random { Rng }
 import ./samples { north, on, sale }
 import ./threshold { Totals }
 
@@ -87,6 +88,76 @@ test "a refund that can't be placed is refused" {
     parcel: Reference("2"),
     amount: 4,
   }) fails :invalid_refund(order_a, :more_than_remains(3))
+}
+
+test "a refund that was refused doesn't make the next like it a repeat" {
+  var books = split_order()
+  large = Refund { ..refund_of("A"), parcel: Reference("2"), amount: 4 }
+  for _ in 0..2 {
+    expect books.add_refund(large) fails :invalid_refund(order_a, :more_than_remains(3))
+  }
+}
+
+fn either<T: Copy>(edit rng: Rng, a: T, b: T) -> T {
+  if rng.chance(0.5) { a } else { b }
+}
+
+fn draw_sale(edit rng: Rng) -> Sale {
+  Sale {
+    ..sale(either(edit rng, "A", "B"), "2026-03-01", 3, parcel: either(edit rng, "1", "2")),
+    region: either(edit rng, "North", "South"),
+    channel: either(edit rng, Channel.direct, Channel.marketplace),
+    goods: Goods(either(edit rng, "books", "food")),
+  }
+}
+
+fn draw_refund(edit rng: Rng) -> Refund {
+  sold = draw_sale(edit rng)
+  Refund {
+    order: sold.order,
+    channel: if rng.chance(0.7) { sold.channel } else { none },
+    parcel: if rng.chance(0.7) { sold.parcel } else { none },
+    goods: if rng.chance(0.7) { sold.goods } else { none },
+    date: on(either(edit rng, "2026-04-01", "2027-04-01")),
+    amount: Money(rng.below(3)),
+  }
+}
+
+// South ignores refunds, and those of 2027 are after the report.
+test "a refund is placed or refused as a search of all the records says" (seed: u64) {
+  var rng = random.new(seed), books = Books()
+  books.add_region(Region { ..north(), refunds: :deducted })
+  books.add_region(Region { ..north(), name: "South" })
+  drawn = List.filled_by(12, _ => draw_sale(edit rng))
+  sales =
+    Map.of(drawn, sold => ((sold.channel, sold.order, sold.parcel, sold.goods), sold)).values()
+  for sold in sales { books.add_sale(sold) }
+
+  var paid = List<(Sale, Date, Money)>()
+  for refund in List.filled_by(60, _ => draw_refund(edit rng)) {
+    named = sales.filter(
+      sold => sold.order == refund.order
+        and sold.channel == (refund.channel else sold.channel)
+        and sold.parcel == (refund.parcel else sold.parcel)
+        and sold.goods == (refund.goods else sold.goods)
+    )
+    if named.is_empty() {
+      expect books.add_refund(refund) fails :no_such_sale(_)
+    } else if named.size > 1 {
+      expect books.add_refund(refund) fails :ambiguous_refund(_)
+    } else if paid.has((named[0], refund.date, refund.amount)) {
+      expect books.add_refund(refund) fails :invalid_refund(_, :repeated)
+    } else if paid.filter(row => row.0 == named[0]).sum(row => row.2) + refund.amount > 3 {
+      expect books.add_refund(refund) fails :invalid_refund(_, :more_than_remains(_))
+    } else {
+      books.add_refund(refund)
+      paid.push((named[0], refund.date, refund.amount))
+    }
+  }
+
+  deducted = paid.filter(((sold, date, _)) => sold.region == "North" and date.year == 2026)
+  expect totals(books)[0].sales
+    == Money(3 * sales.count(sold => sold.region == "North")) - deducted.sum(row => row.2)
 }
 
 test "a record for a region with no test is refused" {

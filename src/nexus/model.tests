@@ -161,11 +161,13 @@ pub fn World.refund(self, back: Return) -> Refund {
   }
 }
 
-// The refunds that the books should accept: those of a parcel that's been sold, for what's left.
+// The refunds that the books should accept: those of a parcel that's been sold, for what's left,
+// that don't repeat an earlier one.
 pub fn World.valid_returns(self) -> List<Return> {
   var valid = List<Return>()
   for each in @returns {
     parcel = @parcels.get(each.parcel) else continue
+    if valid.has(each) { continue }
     paid = valid.filter(other => other.parcel == each.parcel).sum(other => other.amount)
     if each.when.date() >= parcel.when.date() and paid + each.amount <= parcel.amount {
       valid.push(each)

@@ -93,32 +93,38 @@ pub Presence is Csv
 
 pub data Repayment { date: Date, amount: Amount }
 
-// A sale, and what has been paid back on it.
+// A sale, and what has been paid back on it. No two of its repayments have one date and amount.
 pub type BookedSale {
   pub readonly sale: Sale,
-  pub readonly repayments: List<Repayment>,
+  pub readonly repayments: Set<Repayment>,
   pub readonly unrefunded: Amount,
 }
   // Since `unrefunded` can't be negative, a sale's refunds never come to more than the sale.
-  claim @repayments.sum(repayment => repayment.amount) + @unrefunded == @sale.amount
-  claim every repayment in @repayments { day_of(repayment.date) >= day_of(@sale.date) }
+  claim @repayments.keys().sum(repayment => repayment.amount) + @unrefunded == @sale.amount
+  claim every repayment in @repayments.keys() { day_of(repayment.date) >= day_of(@sale.date) }
 
-pub type RefundProblem = before_sale(Date) | more_than_remains(Amount)
+pub type RefundProblem = repeated | before_sale(Date) | more_than_remains(Amount)
 
 pub fn BookedSale.new(take sale: Sale) -> BookedSale {
   claim result.sale == sale and result.repayments.is_empty()
 
-  BookedSale { unrefunded: sale.amount, sale, repayments: [] }
+  BookedSale { unrefunded: sale.amount, sale, repayments: Set() }
 }
 
 pub fn BookedSale.repay(edit self, repayment: Repayment) fails RefundProblem {
+  spec paid = (old @repayments).keys()
+
   claim succeeds
-    == (day_of(repayment.date) >= day_of(@sale.date) and repayment.amount <= old @unrefunded)
-  claim @repayments == if succeeds { old @repayments + [repayment] } else { old @repayments }
+    == (not paid.has(repayment)
+      and day_of(repayment.date) >= day_of(@sale.date)
+      and repayment.amount <= old @unrefunded)
+  claim if paid.has(repayment) { fails :repeated }
+  claim @repayments.keys() == if succeeds { paid + [repayment] } else { paid }
   claim @sale == old @sale
 
+  if @repayments.has(repayment) { fail :repeated }
   if day_of(repayment.date) < day_of(@sale.date) { fail :before_sale(@sale.date) }
   if repayment.amount > @unrefunded { fail :more_than_remains(@unrefunded) }
-  @repayments.push(repayment)
+  @repayments.add(repayment)
   @unrefunded -= repayment.amount
 }

@@ -47,7 +47,9 @@ spec fn has_transactions_first(events: [Event]) -> Bool {
 spec fn is_event_of(event: Event, booked: BookedSale) -> Bool {
   event.sale == booked.sale
     and if event.kind == :refund {
-      any paid in booked.repayments { event.date == paid.date and event.amount == paid.amount }
+      any paid in booked.repayments.keys() {
+        event.date == paid.date and event.amount == paid.amount
+      }
     } else {
       event.date == booked.sale.date and event.amount == booked.sale.amount
     }
@@ -96,7 +98,7 @@ internal spec fn counted_cents(
 
   if not is_counted(region, booked.sale, as_of) or day_of(booked.sale.date) < first_day { return 0 }
   booked.sale.amount.units - match region.refunds {
-    :deducted => repaid_cents(booked.repayments, as_of)
+    :deducted => repaid_cents(booked.repayments.keys(), as_of)
     :ignored => 0
   }
 }
@@ -139,7 +141,7 @@ spec fn deducted_cents(
 
 spec fn cents_repaid_on(booked: BookedSale, first_day: Day, date: Date, as_of: Date) -> Int {
   if day_of(booked.sale.date) < first_day or day_of(date) > day_of(as_of) { return 0 }
-  cents_paid_on(booked.repayments, date)
+  cents_paid_on(booked.repayments.keys(), date)
 }
 
 spec fn cents_paid_on(repayments: [Repayment], date: Date) -> Int {
@@ -241,7 +243,7 @@ fn refund_events(booked: BookedSale, as_of: Date) -> List<Event> {
   claim every first_day: Day {
     cents_since(result, first_day)
       == if day_of(booked.sale.date) >= first_day {
-        -repaid_cents(booked.repayments, as_of)
+        -repaid_cents(booked.repayments.keys(), as_of)
       } else {
         0
       }
@@ -254,12 +256,12 @@ fn refund_events(booked: BookedSale, as_of: Date) -> List<Event> {
   }
 
   var events = List<Event>()
-  for at, paid in booked.repayments {
+  for at, paid in booked.repayments.keys() {
     invariant every first_day: Day {
       every date: Date {
         is_deducted = day_of(booked.sale.date) >= first_day and day_of(date) <= day_of(as_of)
         cents_refunded_on(events, first_day, date)
-          == if is_deducted { cents_paid_on(booked.repayments[..at], date) } else { 0 }
+          == if is_deducted { cents_paid_on(booked.repayments.keys()[..at], date) } else { 0 }
       }
     }
 

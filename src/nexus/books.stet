@@ -16,10 +16,10 @@ import ./threshold { Money }
 pub type Books {
   ledgers: List<Ledger> = [],
   ledger_by_region: Map<Text, Size> = Map(),  // by `unicode.name_key`
-  matches_by_key: Map<SaleKey, Matches> = Map(),
+  index: SaleIndex = SaleIndex {},
 }
   claim indexes_regions(@ledger_by_region, @ledgers)
-  claim indexes_sales(@matches_by_key, @ledgers)
+  claim indexes_sales(@index, @ledgers)
   claim every ledger in @ledgers {
     ledger.gross.units == ledger.sales.sum(booked => booked.sale.amount.units)
   }
@@ -32,8 +32,12 @@ data Ledger {
   gross: Money = 0,
 }
 
-// What a refund may say of its sale, apart from the channel. Each sale has four keys, so that no
-// refund needs a search.
+// Finds a refund's sale without a search. Many orders have only one sale, so the first sale with
+// each order's name is kept under just that name. Each later one is kept under all four of its
+// keys.
+data SaleIndex { first: Map<Reference, Place> = Map(), later: Map<SaleKey, Matches> = Map() }
+
+// What a refund may say of its sale, apart from the channel.
 data SaleKey { order: Reference, parcel: Reference?, goods: Goods? }
 
 // The sales that a key matches in each channel.
@@ -106,11 +110,11 @@ spec fn describes(key: SaleKey, sale: Sale) -> Bool {
     and (if key.goods is some(goods) { sale.goods == goods })
 }
 
-spec fn indexes_sales(index: Map<SaleKey, Matches>, ledgers: [Ledger]) -> Bool {
+spec fn indexes_sales(index: SaleIndex, ledgers: [Ledger]) -> Bool {
   opaque
   every key: SaleKey {
     every channel: Channel {
-      match look_up(index, key, channel) {
+      match look_up(index, ledgers, key, channel) {
         :no_sale => every place: Place { not matches(ledgers, place, key, channel) }
         :one(only) => every place: Place {
           matches(ledgers, place, key, channel) == (place == only)
@@ -185,14 +189,17 @@ pub fn Books.add_sale(edit self, take sale: Sale) fails Problem {
 
   // A row that's there twice would be counted twice, and a refund couldn't say which it's for.
   key = SaleKey { order: sale.order, parcel: sale.parcel, goods: sale.goods }
-  if look_up(@matches_by_key, key, sale.channel) != :no_sale {
+  if look_up(@index, @ledgers, key, sale.channel) != :no_sale {
     fail :repeated_sale(sale.order, sale.parcel, sale.goods)
   }
 
   gross = @ledgers[at].gross.checked_add(sale.amount) else fail :too_much_money(sale.region)
 
   place = Place { ledger: at, sale: @ledgers[at].sales.size }
-  index_sale(edit @matches_by_key, sale, place)
+  if @index.first.get_or_insert(sale.order, place) != place {
+    index_sale(edit @index.later, sale, place)
+  }
+
   @ledgers[at].gross = gross
   spec added = sale
   @ledgers[at].sales.push(BookedSale(sale))
@@ -206,8 +213,8 @@ pub fn Books.add_sale(edit self, take sale: Sale) fails Problem {
 fn index_sale(edit index: Map<SaleKey, Matches>, sale: Sale, place: Place) {
   claim every key: SaleKey {
     every each: Channel {
-      was = look_up(old index, key, each)
-      look_up(index, key, each)
+      was = indexed(old index, key, each)
+      indexed(index, key, each)
         == if describes(key, sale) and each == sale.channel { was.plus(:one(place)) } else { was }
     }
   }
@@ -231,7 +238,17 @@ fn Found.plus(self, other: Found) -> Found {
 }
 
 // With no channel, this looks in both.
-fn look_up(index: Map<SaleKey, Matches>, key: SaleKey, channel: Channel?) -> Found {
+fn look_up(index: SaleIndex, ledgers: [Ledger], key: SaleKey, channel: Channel?) -> Found {
+  place = index.first.get(key.order) else return :no_sale
+  first = ledgers[place.ledger].sales[place.sale].sale
+  is_match = (channel is none or channel == first.channel)
+    and (key.parcel is none or key.parcel == first.parcel)
+    and (key.goods is none or key.goods == first.goods)
+  later = indexed(index.later, key, channel)
+  if is_match { later.plus(:one(place)) } else { later }
+}
+
+fn indexed(index: Map<SaleKey, Matches>, key: SaleKey, channel: Channel?) -> Found {
   found = index.get(key) else return :no_sale
   match channel {
     some(:direct) => found.direct
@@ -341,7 +358,7 @@ fn Books.find_refunded(self, refund: Refund) -> Place fails Problem {
   }
 
   key = SaleKey { order: refund.order, parcel: refund.parcel, goods: refund.goods }
-  match look_up(@matches_by_key, key, refund.channel) {
+  match look_up(@index, @ledgers, key, refund.channel) {
     :no_sale => fail :no_such_sale(refund.order)
     :one(place) => place
     :several => fail :ambiguous_refund(refund.order)

@@ -40,10 +40,13 @@ pub fn add_presences(edit books: Books, text: Str) fails InvalidInput {
 fn each_row<T: Csv + Owned>(text: Str, optional_columns: [Str], add: fn(take T) fails Problem)
     fails InvalidInput {
   columns = csv.column_names<T>()
-  options = csv.RecordOptions { allow_missing: optional_columns, trim_cells: true }
+
+  // Trimming is slow, above all when a column is missing, so it's skipped if it can't be needed.
+  trim_cells = text.has(' ') or text.has('\t')
+  options = csv.RecordOptions { allow_missing: optional_columns, trim_cells }
   {
     tidied = with_tidy_header(text, columns)
-    var reader = csv.named_reader(tidied, ',')
+    var reader = csv.named_reader(if tidied is some(changed) { changed[..] } else { text }, ',')
 
     // Otherwise an empty file, or one record with no header, would pass for having no records.
     for column in columns {
@@ -71,16 +74,17 @@ fn each_row<T: Csv + Owned>(text: Str, optional_columns: [Str], add: fn(take T) 
 
 // Spells `columns` as the records do, and numbers the other columns, since the reader refuses a
 // name that's there twice. Those keep their line breaks, so that every row stays on its line.
-fn with_tidy_header(text: Str, columns: [Text]) -> Text fails csv.ParseError {
+// Returns none if the header is tidy already, which saves copying the file.
+fn with_tidy_header(text: Str, columns: [Text]) -> Text? fails csv.ParseError {
   var header = csv.reader(text, ','), changes = List<csv.Change>()
-  if not header.next() { return text }
+  if not header.next() { return none }
   for at, heading in header.row {
     name = trim_unseen(heading).lower_ascii()
-    changes.push(
-      :set(header.row_number, at, if columns.has(name) { name } else { "{at} {heading}" })
-    )
+    tidy = if columns.has(name) { name } else { "{at} {heading}" }
+    if tidy != heading { changes.push(:set(header.row_number, at, tidy)) }
   }
 
+  if changes.is_empty() { return none }
   csv.with_changes(text, csv.Writer.for_programs(','), changes) catch csv.MissingRow(_) {
     panic("the header was just read")
   }

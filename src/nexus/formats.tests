@@ -53,6 +53,10 @@ test "a spreadsheet's export may have its own capitals, spaces, columns and empt
     and progress.totals.sales == 12.5
 }
 
+test "a file's only space or tab is trimmed from its cell" {
+  expect row_complaint("A,1,2026-03-01,North,direct{each(" ", "\t")},books,5") == "accepted"
+}
+
 test "two of the columns that are ignored may have one name" {
   orders = "{header.trim()},note,note\nA,1,2026-03-01,North,direct,books,5,gift,late\n"
   expect complaint(north, orders) == "accepted"

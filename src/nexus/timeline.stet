@@ -228,20 +228,24 @@ internal fn timeline(region: Region, sales: [BookedSale], as_of: Date) -> List<E
       amount: booked.sale.amount,
     })
 
-    if region.refunds == :deducted { events.append(refund_events(booked, as_of)) }
+    if region.refunds == :deducted { push_refunds(edit events, booked, as_of) }
   }
 
   events.sort_by_int(event => 2 * day_of(event.date) + if event.kind == :refund { 1 } else { 0 })
   with_transactions(events)
 }
 
-fn refund_events(booked: BookedSale, as_of: Date) -> List<Event> {
-  claim every event in result {
+fn push_refunds(edit events: List<Event>, booked: BookedSale, as_of: Date) {
+  from booked
+  spec start = old events.size
+
+  claim events.size >= start and events == old events + events[start..]
+  claim every event in events[start..] {
     event.kind == :refund and is_event_of(event, booked) and day_of(event.date) <= day_of(as_of)
   }
 
   claim every first_day: Day {
-    cents_since(result, first_day)
+    cents_since(events[start..], first_day)
       == if day_of(booked.sale.date) >= first_day {
         -repaid_cents(booked.repayments.keys(), as_of)
       } else {
@@ -251,25 +255,25 @@ fn refund_events(booked: BookedSale, as_of: Date) -> List<Event> {
 
   claim every first_day: Day {
     every date: Date {
-      cents_refunded_on(result, first_day, date) == cents_repaid_on(booked, first_day, date, as_of)
+      cents_refunded_on(events[start..], first_day, date)
+        == cents_repaid_on(booked, first_day, date, as_of)
     }
   }
 
-  var events = List<Event>()
-  for at, paid in booked.repayments.keys() {
+  for at in 0..booked.repayments.size {
+    invariant events.size >= start and events == old events + events[start..]
     invariant every first_day: Day {
       every date: Date {
         is_deducted = day_of(booked.sale.date) >= first_day and day_of(date) <= day_of(as_of)
-        cents_refunded_on(events, first_day, date)
+        cents_refunded_on(events[start..], first_day, date)
           == if is_deducted { cents_paid_on(booked.repayments.keys()[..at], date) } else { 0 }
       }
     }
 
+    paid = booked.repayments.key_at(at)
     if day_of(paid.date) > day_of(as_of) { continue }
     events.push(Event { kind: :refund, sale: booked.sale, date: paid.date, amount: paid.amount })
   }
-
-  events
 }
 
 spec fn is_same_record(a: Event, b: Event) -> Bool {
@@ -300,32 +304,36 @@ fn with_transactions(take events: List<Event>) -> List<Event> {
     }
   }
 
-  var marked = List<Event>(), orders = Set<Order>()
-  for at, event in events {
+  spec given = events
+  var orders = Set<Order>()
+  for at in 0..events.size {
     // The prover can find these two by itself, but only after a long search.
-    invariant marked.size == at and has_transactions_first(marked)
-    invariant every done, each in marked { is_same_record(each, events[done]) }
+    invariant events.size == given.size and has_transactions_first(events[..at])
+    invariant every done, each in events { is_same_record(each, given[done]) }
+    invariant every later in at..events.size { events[later].kind != :transaction }
     invariant every first_day: Day {
-      cents_since(marked, first_day) == cents_since(events[..at], first_day)
+      cents_since(events, first_day) == cents_since(given, first_day)
     }
 
     invariant every order: Order { orders.has(order) == (sales_of(events[..at], order) > 0) }
+    invariant every order: Order { sales_of(events, order) == sales_of(given, order) }
     invariant every order: Order {
-      transactions_of(marked, order) == min(sales_of(events[..at], order), 1)
+      transactions_of(events[..at], order) == min(sales_of(events[..at], order), 1)
     }
 
-    invariant every sale: Sale { times_sold(marked, sale) == times_sold(events[..at], sale) }
+    invariant every sale: Sale { times_sold(events, sale) == times_sold(given, sale) }
     invariant every first_day: Day {
       every date: Date {
-        cents_refunded_on(marked, first_day, date)
-          == cents_refunded_on(events[..at], first_day, date)
+        cents_refunded_on(events, first_day, date) == cents_refunded_on(given, first_day, date)
       }
     }
 
-    is_first = event.kind != :refund
-      and orders.put(Order { channel: event.sale.channel, name: event.sale.order })
-    marked.push(if is_first { Event { ..event, kind: :transaction } } else { event })
+    edit event = events[at]
+    if event.kind != :refund
+        and orders.put(Order { channel: event.sale.channel, name: event.sale.order }) {
+      event.kind = :transaction
+    }
   }
 
-  marked
+  events
 }

@@ -35,10 +35,13 @@ data Ledger {
 // Finds a refund's sale without a search. Many orders have only one sale, so the first sale with
 // each order's name is kept under just that name. Each later one is kept under all four of its
 // keys.
-data SaleIndex { first: Map<Reference, Place> = Map(), later: Map<SaleKey, Matches> = Map() }
+data SaleIndex { first: Map<Reference, Place> = Map(), later: Map<LaterKey, Matches> = Map() }
 
 // What a refund may say of its sale, apart from the channel.
 data SaleKey { order: Reference, parcel: Reference?, goods: Goods? }
+
+// The place of the order's first sale stands for its name, which takes more room.
+data LaterKey { first: Place, parcel: Reference?, goods: Goods? }
 
 // The sales that a key matches in each channel.
 data Matches { direct: Found = :no_sale, marketplace: Found = :no_sale }
@@ -196,10 +199,8 @@ pub fn Books.add_sale(edit self, take sale: Sale) fails Problem {
   gross = @ledgers[at].gross.checked_add(sale.amount) else fail :too_much_money(sale.region)
 
   place = Place { ledger: at, sale: @ledgers[at].sales.size }
-  if @index.first.get_or_insert(sale.order, place) != place {
-    index_sale(edit @index.later, sale, place)
-  }
-
+  first = copy @index.first.get_or_insert(sale.order, place)
+  if first != place { index_sale(edit @index.later, first, sale, place) }
   @ledgers[at].gross = gross
   spec added = sale
   @ledgers[at].sales.push(BookedSale(sale))
@@ -210,20 +211,22 @@ pub fn Books.add_sale(edit self, take sale: Sale) fails Problem {
   }
 }
 
-fn index_sale(edit index: Map<SaleKey, Matches>, sale: Sale, place: Place) {
-  claim every key: SaleKey {
+fn index_sale(edit index: Map<LaterKey, Matches>, first: Place, sale: Sale, place: Place) {
+  claim every key: LaterKey {
+    is_key_of_sale = key.first == first
+      and describes(SaleKey { order: sale.order, parcel: key.parcel, goods: key.goods }, sale)
     every each: Channel {
       was = indexed(old index, key, each)
       indexed(index, key, each)
-        == if describes(key, sale) and each == sale.channel { was.plus(:one(place)) } else { was }
+        == if is_key_of_sale and each == sale.channel { was.plus(:one(place)) } else { was }
     }
   }
 
-  Sale { order, channel, parcel, goods, .. } = sale
-  index.get_or_insert(SaleKey { order, parcel, goods }, Matches {}).add(channel, place)
-  index.get_or_insert(SaleKey { order, parcel, goods: none }, Matches {}).add(channel, place)
-  index.get_or_insert(SaleKey { order, parcel: none, goods }, Matches {}).add(channel, place)
-  index.get_or_insert(SaleKey { order, parcel: none, goods: none }, Matches {}).add(channel, place)
+  Sale { channel, parcel, goods, .. } = sale
+  index.get_or_insert(LaterKey { first, parcel, goods }, Matches {}).add(channel, place)
+  index.get_or_insert(LaterKey { first, parcel, goods: none }, Matches {}).add(channel, place)
+  index.get_or_insert(LaterKey { first, parcel: none, goods }, Matches {}).add(channel, place)
+  index.get_or_insert(LaterKey { first, parcel: none, goods: none }, Matches {}).add(channel, place)
 }
 
 fn Matches.add(edit self, channel: Channel, place: Place) {
@@ -244,11 +247,12 @@ fn look_up(index: SaleIndex, ledgers: [Ledger], key: SaleKey, channel: Channel?)
   is_match = (channel is none or channel == first.channel)
     and (key.parcel is none or key.parcel == first.parcel)
     and (key.goods is none or key.goods == first.goods)
-  later = indexed(index.later, key, channel)
+  later =
+    indexed(index.later, LaterKey { first: place, parcel: key.parcel, goods: key.goods }, channel)
   if is_match { later.plus(:one(place)) } else { later }
 }
 
-fn indexed(index: Map<SaleKey, Matches>, key: SaleKey, channel: Channel?) -> Found {
+fn indexed(index: Map<LaterKey, Matches>, key: LaterKey, channel: Channel?) -> Found {
   found = index.get(key) else return :no_sale
   match channel {
     some(:direct) => found.direct

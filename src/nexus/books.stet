@@ -46,7 +46,8 @@ data LaterKey { first: Place, parcel: Reference?, goods: Goods? }
 // The sales that a key matches in each channel.
 data Matches { direct: Found = :no_sale, marketplace: Found = :no_sale }
 
-type Found = no_sale | one(Place) | several
+// `several` names two of them, for the proofs alone.
+type Found = no_sale | one(Place) | several(ProofOnly<Place>, ProofOnly<Place>)
 
 data Place { ledger: Size, sale: Size }
 
@@ -113,21 +114,43 @@ spec fn describes(key: SaleKey, sale: Sale) -> Bool {
     and (if key.goods is some(goods) { sale.goods == goods })
 }
 
+// Whether `found` is what a search of all the sales would find.
+spec fn is_found(found: Found, ledgers: [Ledger], key: SaleKey, channel: Channel) -> Bool {
+  match found {
+    :no_sale => every place: Place { not matches(ledgers, place, key, channel) }
+    :one(only) => matches(ledgers, only, key, channel) and every place: Place {
+      if matches(ledgers, place, key, channel) { place == only }
+    }
+    :several(a, b) =>
+      a != b and matches(ledgers, a, key, channel) and matches(ledgers, b, key, channel)
+  }
+}
+
 spec fn indexes_sales(index: SaleIndex, ledgers: [Ledger]) -> Bool {
   opaque
-  every key: SaleKey {
-    every channel: Channel {
-      match look_up(index, ledgers, key, channel) {
-        :no_sale => every place: Place { not matches(ledgers, place, key, channel) }
-        :one(only) => every place: Place {
-          matches(ledgers, place, key, channel) == (place == only)
-        }
-        :several => any a: Place {
-          any b: Place {
-            a != b and matches(ledgers, a, key, channel) and matches(ledgers, b, key, channel)
-          }
-        }
+  (every name: Reference {
+    if index.first.get(name) is some(place) {
+      sale_at(ledgers, place) is some(sale) and sale.order == name
+    }
+  })
+    and (every key: LaterKey {
+      if index.later.has(key) { sale_at(ledgers, key.first) is not none }
+    })
+    and every key: SaleKey {
+      every channel: Channel {
+        is_found(listed(index, ledgers, key, channel), ledgers, key, channel)
       }
+    }
+}
+
+proof fn index_needs_only_sales(index: SaleIndex, before: [Ledger], after: [Ledger]) {
+  require indexes_sales(index, before)
+  require every place: Place { sale_at(after, place) == sale_at(before, place) }
+  claim indexes_sales(index, after)
+
+  prove every key: SaleKey {
+    every channel: Channel {
+      identical(listed(index, after, key, channel), listed(index, before, key, channel))
     }
   }
 }
@@ -167,6 +190,14 @@ spec fn is_new(ledgers: [Ledger], sale: Sale) -> Bool {
   }
 }
 
+spec fn is_grown(was: Found, now: Found, place: Place) -> Bool {
+  match was {
+    :no_sale => now is :one(only) and only == place
+    :one(only) => now is :several(a, b) and a == only and b == place
+    :several(x, y) => now is :several(a, b) and ((a == x and b == y) or (a == y and b == place))
+  }
+}
+
 pub fn Books.add_sale(edit self, take sale: Sale) fails Problem {
   claim if fails { identical(self, old self) }
 
@@ -192,7 +223,7 @@ pub fn Books.add_sale(edit self, take sale: Sale) fails Problem {
 
   // A row that's there twice would be counted twice, and a refund couldn't say which it's for.
   key = SaleKey { order: sale.order, parcel: sale.parcel, goods: sale.goods }
-  if look_up(@index, @ledgers, key, sale.channel) != :no_sale {
+  if look_up(@index, @ledgers, key, sale.channel) is not :no_sale {
     fail :repeated_sale(sale.order, sale.parcel, sale.goods)
   }
 
@@ -209,6 +240,36 @@ pub fn Books.add_sale(edit self, take sale: Sale) fails Problem {
     sale_at(@ledgers, other)
       == if other == place { some(added) } else { sale_at(old @ledgers, other) }
   }
+
+  prove every each: SaleKey {
+    every channel: Channel {
+      was = listed(old @index, old @ledgers, each, channel)
+      now = listed(@index, @ledgers, each, channel)
+      if not (describes(each, added) and channel == added.channel) { identical(now, was) }
+    }
+  }
+
+  prove every each: SaleKey {
+    was = listed(old @index, old @ledgers, each, added.channel)
+    now = listed(@index, @ledgers, each, added.channel)
+    if describes(each, added) and first == place {
+      was is :no_sale and now is :one(only) and only == place
+    }
+  }
+
+  prove every each: SaleKey {
+    was = listed(old @index, old @ledgers, each, added.channel)
+    now = listed(@index, @ledgers, each, added.channel)
+    if describes(each, added) {
+      is_found(was, old @ledgers, each, added.channel) and is_grown(was, now, place)
+    }
+  }
+
+  prove every each: SaleKey {
+    if describes(each, added) {
+      is_found(listed(@index, @ledgers, each, added.channel), @ledgers, each, added.channel)
+    }
+  }
 }
 
 fn index_sale(edit index: Map<LaterKey, Matches>, first: Place, sale: Sale, place: Place) {
@@ -217,9 +278,15 @@ fn index_sale(edit index: Map<LaterKey, Matches>, first: Place, sale: Sale, plac
       and describes(SaleKey { order: sale.order, parcel: key.parcel, goods: key.goods }, sale)
     every each: Channel {
       was = indexed(old index, key, each)
-      indexed(index, key, each)
-        == if is_key_of_sale and each == sale.channel { was.plus(:one(place)) } else { was }
+      identical(
+        indexed(index, key, each),
+        if is_key_of_sale and each == sale.channel { was.plus(:one(place)) } else { was },
+      )
     }
+  }
+
+  claim every key: LaterKey {
+    if index.has(key) { (old index).has(key) or key.first == first }
   }
 
   Sale { channel, parcel, goods, .. } = sale
@@ -237,11 +304,25 @@ fn Matches.add(edit self, channel: Channel, place: Place) {
 }
 
 fn Found.plus(self, other: Found) -> Found {
-  if self == :no_sale { other } else if other == :no_sale { self } else { :several }
+  match (self, other) {
+    (:one(a), :one(b)) => :several(proof_only(a), proof_only(b))
+    (:no_sale, _) | (_, :several(..)) => other
+    else => self
+  }
+}
+
+// What the index says of a key. Unlike `look_up`, this has an answer even for a broken index.
+spec fn listed(index: SaleIndex, ledgers: [Ledger], key: SaleKey, channel: Channel?) -> Found {
+  first = index.first.get(key.order) else return :no_sale
+  later = indexed(index.later, LaterKey { first, parcel: key.parcel, goods: key.goods }, channel)
+  if matches(ledgers, first, key, channel) { Found.one(first).plus(later) } else { later }
 }
 
 // With no channel, this looks in both.
 fn look_up(index: SaleIndex, ledgers: [Ledger], key: SaleKey, channel: Channel?) -> Found {
+  proved require indexes_sales(index, ledgers)
+  claim identical(result, listed(index, ledgers, key, channel))
+
   place = index.first.get(key.order) else return :no_sale
   first = ledgers[place.ledger].sales[place.sale].sale
   is_match = (channel is none or channel == first.channel)
@@ -249,7 +330,7 @@ fn look_up(index: SaleIndex, ledgers: [Ledger], key: SaleKey, channel: Channel?)
     and (key.goods is none or key.goods == first.goods)
   later =
     indexed(index.later, LaterKey { first: place, parcel: key.parcel, goods: key.goods }, channel)
-  if is_match { later.plus(:one(place)) } else { later }
+  if is_match { Found.one(place).plus(later) } else { later }
 }
 
 fn indexed(index: Map<LaterKey, Matches>, key: LaterKey, channel: Channel?) -> Found {
@@ -272,17 +353,29 @@ spec fn is_only_match(ledgers: [Ledger], place: Place, refund: Refund) -> Bool {
   }
 }
 
+spec fn is_repeat(booked: BookedSale, refund: Refund) -> Bool {
+  any paid in booked.repayments.keys() { paid.date == refund.date and paid.amount == refund.amount }
+}
+
 spec fn can_take(ledgers: [Ledger], place: Place, refund: Refund) -> Bool {
   if not is_only_match(ledgers, place, refund) { return false }
   booked = ledgers[place.ledger].sales[place.sale]
   day_of(refund.date) >= day_of(booked.sale.date)
     and refund.amount <= booked.unrefunded
-    and not booked.repayments.keys().has(Repayment { date: refund.date, amount: refund.amount })
+    and not is_repeat(booked, refund)
 }
 
 pub fn Books.add_refund(edit self, refund: Refund) fails Problem {
   claim if fails { identical(self, old self) }
   claim succeeds == any place: Place { can_take(old @ledgers, place, refund) }
+
+  // A repeat is refused as a repeat, whatever else is wrong with it.
+  claim every place: Place {
+    if is_only_match(old @ledgers, place, refund)
+        and is_repeat((old @ledgers)[place.ledger].sales[place.sale], refund) {
+      fails :invalid_refund(_, :repeated)
+    }
+  }
 
   // The refund goes to the sale that it matches, and nothing else changes.
   claim @ledgers.size == old @ledgers.size
@@ -309,6 +402,8 @@ pub fn Books.add_refund(edit self, refund: Refund) fails Problem {
   booked.repay(Repayment { date: refund.date, amount: refund.amount }) catch problem {
     fail :invalid_refund(refund.order, problem)
   }
+
+  proof index_needs_only_sales(@index, old @ledgers, @ledgers)
 }
 
 pub fn Books.add_presence(edit self, take presence: Presence) fails Problem {
@@ -329,6 +424,7 @@ pub fn Books.add_presence(edit self, take presence: Presence) fails Problem {
 
   at = @find_ledger(presence.region)
   @ledgers[at].presences.push(presence)
+  proof index_needs_only_sales(@index, old @ledgers, @ledgers)
 }
 
 // Reports on each region at the end of `as_of`, in the order in which the regions were added.
@@ -365,6 +461,6 @@ fn Books.find_refunded(self, refund: Refund) -> Place fails Problem {
   match look_up(@index, @ledgers, key, refund.channel) {
     :no_sale => fail :no_such_sale(refund.order)
     :one(place) => place
-    :several => fail :ambiguous_refund(refund.order)
+    :several(..) => fail :ambiguous_refund(refund.order)
   }
 }

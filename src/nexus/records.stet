@@ -93,7 +93,7 @@ pub Presence is Csv
 
 pub data Repayment { date: Date, amount: Amount }
 
-// A sale, and what has been paid back on it. No two of its repayments have one date and amount.
+// A sale, and what has been paid back on it.
 pub type BookedSale {
   pub readonly sale: Sale,
   pub readonly repayments: Set<Repayment>,
@@ -102,6 +102,13 @@ pub type BookedSale {
   // Since `unrefunded` can't be negative, a sale's refunds never come to more than the sale.
   claim @repayments.keys().sum(repayment => repayment.amount) + @unrefunded == @sale.amount
   claim every repayment in @repayments.keys() { day_of(repayment.date) >= day_of(@sale.date) }
+
+  // No refund is there twice.
+  claim every at, repayment in @repayments.keys() {
+    every earlier in @repayments.keys()[..at] {
+      earlier.date != repayment.date or earlier.amount != repayment.amount
+    }
+  }
 
 pub type RefundProblem = repeated | before_sale(Date) | more_than_remains(Amount)
 

@@ -190,6 +190,7 @@ spec fn is_new(ledgers: [Ledger], sale: Sale) -> Bool {
   }
 }
 
+// Whether `now` is `was` with one more sale, at `place`.
 spec fn is_grown(was: Found, now: Found, place: Place) -> Bool {
   match was {
     :no_sale => now is :one(only) and only == place

@@ -262,6 +262,14 @@ fn push_refunds(edit events: List<Event>, booked: BookedSale, as_of: Date) {
 
   for at in 0..booked.repayments.size {
     invariant events.size >= start and events == old events + events[start..]
+
+    // The prover can find this one by itself, but only after a long search.
+    invariant every first_day: Day {
+      repaid = repaid_cents(booked.repayments.keys()[..at], as_of)
+      cents_since(events[start..], first_day)
+        == if day_of(booked.sale.date) >= first_day { -repaid } else { 0 }
+    }
+
     invariant every first_day: Day {
       every date: Date {
         is_deducted = day_of(booked.sale.date) >= first_day and day_of(date) <= day_of(as_of)

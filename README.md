@@ -32,7 +32,7 @@ already met, and only waits for its period to end. `--json` prints
 option that's given twice is refused, so put all the orders in one file.
 
 It exits with 0 after any report, 1 for an invalid record, 2 for a wrong option or a file that can't
-be read, and 3 if the output was lost. Two million rows take about 4 seconds and 2 GB.
+be read, and 3 if the output was lost. Two million rows take 2 to 3 seconds and 1 to 1.5 GB.
 
 ### Regions
 A JSON list, as in [example/regions.json](example/regions.json). Every region that the records name
@@ -123,13 +123,15 @@ report that it gives, and the numbers are those of the rules in NOTES.md.
 
 | Rule | Proved | Only tested |
 |-|-|-|
-| 1. Parcels | An order is exactly one transaction in a region if any of its sales count there, and otherwise none. That transaction is the first of those sales. | That names which look the same are one order |
+| 1. Orders | An order, which is a channel and a name, is exactly one transaction in a region if any of its sales count there, and otherwise none. That transaction is the first of those sales. | That names which look the same are one order |
 | 2. Trigger | A region is required exactly when its sales satisfied a test, or a presence that it lists has begun. The trigger is one of those, and none is on an earlier date. A sale that's named is the first that took that test's period to the threshold. | That a day's sales keep the order of their rows, and that a presence comes before them |
 | 3. Exclusions | A marketplace sale that the region excludes, or a sale of any of its excluded goods, adds no money and no transaction, and is never the trigger. | That goods are the same in any case, and that the whole report is the same without those sales |
 | 4. Refunds | A sale's refunds never come before it, or add up to more than it. Where they're deducted, each comes off on its own date. | That a refund doesn't undo a duty |
 | 5. Headroom | A region that isn't required has headroom, unless the report warns that its threshold is already met. Adding the headroom to the totals that a further sale on the report's date would be tested with doesn't meet it. Going past it does, on either limit or on both, as the region needs. | Adding such sales to the books, and asking for the report again |
 | 6. Deadline | It's the very day that the region's rule gives for an event that the report names. It's never before the trigger, or after the deadline for any presence or satisfied test. | Which event is named when two deadlines tie |
 | 7. Records | A sale or a presence goes to the region that it names, and a refund to the one sale that it matches. A region is reported from all its records and no others. `Books` accepts every valid record, and one that it refuses changes nothing and stops the command's reading of the books. | That every file and row reaches `Books`, that a region's name is the same in any case, and the exit codes |
+| 8. Repeats | No sale has two refunds with the same date and amount. A second is refused as a repeat, however it names the sale, and even if it's more than what's left. | That `300` and `300.00` are read as one amount, and the message |
+| 9. Matching | A refund is only accepted if exactly one of the sales added so far has its order, and any channel, parcel and goods that it gives. It's added to that sale and no other. | That a blank or missing `channel` is read as not given, and an unknown one refused. Whether the message says that no sale matches, or several |
 
 It's also proved that periods begin and are tested on the days that are described above and in
 NOTES.md, that the totals shown are those of the period shown, that a day's refunds come after its

@@ -6,14 +6,18 @@ None.
 ## Rules that must always hold
 1. An order counts as one transaction in a region, however many parcels it has, and orders from
    different channels never count as one.
-2. The reported trigger is the earliest event that satisfies that region's test.
-3. Sales that a region excludes never move me closer to its threshold.
+2. The reported trigger is that of the earliest duty, under any of that region's tests so far.
+3. Sales that a region's test excludes never move me closer to that test's threshold.
 4. A refund never takes off more than its sale put on, and never undoes a duty that has begun.
-5. I can sell the headroom that I'm shown without reaching the threshold.
+5. I can sell the headroom that I'm shown without reaching the threshold that's then in force.
 6. My deadline is never before its trigger, and never later than the region allows.
 7. No record is silently dropped. One that can't be placed stops the report.
 8. A refund that I've supplied twice is never deducted twice.
 9. A refund comes off only the one sale that it names. If that's in doubt, the report stops.
+10. A test never gives me a duty on a day when it isn't in force.
+11. A change never alters my status or headroom before its date, and never undoes or postpones a
+    duty that has begun.
+12. A change that leaves the test as it was alters no status, triggering event, deadline or headroom.
 
 ## Other rules
 - A duty never lapses. Once a region's test has been met, the region is reported as required, even
@@ -23,7 +27,15 @@ None.
 - A fully refunded order is still a transaction, and so is a free one.
 - Each parcel's amount counts on its own date. The order's one transaction counts on the date of the
   first parcel that the region counts.
-- A region has one test, which is applied to all the records that are supplied.
+- Each day is judged by the test in force on it, which counts its whole period its own way, even the
+  records from before it began. A changed test also looks back as its first day begins.
+- In a look back, every refund that's dated before the change comes off its sale's period, even one
+  that came after that period ended. The sale that's named is still the first that met the threshold.
+- If a look back finds nothing, and a later sale meets a `year_to_date` or `rolling` test, that sale
+  is the trigger, even if the totals had been as high before the test began.
+- A change that leaves the test as it was is still announced, and named with a trigger under it.
+- The warning about a `completed` period is given even if its test will be replaced before it ends.
+- A change can't give `null` for a field. It leaves out the fields that stay as they were.
 - A `completed` period's trigger is the first sale that took its totals to the threshold, even if a
   refund then took them back under.
 - An order is known by its channel and its name together. Two channels' orders may have the same
@@ -34,8 +46,9 @@ None.
   That holds where refunds are ignored too, and after the report's date. It's the reason that's
   given even if the repeat is also more than what's left of the sale.
 - Wherever the text report names a marketplace's sale, it says "marketplace order".
-- Within a day, a presence comes first, then the sales in the order of their rows, then the
-  refunds. So a refund frees headroom from the next day, unless the period is a `completed` one.
+- Within a day, a presence comes first, then a changed test's look back at the sales, then the sales
+  in the order of their rows, then the refunds. So a refund frees headroom from the next day, unless
+  the period is a `completed` one.
 - Headroom is for the report's date, and leaves no room for records that are dated after it.
 - If a `completed` period has met the threshold before its test, the region is approaching, with a
   warning and no headroom.
@@ -52,4 +65,5 @@ None.
 - Zeros after an amount's two decimals are allowed, as in 61.0000. But 61.000 is refused, since it
   may mean sixty-one thousand. In the regions' JSON, a point is always a decimal point.
 - The report is refused if a region's sales add up to more than 92,233,720,368,547,758.07, or if it
-  needs a date after the year 9999.
+  needs a date after the year 9999. A changed test's deadline that's so late is passed over if an
+  earlier test has given a duty.

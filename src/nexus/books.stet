@@ -9,7 +9,7 @@ import ./period { BeyondCalendar, day_of }
 import ./records {
   BookedSale, Channel, Goods, Presence, Reference, Refund, RefundProblem, Repayment, Sale,
 }
-import ./region { Region }
+import ./region { Region, has_one_change_a_day }
 import ./report { Report, standing }
 import ./threshold { Money }
 
@@ -54,6 +54,7 @@ data Place { ledger: Size, sale: Size }
 // Why a record was refused. The books are then as they were before.
 pub type Problem =
   | repeated_region(Text)
+  | repeated_change(region: Text, from: Date)
   | unknown_region(Text)
   | repeated_sale(order: Reference, parcel: Reference, goods: Goods)
   | too_much_money(region: Text)
@@ -65,6 +66,7 @@ Problem is Shown {
   fn text(self) -> Text {
     match self {
       :repeated_region(name) => "there are two tests for the region {name}"
+      :repeated_change(name, from) => "the region {name} has two changes from {from}"
       :unknown_region(name) => "there's no test for the region {name}"
       :repeated_sale(order, parcel, goods) =>
         "parcel {parcel} of order {order} already has a sale of {goods}"
@@ -164,13 +166,17 @@ pub fn Books.new() -> Books {
 pub fn Books.add_region(edit self, take region: Region) fails Problem {
   claim if fails { identical(self, old self) }
   claim succeeds
-    == every ledger in old @ledgers { not has_key(ledger.region, unicode.name_key(region.name)) }
+    == (has_one_change_a_day(region) and every ledger in old @ledgers {
+      not has_key(ledger.region, unicode.name_key(region.name))
+    })
+
   claim if succeeds {
     @ledgers == old @ledgers + [Ledger { region, sales: [], presences: [], gross: 0 }]
   }
 
   key = unicode.name_key(region.name)
   if @ledger_by_region.has(key) { fail :repeated_region(region.name) }
+  if region.repeated_change() is some(from) { fail :repeated_change(region.name, from) }
   @ledger_by_region[key] = @ledgers.size
   @ledgers.push(Ledger { region })
 }

@@ -156,6 +156,24 @@ test region_complaint {
   `"rolling", "months": 12`, `"year_to_date"`           => "accepted"
 }
 
+fn change_complaint(changes: Str) -> Text {
+  region_complaint(`"name"`, "\"changes\": [{changes}], \"name\"")
+}
+
+test change_complaint {
+  `{"from": "2026-07-01"}`                                 => "accepted"
+  `{"from": "2026-07-01", "threshold": {"sales": null}}`   => "accepted"
+  `{"refunds": "ignored"}`                                 => `"[0].changes[0].from": is needed`
+  `{"from": "2026-02-30"}`                                 => `"[0].changes[0].from": must be a date, such as 2026-01-02`
+  `{"from": "2026-07-01", "name": "South"}`                => `"[0].changes[0]": line 2: the name at column 38 isn't allowed here`
+  `{"from": "2026-07-01", "changes": []}`                  => `"[0].changes[0]": line 2: the name at column 38 isn't allowed here`
+  `{"from": "2026-07-01", "threshold": null}`              => `"[0].changes[0].threshold": is null`
+  `{"from": "2026-07-01", "presence": null}`               => `"[0].changes[0].presence": is null`
+  `{"from": "2026-07-01", "threshold": {"needs": "both"}}` => `"[0].changes[0].threshold": needs both limits, so give both`
+  `{"from": "2026-07-01", "period": {"kind": "year_to_date", "months": 3}}` => `"[0].changes[0].period": line 2: the name at column 73 isn't allowed here`
+  `{"from": "2026-07-01"}, {"from": "2026-01-01"}, {"from": "2026-07-01"}` => "the region North has two changes from 2026-07-01"
+}
+
 test "a region's defaults are those in README.md" {
   text = `
     {
@@ -180,6 +198,7 @@ test "a region's defaults are those in README.md" {
     refunds: :ignored,
     presence: [:staff, :stock, :marketplace_stock],
     presence_deadline: :days_after(0),
+    changes: [],
   }
 }
 

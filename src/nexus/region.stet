@@ -3,6 +3,7 @@
 pub module
 
 import json { Json }
+import time { Date }
 import ./deadline { Deadline }
 import ./period { Period }
 import ./records { Goods, Name, PresenceKind, Sale }
@@ -11,6 +12,7 @@ import ./threshold { Threshold }
 pub type MarketplaceSales = counted | excluded
 pub type Refunds = deducted | ignored
 
+// The fields from `threshold` to `presence_deadline` are the region's test until its first change.
 // A field has a default only if that can't make a duty come later than it should.
 pub data Region {
   name: Name,
@@ -22,9 +24,26 @@ pub data Region {
   refunds: Refunds = :ignored,
   presence: List<PresenceKind> = [:staff, :stock, :marketplace_stock],  // the kinds that trigger
   presence_deadline: Deadline = :days_after(0),
+  changes: List<Change> = [],  // in any order
+}
+
+// From the day `from`, each field that's given replaces the region's, and the others carry on.
+pub data Change {
+  from: Date,
+  threshold: Threshold? = none,
+  period: Period? = none,
+  deadline: Deadline? = none,
+  marketplace_sales: MarketplaceSales? = none,
+  excluded_goods: List<Goods>? = none,
+  refunds: Refunds? = none,
+  presence: List<PresenceKind>? = none,
+  presence_deadline: Deadline? = none,
 }
 
 pub Region is Json
+
+// A null is refused, since it may be meant to drop a rule, which would then carry on unnoticed.
+pub Change is Json { null_is_none = false }
 
 // Claims say this and not `counts`, so that they don't move with a slip there.
 pub spec fn excludes(region: Region, sale: Sale) -> Bool {
@@ -37,4 +56,22 @@ pub fn Region.counts(self, sale: Sale) -> Bool {
 
   if sale.channel == :marketplace and @marketplace_sales == :excluded { return false }
   not @excluded_goods.has(sale.goods)
+}
+
+pub spec fn has_one_change_a_day(region: Region) -> Bool {
+  every at, change in region.changes {
+    every earlier in region.changes[..at] { earlier.from != change.from }
+  }
+}
+
+// Returns a date that two of the changes have, if there is one.
+internal fn Region.repeated_change(self) -> Date? {
+  claim (result is none) == has_one_change_a_day(self)
+
+  var dates = Set<Date>()
+  for change in @changes {
+    if not dates.put(change.from) { return change.from }
+  }
+
+  none
 }

@@ -82,7 +82,7 @@ internal fn find_crossing(
   none
 }
 
-fn find_first_met(threshold: Threshold, events: [Event], first_day: Day) -> Size? {
+internal fn find_first_met(threshold: Threshold, events: [Event], first_day: Day) -> Size? {
   claim every at in 0..(result else events.size) { not is_met_at(threshold, events, at, first_day) }
   claim if result is some(at) {
     is_met_at(threshold, events, at, first_day) and events[at].kind != :refund

@@ -169,6 +169,18 @@ pub fn Period.has_tested(self, date: Date, next: Date?, as_of: Date) -> Bool {
   month_of(as_of) > last_month or (month_of(as_of) == last_month and is_month_end)
 }
 
+// Returns the last day of the last period that ended before this date. There's none for a rolling
+// period, or before the calendar begins.
+pub fn Period.previous_end(self, date: Date) -> Date? {
+  month = match self {
+    :year_to_date(_) => @first_day(date).floor_div(days_per_month) - 1
+    :rolling(_) => return none
+    :completed(completed) => completed.last_month(month_of(date)) - completed.tested.months
+  }
+
+  year_month(month)?.last_day()
+}
+
 // Returns the last month of the month, quarter or year that `month` is in.
 fn Completed.last_month(self, month: Int) -> Int {
   months_to_go = @first_month - 2 - month

@@ -42,6 +42,17 @@ test "a period may reach past either end of the calendar" {
   expect span(from_july, "9999-07-01") fails BeyondCalendar {}
 }
 
+test "the previous period is the last that ended before the date" {
+  from_april = Period.year_to_date(YearToDate { first_month: 4 })
+  expect from_april.previous_end(on("2026-03-31")) == on("2025-03-31")
+  expect from_april.previous_end(on("2026-04-01")) == on("2026-03-31")
+  expect from_april.previous_end(on("0000-03-31")) is none
+
+  quarters = Period.completed(Completed { months: 12, tested: :quarterly, first_month: 3 })
+  expect quarters.previous_end(on("2024-05-31")) == on("2024-02-29")
+  expect quarters.previous_end(on("2024-06-01")) == on("2024-05-31")
+}
+
 test "days are in the same order as dates" (a: Date, b: Date) {
   expect (day_of(a) < day_of(b)) == (a < b)
 }

@@ -345,3 +345,8 @@ fn with_transactions(take events: List<Event>) -> List<Event> {
 
   events
 }
+
+// Returns how many of the events are dated before `day`.
+internal fn count_before(events: [Event], day: Day) -> Size {
+  events.partition_point(event => day_of(event.date) < day)
+}

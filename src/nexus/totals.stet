@@ -35,6 +35,16 @@ internal fn totals_since(events: [Event], first_day: Day) -> Totals {
   tally.totals()
 }
 
+// Adds up the sales of a period that has ended, less their refunds, even those after its end.
+internal fn totals_between(events: [Event], first_day: Day, last_day: Day) -> Totals {
+  var tally = Tally {}
+  for event in events {
+    if first_day <= day_of(event.sale.date) <= last_day { tally.add(event) }
+  }
+
+  tally.totals()
+}
+
 // Returns the totals just after each event, for the period that was being measured then.
 internal fn running_totals(events: [Event], period: Period) -> List<Totals> {
   proved require is_in_order(events)

@@ -3,8 +3,8 @@ import json { Json }
 import printf
 import time { Date }
 import ./nexus/progress { Progress }
-import ./nexus/records { Presence, Sale }
-import ./nexus/report { Registration, Report, Trigger }
+import ./nexus/records { Sale }
+import ./nexus/report { PresenceTrigger, Registration, Report, Trigger }
 import ./nexus/threshold { Headroom, Totals }
 
 data Document { as_of: Date, reports: List<Report> }
@@ -40,7 +40,8 @@ fn lines(each: Report) -> List<Text> {
 fn registration_lines(registration: Registration) -> List<Text> {
   var details: List<Text> = ["Trigger:  {trigger_text(registration.trigger)}"]
   if registration.trigger is :sale(by) {
-    details.push("Counted:  {totals_text(by.totals)}, from {by.measured_from} to {by.met_on}")
+    last = by.measured_to else by.met_on
+    details.push("Counted:  {totals_text(by.totals)}, from {by.measured_from} to {last}")
   }
 
   details.push(match registration.hastened_by {
@@ -64,10 +65,12 @@ fn progress_lines(progress: Progress) -> List<Text> {
 }
 
 fn trigger_text(trigger: Trigger) -> Text {
-  match trigger {
+  event = match trigger {
     :sale(by) => sale_text(by.sale)
     :presence(presence) => presence_text(presence)
   }
+
+  if trigger.test_from() is some(from) { "{event}, under the test from {from}" } else { event }
 }
 
 fn sale_text(sale: Sale) -> Text {
@@ -79,7 +82,7 @@ fn sale_text(sale: Sale) -> Text {
   "{what} {sale.order}, parcel {sale.parcel}, on {sale.date}"
 }
 
-fn presence_text(presence: Presence) -> Text {
+fn presence_text(presence: PresenceTrigger) -> Text {
   what = match presence.kind {
     :staff => "staff"
     :stock => "stock"

@@ -10,7 +10,7 @@ test headroom_text {
 
 fn kind_text(kind: PresenceKind) -> Text {
   since = Date { year: 2026, month: 3, day: 1 }
-  presence_text(Presence { region: "North", kind, since, label: "Depot" })
+  presence_text(PresenceTrigger { region: "North", kind, since, label: "Depot" })
 }
 
 test kind_text {

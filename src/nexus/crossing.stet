@@ -2,7 +2,7 @@
 import time { Date }
 import ./period { Day, Period, day_of, is_tested, start_day }
 import ./threshold { Threshold, Totals, meets }
-import ./timeline { Event, cents_since, is_in_order }
+import ./timeline { Event, cents_since, count_before, is_in_order }
 import ./totals { Tally, is_total_of, running_totals, transactions_since }
 
 // `tested_at` is the position of the last event before the first test that the seller met, and
@@ -55,11 +55,13 @@ internal spec fn is_first_crossing(
     and every at in 0..crossing.sale_at { not is_met_at(threshold, events, at, first_day) }
 }
 
+// Only the region's tests from `in_force_from` on are looked at, but they count every event.
 internal fn find_crossing(
   threshold: Threshold,
   period: Period,
   events: [Event],
   as_of: Date,
+  in_force_from: Date,
 ) -> Crossing? {
   proved require is_in_order(events)
   claim if result is some(crossing) {
@@ -72,8 +74,13 @@ internal fn find_crossing(
 
   for at, totals in running_totals(events, period) {
     date = events[at].date
-    if threshold.is_met(totals) and period.has_tested(date, events.get(at + 1)?.date, as_of) {
-      sale_at = find_first_met(threshold, events, period.first_day(date))
+    if threshold.is_met(totals)
+        and period.has_tested(date, events.get(at + 1)?.date, as_of)
+        and period.is_tested_from(date, in_force_from) {
+      // A sale that's tested on its own date can't be the trigger if that was before the test
+      // began.
+      start = if period is :completed(_) { 0 } else { count_before(events, day_of(in_force_from)) }
+      sale_at = find_first_met(threshold, events, period.first_day(date), start)
         else panic("the threshold is met at `at`, if not before")
       return Crossing { tested_at: at, sale_at, totals }
     }
@@ -82,7 +89,13 @@ internal fn find_crossing(
   none
 }
 
-internal fn find_first_met(threshold: Threshold, events: [Event], first_day: Day) -> Size? {
+// The events before the one at `start` are counted, but none of them is returned.
+internal fn find_first_met(
+  threshold: Threshold,
+  events: [Event],
+  first_day: Day,
+  start: Size = 0,
+) -> Size? {
   claim every at in 0..(result else events.size) { not is_met_at(threshold, events, at, first_day) }
   claim if result is some(at) {
     is_met_at(threshold, events, at, first_day) and events[at].kind != :refund
@@ -94,7 +107,7 @@ internal fn find_first_met(threshold: Threshold, events: [Event], first_day: Day
     invariant tally.transactions == transactions_since(events[..at], first_day)
 
     if day_of(event.sale.date) >= first_day { tally.add(event) }
-    if threshold.is_met(tally.totals()) { return at }
+    if at >= start and threshold.is_met(tally.totals()) { return at }
   }
 
   none

@@ -7,9 +7,10 @@ import ./timeline { timeline }
 const last_year = Period.completed(Completed { months: 12, tested: :yearly })
 
 // Returns the triggering order and the sales that the test saw, under North's limit of 1,000.
-fn trigger(period: Period, sales: [BookedSale], as_of: Str) -> Text {
+fn trigger(period: Period, sales: [BookedSale], as_of: Str, from: Str = "2000-01-01") -> Text {
   events = timeline(Region { ..north(), refunds: :deducted }, sales, on(as_of))
-  crossing = find_crossing(north().threshold, period, events, on(as_of)) else return "none"
+  crossing =
+    find_crossing(north().threshold, period, events, on(as_of), on(from)) else return "none"
   "{events[crossing.sale_at].sale.order} at {crossing.totals.sales}"
 }
 
@@ -41,4 +42,15 @@ test "a refund only prevents a duty if it comes before the test" {
   sales = three_sales()
   sales[0].repay(Repayment { date: on("2027-01-01"), amount: 100 })
   expect trigger(last_year, sales, "2027-06-01") == "B at 1050.00"
+}
+
+test "a completed period is only tested if the test is in force on its last day" {
+  expect trigger(last_year, three_sales(), "2029-01-01", from: "2026-12-31") == "B at 1050.00"
+  expect trigger(last_year, three_sales(), "2029-01-01", from: "2027-01-01") == "none"
+}
+
+test "a sale from before the test began is counted, but isn't tested on its own date" {
+  var sales = three_sales()
+  sales[0].repay(Repayment { date: on("2026-06-01"), amount: 50 })
+  expect trigger(north().period, sales, "2027-06-01", from: "2026-07-01") == "C at 1000.00"
 }

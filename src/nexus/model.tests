@@ -7,7 +7,7 @@ import ./period { Completed, Frequency, Period, Rolling, YearToDate }
 import ./progress { Progress }
 import ./records { Channel, Goods, Presence, PresenceKind, Reference, Refund, Sale }
 import ./region { MarketplaceSales, Refunds, Region }
-import ./report { Registration, SaleTrigger, Standing, Trigger }
+import ./report { PresenceTrigger, Registration, SaleTrigger, Standing, Trigger }
 import ./samples { on, sale }
 import ./threshold { Headroom, Money, Percent, Threshold, Totals }
 
@@ -382,7 +382,10 @@ fn World.duties(self, steps: [Step]) -> List<Duty> {
   for date in on("2023-11-01").through(@as_of.date()) {
     for presence in presences {
       if presence.since == date and @site_kinds.has(presence.kind) {
-        duties.push(Duty { trigger: :presence(presence), due: @site_grace.end(date) })
+        duties.push(Duty {
+          trigger: :presence(PresenceTrigger(presence)),
+          due: @site_grace.end(date),
+        })
       }
     }
 

@@ -28,6 +28,7 @@ pub table Frequency | months: Int {
   yearly            | 12
 }
 
+pub const earliest_date: Date = Date { year: 0, month: 1, day: 1 }
 pub const last_date: Date = Date { year: 9999, month: 12, day: 31 }
 
 // A date that the report needs is after the year 9999.
@@ -167,6 +168,12 @@ pub fn Period.has_tested(self, date: Date, next: Date?, as_of: Date) -> Bool {
 
   is_month_end = as_of.day == time.days_in_month(as_of.year, as_of.month)
   month_of(as_of) > last_month or (month_of(as_of) == last_month and is_month_end)
+}
+
+// Whether the region tests a total that includes this date's sales on `from` or later.
+pub fn Period.is_tested_from(self, date: Date, from: Date) -> Bool {
+  :completed(completed) = self else return day_of(date) >= day_of(from)
+  completed.last_month(month_of(date)) >= month_of(from)
 }
 
 // Returns the last day of the last period that ended before this date. There's none for a rolling

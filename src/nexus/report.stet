@@ -6,10 +6,12 @@ import json { Json }
 import time { Date }
 import ./crossing { Crossing, find_crossing, is_first_crossing, satisfies_test }
 import ./deadline { Deadline, is_due_on }
+import ./look_back { look_back }
 import ./period { Day, day_of, is_start_date, start_day, test_day }
 import ./progress { Progress, is_progress_of, is_safe_to_sell, measure_progress }
-import ./records { BookedSale, Name, Presence, Sale }
+import ./records { BookedSale, Name, Presence, PresenceKind, Sale }
 import ./region { Region, excludes }
+import ./term { Term, terms }
 import ./threshold { Totals, approaches, meets }
 import ./timeline { Event, counted_cents, is_in_order, timeline }
 
@@ -17,14 +19,36 @@ pub data Report { region: Name, standing: Standing }
 
 pub type Standing = required(Registration) | approaching(Progress) | below(Progress)
 
-// `trigger` is the earliest event that satisfied the region's test. Sales and presence can have
-// different deadlines, so a later event may bring the deadline forward, and is then `hastened_by`.
+// `trigger` is that of the earliest duty. Sales and presence can have different deadlines, and so
+// can two tests, so a later duty may bring the deadline forward, and is then `hastened_by`.
 pub data Registration { trigger: Trigger, deadline: Date, hastened_by: Trigger? = none }
 
-pub type Trigger = sale(SaleTrigger) | presence(Presence)
+// In both, `test_from` is the date of the change under which the duty arose, if there was one.
+pub type Trigger = sale(SaleTrigger) | presence(PresenceTrigger)
 
-// `totals` is what the region counted from `measured_from` until its test on `met_on`.
-pub data SaleTrigger { sale: Sale, measured_from: Date, met_on: Date, totals: Totals }
+// `totals` is what the region counted from `measured_from` until its test on `met_on`. If that test
+// was a look back, it counted only the sales up to `measured_to`.
+pub data SaleTrigger {
+  sale: Sale,
+  measured_from: Date,
+  measured_to: Date? = none,
+  met_on: Date,
+  totals: Totals,
+  test_from: Date? = none,
+}
+
+pub data PresenceTrigger {
+  region: Name,
+  kind: PresenceKind,
+  since: Date,
+  label: Name,
+  test_from: Date? = none,
+}
+
+pub fn PresenceTrigger.new(presence: Presence, test_from: Date? = none) -> PresenceTrigger {
+  Presence { region: name, kind, since, label } = presence
+  PresenceTrigger { region: name, kind, since, label, test_from }
+}
 
 pub Report is Json
 pub Standing is Json { tag = :member("status") }
@@ -33,11 +57,22 @@ pub Trigger is Json { tag = :member("type") }
 // Returns the date on which the duty to register arose.
 pub fn Trigger.date(self) -> Date {
   claim if self is :sale(by) { result == by.met_on }
-  claim if self is :presence(presence) { result == presence.since }
+  claim if self is :presence(by) {
+    day_of(result) == max(day_of(by.since), day_of(by.test_from else by.since))
+  }
 
   match self {
     :sale(trigger) => trigger.met_on
-    :presence(presence) => presence.since
+    :presence(PresenceTrigger { since, test_from: some(from), .. })
+      if day_of(from) > day_of(since) => from
+    :presence(trigger) => trigger.since
+  }
+}
+
+pub fn Trigger.test_from(self) -> Date? {
+  match self {
+    :sale(trigger) => trigger.test_from
+    :presence(trigger) => trigger.test_from
   }
 }
 
@@ -65,7 +100,9 @@ spec fn has_happened(
 ) -> Bool {
   match trigger {
     :sale(by) => is_sale_trigger(region, events, as_of, by)
-    :presence(presence) => presences.has(presence) and is_trigger(region, presence, as_of)
+    :presence(by) => any presence in presences {
+      by == PresenceTrigger(presence) and is_trigger(region, presence, as_of)
+    }
   }
 }
 
@@ -186,69 +223,104 @@ internal fn standing(
     not meets(region.threshold, progress.totals.sales.units, progress.totals.transactions)
   }
 
-  events = timeline(region, sales, as_of)
-  by_sale = sale_duty(region, events, as_of)
-  by_presence = presence_duty(region, presences, as_of)
-  if earliest(by_presence, by_sale) is some(registration) { return :required(registration) }
+  all = terms(region)
+  now = all.find_last_where(term => day_of(term.first_date()) <= day_of(as_of))
+    else panic("the region's own test begins with the calendar")
+  var earlier: Registration? = none
+  for term in all[..now] {
+    last = term.last_date() else continue
+    earlier = with_duties(earlier, term, timeline(term.rules, sales, last), presences, last)
+  }
 
-  so_far = measure_progress(region.threshold, region.period, events, as_of)
-  if region.threshold.is_near(so_far.totals) { :approaching(so_far) } else { :below(so_far) }
+  rules = all[now].rules
+  events = timeline(rules, sales, as_of)
+  if with_duties(earlier, all[now], events, presences, as_of) is some(registration) {
+    return :required(registration)
+  }
+
+  so_far = measure_progress(rules.threshold, rules.period, events, as_of)
+  if rules.threshold.is_near(so_far.totals) { :approaching(so_far) } else { :below(so_far) }
 }
 
-// One reason to register, with its own deadline.
-data Duty { trigger: Trigger, deadline: Date }
+// Adds the duties that arose under one test, by the end of `as_of`, to those of the earlier tests.
+fn with_duties(
+  earlier: Registration?,
+  term: Term,
+  events: [Event],
+  presences: [Presence],
+  as_of: Date,
+) -> Registration? {
+  // A deadline that's beyond the calendar can't bring another forward, and mustn't hide it.
+  by_sale = sale_duty(term, events, as_of) catch e {
+    if earlier is none { fail e } else { none }
+  }
 
-fn sale_duty(region: Region, events: [Event], as_of: Date) -> Duty? {
+  by_presence = presence_duty(term, presences, as_of) catch e {
+    if earlier is none { fail e } else { none }
+  }
+
+  earliest(earlier, earliest(by_presence, by_sale))
+}
+
+fn sale_duty(term: Term, events: [Event], as_of: Date) -> Registration? {
+  trigger = try (past_sale_trigger(term, events) else sale_trigger(term, events, as_of))
+  Registration { deadline: term.rules.deadline.date(trigger.met_on), trigger: :sale(trigger) }
+}
+
+fn past_sale_trigger(term: Term, events: [Event]) -> SaleTrigger? {
+  from = try term.from
+  finding = try look_back(term.rules.threshold, term.rules.period, events, from)
+  SaleTrigger {
+    sale: events[finding.sale_at].sale,
+    measured_from: finding.measured_from,
+    measured_to: finding.measured_to,
+    met_on: from,
+    totals: finding.totals,
+    test_from: from,
+  }
+}
+
+fn sale_trigger(term: Term, events: [Event], as_of: Date) -> SaleTrigger? {
   proved require is_in_order(events)
-  claim if succeeds and result is some(duty) {
-    duty.trigger is :sale(by)
-      and is_sale_trigger(region, events, as_of, by)
-      and is_deadline_of(region, duty.trigger, duty.deadline)
-  }
+  claim if succeeds and result is some(by) { is_sale_trigger(term.rules, events, as_of, by) }
 
-  claim if succeeds {
-    every at in 0..events.size {
-      if satisfies_test(region.threshold, region.period, events, at, as_of) {
-        result is some(duty)
-          and day_of(duty.trigger.date()) <= test_day(region.period, events[at].date)
-          and is_in_time(duty.deadline, region.deadline, test_day(region.period, events[at].date))
-      }
-    }
-  }
-
-  crossing = try find_crossing(region.threshold, region.period, events, as_of)
+  Region { threshold, period, .. } = term.rules
+  crossing = try find_crossing(threshold, period, events, as_of, term.first_date())
   last_date = events[crossing.tested_at].date
-  trigger = SaleTrigger {
+  SaleTrigger {
     sale: events[crossing.sale_at].sale,
-    measured_from: region.period.first_date(last_date),
-    met_on: region.period.test_date(last_date),
+    measured_from: period.first_date(last_date),
+    met_on: period.test_date(last_date),
     totals: crossing.totals,
+    test_from: term.from,
   }
-
-  Duty { deadline: region.deadline.date(trigger.met_on), trigger: :sale(trigger) }
 }
 
-fn presence_duty(region: Region, presences: [Presence], as_of: Date) -> Duty? {
-  claim if succeeds and result is some(duty) { is_deadline_of(region, duty.trigger, duty.deadline) }
+fn presence_duty(term: Term, presences: [Presence], as_of: Date) -> Registration? {
+  claim if succeeds and result is some(duty) {
+    is_deadline_of(term.rules, duty.trigger, duty.deadline)
+  }
 
-  first = try presences
+  trigger =
+    Trigger.presence(PresenceTrigger(try first_presence(term.rules, presences, as_of), term.from))
+  Registration { deadline: term.rules.presence_deadline.date(trigger.date()), trigger }
+}
+
+fn first_presence(rules: Region, presences: [Presence], as_of: Date) -> Presence? {
+  presences
     .filter(
-      presence => region.presence.has(presence.kind) and day_of(presence.since) <= day_of(as_of)
+      presence => rules.presence.has(presence.kind) and day_of(presence.since) <= day_of(as_of)
     )
     .min_by(presence => day_of(presence.since))
-  Duty { trigger: :presence(first), deadline: region.presence_deadline.date(first.since) }
 }
 
 // Reports the earlier trigger and the earlier deadline. On a tie, `a` comes first.
-fn earliest(a: Duty?, b: Duty?) -> Registration? {
+fn earliest(a: Registration?, b: Registration?) -> Registration? {
   claim (result is none) == (a is none and b is none)
   claim if a is some(duty) { result is some(registration) and covers(registration, duty) }
   claim if b is some(duty) { result is some(registration) and covers(registration, duty) }
 
-  (some(x), some(y)) = (a, b) else {
-    only = try (a else b)
-    return Registration { trigger: only.trigger, deadline: only.deadline }
-  }
+  (some(x), some(y)) = (a, b) else return a else b
 
   (first, second) = if day_of(y.trigger.date()) < day_of(x.trigger.date()) {
     (y, x)
@@ -257,13 +329,17 @@ fn earliest(a: Duty?, b: Duty?) -> Registration? {
   }
 
   if day_of(second.deadline) < day_of(first.deadline) {
-    Registration { trigger: first.trigger, deadline: second.deadline, hastened_by: second.trigger }
+    Registration {
+      trigger: first.trigger,
+      deadline: second.deadline,
+      hastened_by: second.hastened_by else second.trigger,
+    }
   } else {
-    Registration { trigger: first.trigger, deadline: first.deadline }
+    first
   }
 }
 
-spec fn covers(registration: Registration, duty: Duty) -> Bool {
+spec fn covers(registration: Registration, duty: Registration) -> Bool {
   day_of(registration.trigger.date()) <= day_of(duty.trigger.date())
     and day_of(registration.deadline) <= day_of(duty.deadline)
 }

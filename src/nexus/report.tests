@@ -1,7 +1,8 @@
-import ./period { Completed, Period, Rolling }
+import ./period { BeyondCalendar, Completed, Period, Rolling }
 import ./records { PresenceKind, Repayment }
+import ./region { Change }
 import ./samples { north, on, sale }
-import ./threshold { Amount, Headroom }
+import ./threshold { Amount, Headroom, Threshold }
 
 fn sold(amount: Amount) -> List<BookedSale> { [BookedSale(sale("A", "2026-03-10", amount))] }
 
@@ -54,8 +55,11 @@ test "the earliest presence that the region counts is the trigger" {
     present(:marketplace_stock, "2026-01-01"),
     present(:stock, "2026-04-01"),
   ]
-  expect required(region, [], presences)
-    == Registration { trigger: :presence(presences[2]), deadline: on("2026-04-01") }
+  expect required(region, [], presences) == Registration {
+    trigger: :presence(PresenceTrigger(presences[2])),
+    deadline: on("2026-04-01"),
+  }
+
   expect standing(region, [], presences, on("2026-03-31")) is :below(_)
 }
 
@@ -65,7 +69,7 @@ test "a presence has its own deadline, which later sales can bring forward" {
   expect required(region, [], [staff]).deadline == on("2026-05-01")
 
   hastened = required(region, sold(1000), [staff])
-  expect hastened.trigger == :presence(staff)
+  expect hastened.trigger == :presence(PresenceTrigger(staff))
   expect hastened.deadline == on("2026-04-09") and hastened.hastened_by is some(:sale(_))
 }
 
@@ -77,7 +81,8 @@ test "a later presence leaves the trigger alone, but can bring the deadline forw
   soon = present(:staff, "2026-03-11")
   hastened = required(north(), sold(1000), [soon])
   expect hastened.trigger is :sale(_)
-  expect hastened.deadline == on("2026-03-11") and hastened.hastened_by == :presence(soon)
+  expect hastened.deadline == on("2026-03-11")
+    and hastened.hastened_by == :presence(PresenceTrigger(soon))
   expect required(north(), sold(1000), [present(:staff, "2026-04-09")])
     == required(north(), sold(1000), [])
 }
@@ -101,4 +106,60 @@ test "a refund frees headroom at once in a period that's tested when it ends" {
   sales[0].repay(Repayment { date: on("2026-06-01"), amount: 200 })
   expect standing(region, sales, [], on("2026-06-01")) is :below(that_day)
     and that_day.headroom?.sales == :left(499.99)
+}
+
+// ## Changes
+
+const july = Date { year: 2026, month: 7, day: 1 }
+
+test "on a change's day, a presence comes first, then the look back, then the day's sales" {
+  change = Change { from: july, threshold: Threshold { sales: :at_least(100) } }
+  region = Region { ..north(), changes: [change] }
+  sales = sold(100) + [BookedSale(sale("B", "2026-07-01", 100))]
+  expect required(region, sales, [present(:staff, "2026-07-01")]).trigger is :presence(_)
+  expect required(region, sales, []).trigger == :sale(SaleTrigger {
+    sale: sales[0].sale,
+    measured_from: on("2026-01-01"),
+    measured_to: on("2026-06-30"),
+    met_on: july,
+    totals: Totals { sales: 100, transactions: 1 },
+    test_from: july,
+  })
+}
+
+test "a change can bring a deadline forward, but can't put it back or end the duty" {
+  slow = Region { ..north(), deadline: :days_after(120) }
+  before = required(slow, sold(1000), [])
+  change = each(
+    Change { from: july, threshold: Threshold {} },
+    Change { from: july, deadline: :first_of_next_year },
+    Change { from: july, deadline: :days_after(7) },  // the same day as before
+  )
+  expect required(Region { ..slow, changes: [change] }, sold(1000), []) == before
+
+  sooner = Region { ..slow, changes: [Change { from: july, deadline: :days_after(6) }] }
+  hastened = required(sooner, sold(1000), [])
+  expect hastened.trigger == before.trigger and hastened.deadline == on("2026-07-07")
+  expect hastened.hastened_by is some(later) and later.date() == july
+}
+
+test "a presence gives no duty once its kind has been dropped" {
+  region = Region { ..north(), changes: [Change { from: july, presence: [] }] }
+  expect required(region, [], [present(:staff, "2026-06-30")]).trigger.test_from() is none
+  expect standing(region, [], [present(:staff, "2026-07-01")], on("2026-12-31")) is :below(_)
+}
+
+test "a test that's replaced as the calendar begins is never in force" {
+  change = Change { from: on("0000-01-01"), presence: [] }
+  region = Region { ..north(), changes: [change] }
+  expect standing(region, [], [present(:staff, "0000-01-01")], july) is :below(_)
+}
+
+test "a changed test's deadline after the year 9999 doesn't hide a duty that has begun" {
+  late = Change { from: on("9999-12-31"), presence_deadline: :days_after(1) }
+  region = Region { ..north(), changes: [late] }
+  sales = [BookedSale(sale("A", "9999-03-10", 1000))]
+  staff = [present(:staff, "9999-12-31")]
+  expect standing(region, sales, staff, late.from) == standing(north(), sales, [], late.from)
+  expect standing(region, [], staff, late.from) fails BeyondCalendar {}
 }

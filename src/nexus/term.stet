@@ -1,11 +1,16 @@
 // Works out which of a region's tests is in force on which days.
 import time { Date }
-import ./period { day_of }
+import ./period { day_of, earliest_date }
 import ./region { Change, Region }
 
 // One test, as a region with no changes. It's in force from the day `from`, and gives way to the
 // next as the day `until` begins. The region's own test has no `from`, and its last has no `until`.
 internal data Term { rules: Region, from: Date?, until: Date? }
+
+internal fn Term.first_date(self) -> Date { @from else earliest_date }
+
+// Returns none for the region's last test, and for one that's replaced as the calendar begins.
+internal fn Term.last_date(self) -> Date? { (try @until).plus_days(-1) }
 
 // Lists the region's tests in date order.
 internal fn terms(region: Region) -> List<Term> {
@@ -20,7 +25,7 @@ internal fn terms(region: Region) -> List<Term> {
   all
 }
 
-fn changed(rules: Region, change: Change) -> Region {
+fn changed(take rules: Region, change: Change) -> Region {
   Region {
     name: rules.name,
     threshold: change.threshold else rules.threshold,

@@ -61,6 +61,11 @@ fn progress_lines(progress: Progress) -> List<Text> {
     details.push("Warning:  the threshold is met, and the region tests it on {date}")
   }
 
+  if progress.next_change is some(change) {
+    remark = if change.already_met { ", and it's already met" } else { "" }
+    details.push("Change:   a new test begins on {change.from}{remark}")
+  }
+
   details
 }
 

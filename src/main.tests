@@ -637,3 +637,174 @@ test "a presence that a change lists gives a duty on the change's date" with sce
     }
   })
 }
+
+test "the next change is announced, and whether it's already met" with scenarios {
+  tests = `
+    [{"name": "North", "threshold": {"sales": {"more_than": 5000}},
+      "period": {"kind": "year_to_date"}, "deadline": {"days_after": 30},
+      "changes": [{"from": "2027-01-01", "threshold": {"sales": {"more_than": 1000}}}]},
+     {"name": "South", "threshold": {"sales": {"more_than": 5000}},
+      "period": {"kind": "rolling", "months": 12}, "deadline": {"days_after": 30},
+      "changes": [{"from": "2027-01-01", "threshold": {"sales": {"more_than": 1000}}}]},
+     {"name": "West", "threshold": {"sales": {"more_than": 500}},
+      "period": {"kind": "year_to_date"}, "deadline": {"days_after": 30},
+      "changes": [{"from": "2027-01-01", "threshold": {"sales": {"more_than": 1000}}}]}]
+    `
+  with_example(() => {
+    write_file("regions", tests)
+    write_file(
+      "orders",
+      header + """
+        A,1,2026-03-01,North,direct,toys,1200.00
+        B,1,2025-12-01,South,direct,toys,1200.00
+        C,1,2026-10-15,South,direct,toys,1200.00
+        D,1,2026-03-01,West,direct,toys,600.00
+        """,
+    )
+    expect run_command("{sales_only} --as-of 2026-09-30") == CommandResult {
+      stdout: """
+        As of 2026-09-30
+
+        North: below threshold
+          Counted:  1,200.00 in 1 transaction, since 2026-01-01
+          Headroom: 3,800.00 of sales
+          Change:   a new test begins on 2027-01-01, and it's already met
+
+        South: below threshold
+          Counted:  1,200.00 in 1 transaction, since 2025-10-01
+          Headroom: 3,800.00 of sales
+          Change:   a new test begins on 2027-01-01
+
+        West: required
+          Trigger:  order D, parcel 1, on 2026-03-01
+          Counted:  600.00 in 1 transaction, from 2026-01-01 to 2026-03-01
+          Deadline: 2026-03-31
+
+        """,
+    }
+  })
+}
+
+test "changes in the JSON report" with scenarios {
+  tests = `
+    [{"name": "North", "threshold": {"sales": {"more_than": 5000}},
+      "period": {"kind": "rolling", "months": 12}, "deadline": {"days_after": 30},
+      "changes": [{"from": "2026-07-01", "threshold": {"sales": {"more_than": 1000}}}]},
+     {"name": "South", "threshold": {}, "period": {"kind": "year_to_date"},
+      "deadline": {"days_after": 30}, "presence": [],
+      "changes": [{"from": "2026-07-01", "presence": ["stock"],
+                   "presence_deadline": {"days_after": 10}}]},
+     {"name": "West", "threshold": {"sales": {"more_than": 5000}},
+      "period": {"kind": "year_to_date"}, "deadline": {"days_after": 30},
+      "changes": [{"from": "2027-01-01", "threshold": {"sales": {"more_than": 1000}}}]}]
+    `
+  with_example(() => {
+    write_file("regions", tests)
+    write_file(
+      "orders",
+      header + """
+        A,1,2026-03-01,North,direct,toys,1200.00
+        B,1,2026-03-01,West,direct,toys,600.00
+        """,
+    )
+    write_file(
+      "presence",
+      """
+        region,kind,since,label
+        South,stock,2025-03-01,Warehouse
+        """,
+    )
+    expect run_command("{sales_only} --presence presence --as-of 2026-09-30 --json")
+      == CommandResult {
+        stdout: """
+          \{
+            "as_of": "2026-09-30",
+            "reports": [
+              \{
+                "region": "North",
+                "standing": \{
+                  "status": "required",
+                  "trigger": \{
+                    "type": "sale",
+                    "sale": \{
+                      "order": "A",
+                      "parcel": "1",
+                      "date": "2026-03-01",
+                      "region": "North",
+                      "channel": "direct",
+                      "goods": "toys",
+                      "amount": 1200.00
+                    },
+                    "measured_from": "2025-07-02",
+                    "measured_to": "2026-06-30",
+                    "met_on": "2026-07-01",
+                    "totals": \{
+                      "sales": 1200.00,
+                      "transactions": 1
+                    },
+                    "test_from": "2026-07-01"
+                  },
+                  "deadline": "2026-07-31"
+                }
+              },
+              \{
+                "region": "South",
+                "standing": \{
+                  "status": "required",
+                  "trigger": \{
+                    "type": "presence",
+                    "region": "South",
+                    "kind": "stock",
+                    "since": "2025-03-01",
+                    "label": "Warehouse",
+                    "test_from": "2026-07-01"
+                  },
+                  "deadline": "2026-07-11"
+                }
+              },
+              \{
+                "region": "West",
+                "standing": \{
+                  "status": "below",
+                  "measured_from": "2026-01-01",
+                  "totals": \{
+                    "sales": 600.00,
+                    "transactions": 1
+                  },
+                  "headroom": \{
+                    "sales": \{
+                      "left": 4400.00
+                    },
+                    "transactions": "no_limit"
+                  },
+                  "next_change": \{
+                    "from": "2027-01-01",
+                    "already_met": false
+                  }
+                }
+              }
+            ]
+          }
+
+          """,
+      }
+  })
+}
+
+test "the next change comes after a warning, which is given though it won't be tested"
+    with scenarios {
+  tests = `
+    [{"name": "North", "threshold": {"sales": {"at_least": 5}}, "deadline": {"days_after": 30},
+      "period": {"kind": "completed", "months": 12, "tested": "yearly"},
+      "changes": [{"from": "2026-12-31", "threshold": {}}]}]
+    `
+  with_example(() => {
+    write_file("regions", tests)
+    write_file("orders", header + "A,1,2026-03-01,North,direct,toys,5\n")
+    expect run_command("{sales_only} --as-of 2026-09-30").stdout.ends_with("""
+        Warning:  the threshold is met, and the region tests it on 2026-12-31
+        Change:   a new test begins on 2026-12-31
+
+      """)
+  })
+}

@@ -13,8 +13,17 @@ import ./totals { is_total_of, totals_since, transactions_since }
 
 // `totals` runs from `measured_from` to the end of the report's date. If it already meets the
 // threshold of a period that hasn't ended, `pending_test` is the date on which that's tested, and
-// there's no headroom.
-pub data Progress { measured_from: Date, totals: Totals, headroom: Headroom?, pending_test: Date? }
+// there's no headroom. All those are by the test that's in force on the report's date.
+pub data Progress {
+  measured_from: Date,
+  totals: Totals,
+  headroom: Headroom?,
+  pending_test: Date?,
+  next_change: NextChange? = none,
+}
+
+// `already_met` is whether the new test's look back would find a duty in the records so far.
+pub data NextChange { from: Date, already_met: Bool }
 
 internal spec fn is_progress_of(
   progress: Progress,

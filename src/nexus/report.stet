@@ -8,7 +8,7 @@ import ./crossing { Crossing, find_crossing, is_first_crossing, satisfies_test }
 import ./deadline { Deadline, is_due_on }
 import ./look_back { look_back }
 import ./period { Day, day_of, is_start_date, start_day, test_day }
-import ./progress { Progress, is_progress_of, is_safe_to_sell, measure_progress }
+import ./progress { NextChange, Progress, is_progress_of, is_safe_to_sell, measure_progress }
 import ./records { BookedSale, Name, Presence, PresenceKind, Sale }
 import ./region { Region, excludes }
 import ./term { Term, terms }
@@ -238,8 +238,17 @@ internal fn standing(
     return :required(registration)
   }
 
-  so_far = measure_progress(rules.threshold, rules.period, events, as_of)
+  var so_far = measure_progress(rules.threshold, rules.period, events, as_of)
+  if all.get(now + 1) is some(next) { so_far.next_change = preview(next, sales, presences, as_of) }
   if rules.threshold.is_near(so_far.totals) { :approaching(so_far) } else { :below(so_far) }
+}
+
+fn preview(next: Term, sales: [BookedSale], presences: [Presence], as_of: Date) -> NextChange {
+  rules = next.rules
+  from = next.first_date()
+  already_met = first_presence(rules, presences, as_of) is not none
+    or look_back(rules.threshold, rules.period, timeline(rules, sales, as_of), from) is not none
+  NextChange { from, already_met }
 }
 
 // Adds the duties that arose under one test, by the end of `as_of`, to those of the earlier tests.

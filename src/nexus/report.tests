@@ -163,3 +163,22 @@ test "a changed test's deadline after the year 9999 doesn't hide a duty that has
   expect standing(region, sales, staff, late.from) == standing(north(), sales, [], late.from)
   expect standing(region, [], staff, late.from) fails BeyondCalendar {}
 }
+
+test "only the next change is announced, and only the records so far can have met it" {
+  changes = [Change { from: on("2027-01-01") }, Change { from: july, presence: [:stock] }]
+  region = Region { ..north(), presence: [], changes }
+  presences = [present(:staff, "2026-01-01"), present(:stock, "2026-06-01")]
+  (as_of, already_met) = each(("2026-05-31", false), ("2026-06-01", true))
+  expect standing(region, [], presences, on(as_of)) is :below(progress)
+    and progress.next_change == NextChange { from: july, already_met }
+  expect standing(region, [], [], july) is :below(later)
+    and later.next_change?.from == on("2027-01-01")
+}
+
+test "a change that's to come needs no deadline yet" {
+  late = Change { from: on("9999-12-31"), threshold: Threshold { sales: :at_least(1) } }
+  sales = [BookedSale(sale("A", "9999-03-10", 1))]
+  expect standing(Region { ..north(), changes: [late] }, sales, [], on("9999-12-30"))
+      is :below(progress)
+    and progress.next_change?.already_met == true
+}

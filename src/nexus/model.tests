@@ -4,9 +4,9 @@ import time { Date }
 import ./books { Books }
 import ./deadline { Deadline }
 import ./period { Completed, Frequency, Period, Rolling, YearToDate }
-import ./progress { Progress }
+import ./progress { NextChange, Progress }
 import ./records { Channel, Goods, Presence, PresenceKind, Reference, Refund, Sale }
-import ./region { MarketplaceSales, Refunds, Region }
+import ./region { Change, MarketplaceSales, Refunds, Region }
 import ./report { PresenceTrigger, Registration, SaleTrigger, Standing, Trigger }
 import ./samples { on, sale }
 import ./threshold { Headroom, Money, Percent, Threshold, Totals }
@@ -44,6 +44,21 @@ pub type Limits = either | both | sales_only | transactions_only
 
 pub type Land = north | south | east
 
+pub data Bar { sales_limit: Limit, transaction_limit: Limit, limits: Limits, percent: Percent }
+
+// A change to the region's test.
+pub data Amendment {
+  when: When,
+  shape: Shape? = none,
+  bar: Bar? = none,
+  grace: Grace? = none,
+  marketplace_sales: MarketplaceSales? = none,
+  exempt: (Product?, Product?)? = none,
+  refunds: Refunds? = none,
+  site_kinds: List<PresenceKind>? = none,
+  site_grace: Grace? = none,
+}
+
 // One region, and the shop's records for it.
 pub data World {
   land: Land,
@@ -58,6 +73,7 @@ pub data World {
   refunds: Refunds,
   site_kinds: List<PresenceKind>,
   site_grace: Grace,
+  amendments: List<Amendment>,
   parcels: List<Parcel>,
   returns: List<Return>,
   sites: List<Site>,
@@ -113,6 +129,58 @@ fn World.threshold(self) -> Threshold {
   }
 }
 
+// The amendments that the books should accept, which is one for each date.
+pub fn World.valid_amendments(self) -> List<Amendment> {
+  var dates = Set<When>()
+  @amendments.filter(each => dates.put(each.when))
+}
+
+fn World.amended(self, by: Amendment) -> World {
+  World {
+    ..self,
+    shape: by.shape else @shape,
+    sales_limit: by.bar?.sales_limit else @sales_limit,
+    transaction_limit: by.bar?.transaction_limit else @transaction_limit,
+    limits: by.bar?.limits else @limits,
+    approaching_percent: by.bar?.percent else @approaching_percent,
+    grace: by.grace else @grace,
+    marketplace_sales: by.marketplace_sales else @marketplace_sales,
+    exempt: by.exempt else @exempt,
+    refunds: by.refunds else @refunds,
+    site_kinds: by.site_kinds else @site_kinds,
+    site_grace: by.site_grace else @site_grace,
+  }
+}
+
+// The same world, with the test that's in force on this date.
+pub fn World.in_force_on(self, date: Date) -> World {
+  var world = copy self
+  for each in @valid_amendments().sorted_by(other => other.when.date()) {
+    if each.when.date() <= date { world = world.amended(each) }
+  }
+
+  world
+}
+
+fn World.excluded_goods(self) -> List<Goods> {
+  [@exempt.0, @exempt.1].filter_map(product => Goods((try product).name))
+}
+
+fn World.change(self, by: Amendment) -> Change {
+  after = @amended(by)
+  Change {
+    from: by.when.date(),
+    threshold: by.bar.map(_ => after.threshold()),
+    period: by.shape.map(_ => after.period()),
+    deadline: by.grace?.deadline(),
+    marketplace_sales: by.marketplace_sales,
+    excluded_goods: by.exempt.map(_ => after.excluded_goods()),
+    refunds: by.refunds,
+    presence: by.site_kinds,
+    presence_deadline: by.site_grace?.deadline(),
+  }
+}
+
 pub fn World.region(self) -> Region {
   Region {
     name: @land.name,
@@ -120,10 +188,11 @@ pub fn World.region(self) -> Region {
     period: @period(),
     deadline: @grace.deadline(),
     marketplace_sales: @marketplace_sales,
-    excluded_goods: [@exempt.0, @exempt.1].filter_map(product => Goods((try product).name)),
+    excluded_goods: @excluded_goods(),
     refunds: @refunds,
     presence: @site_kinds,
     presence_deadline: @site_grace.deadline(),
+    changes: @valid_amendments().map(each => @change(each)),
   }
 }
 
@@ -183,20 +252,25 @@ fn World.is_excluded(self, parcel: Parcel) -> Bool {
     or (parcel.channel == :marketplace and @marketplace_sales == :excluded)
 }
 
+fn World.is_always_excluded(self, parcel: Parcel) -> Bool {
+  @is_excluded(parcel)
+    and @amendments.all(each => @in_force_on(each.when.date()).is_excluded(parcel))
+}
+
 pub fn World.standing(self, has_excluded: Bool = true) -> Standing {
   @books(has_excluded).report(@as_of.date())[0].standing
 }
 
-// Leaves out the excluded sales and their refunds unless `has_excluded`.
+// Leaves out the sales that every test excludes, and their refunds, unless `has_excluded`.
 pub fn World.books(self, has_excluded: Bool = true) -> Books {
   var books = Books()
   books.add_region(@region())
   for at, parcel in @parcels {
-    if has_excluded or not @is_excluded(parcel) { books.add_sale(@sale(at)) }
+    if has_excluded or not @is_always_excluded(parcel) { books.add_sale(@sale(at)) }
   }
 
   for each in @valid_returns() {
-    if not has_excluded and @is_excluded(@parcels[each.parcel]) { continue }
+    if not has_excluded and @is_always_excluded(@parcels[each.parcel]) { continue }
     books.add_refund(@refund(each))
   }
 
@@ -299,6 +373,10 @@ fn World.headroom(self, totals: Totals) -> Headroom {
 
 fn next_day(date: Date) -> Date { date.plus_days(1) else panic("this year is in the calendar") }
 
+fn day_before(date: Date) -> Date {
+  date.plus_days(-1) else panic("this year is in the calendar")
+}
+
 fn days_later(date: Date, days: Int) -> Date {
   var later = date
   for _ in 0..days { later = next_day(later) }
@@ -358,6 +436,7 @@ fn World.sale_trigger(self, steps: [Step], date: Date) -> SaleTrigger? {
   from = @period_start(date)
   for at, step in steps {
     if step.date > date { break }
+    if step.date < date and @shape is not :completed(..) { continue }
     so_far = add_up(steps[..at + 1], from, date)
     seen = if @shape is :completed(..) { add_up(steps, from, date) } else { so_far }
     if @is_enough(so_far) and @is_enough(seen) {
@@ -373,34 +452,95 @@ fn World.sale_trigger(self, steps: [Step], date: Date) -> SaleTrigger? {
   none
 }
 
+// The first and last dates of the periods that a test looks back at, if it begins on `date`.
+fn World.periods_before(self, date: Date) -> List<(Date, Date)> {
+  start = @period_start(date)
+  match @period() {
+    :year_to_date(_) => [(months_before(start, 12), day_before(start)), (start, day_before(date))]
+    :rolling(_) => [(start, day_before(date))]
+    :completed(completed) => {
+      var end = day_before(date)
+      while not ends_a_period(completed, end) { end = day_before(end) }
+      [(@period_start(end), end)]
+    }
+  }
+}
+
+fn World.look_back(self, steps: [Step], date: Date) -> SaleTrigger? {
+  for (from, to) in @periods_before(date) {
+    inside = steps.filter(step => from <= step.sold_on <= to and step.date < date)
+    totals = add_up(inside, from, date)
+    if not @is_enough(totals) { continue }
+    for at, step in inside {
+      if @is_enough(add_up(inside[..at + 1], from, date)) {
+        return SaleTrigger {
+          sale: @sale(step.parcel),
+          measured_from: from,
+          measured_to: to,
+          met_on: date,
+          totals,
+          test_from: date,
+        }
+      }
+    }
+  }
+
+  none
+}
+
+fn World.listed_presences(self) -> List<Presence> {
+  List.filled_by(@sites.size, at => @presence(at)).filter(each => @site_kinds.has(each.kind))
+}
+
 data Duty { trigger: Trigger, due: Date }
 
-// Lists a duty for each site that the region counts, and for the first test that the sales satisfy.
-fn World.duties(self, steps: [Step]) -> List<Duty> {
-  var duties = List<Duty>()
-  presences = List.filled_by(@sites.size, at => @presence(at))
+// Lists the duties that arise on each day, in the order in which they do.
+fn World.duties(self) -> List<Duty> {
+  var duties = List<Duty>(), test_from: Date? = none
+  var world = copy self, steps = @steps(), presences = @listed_presences()
+  change_dates = @amendments.map(each => each.when.date())
   for date in on("2023-11-01").through(@as_of.date()) {
+    is_first_day = change_dates.has(date)
+    if is_first_day {
+      test_from = date
+      world = @in_force_on(date)
+      steps = world.steps()
+      presences = world.listed_presences().sorted_by(each => each.since)
+    }
+
     for presence in presences {
-      if presence.since == date and @site_kinds.has(presence.kind) {
-        duties.push(Duty {
-          trigger: :presence(PresenceTrigger(presence)),
-          due: @site_grace.end(date),
-        })
+      if presence.since == date or (is_first_day and presence.since < date) {
+        trigger = Trigger.presence(PresenceTrigger(presence, test_from))
+        duties.push(Duty { trigger, due: world.site_grace.end(date) })
       }
     }
 
-    if duties.any(duty => duty.trigger is :sale(_)) { continue }
-    if @sale_trigger(steps, date) is some(by) {
-      duties.push(Duty { trigger: :sale(by), due: @grace.end(date) })
+    if is_first_day and world.look_back(steps, date) is some(by) {
+      duties.push(Duty { trigger: :sale(by), due: world.grace.end(date) })
+    }
+
+    if world.sale_trigger(steps, date) is some(by) {
+      duties.push(Duty {
+        trigger: :sale(SaleTrigger { ..by, test_from }),
+        due: world.grace.end(date),
+      })
     }
   }
 
   duties
 }
 
+fn World.next_change(self) -> NextChange? {
+  as_of = @as_of.date()
+  from = try @amendments.map(each => each.when.date()).filter(date => date > as_of).min()
+  next = @in_force_on(from)
+  already_met = next.listed_presences().any(each => each.since <= as_of)
+    or next.look_back(next.steps().filter(step => step.date <= as_of), from) is not none
+  NextChange { from, already_met }
+}
+
 pub fn World.expected(self) -> Standing {
-  steps = @steps()
-  duties = @duties(steps)
+  duties = @duties()
   if duties.find_min_by(duty => duty.due) is some(soonest) {
     return :required(Registration {
       trigger: duties[0].trigger,
@@ -409,6 +549,11 @@ pub fn World.expected(self) -> Standing {
     })
   }
 
+  @in_force_on(@as_of.date()).progress(@next_change())
+}
+
+fn World.progress(self, next_change: NextChange?) -> Standing {
+  steps = @steps()
   as_of = @as_of.date()
   from = @period_start(as_of)
   totals = add_up(steps, from, as_of)
@@ -426,6 +571,7 @@ pub fn World.expected(self) -> Standing {
       @headroom(add_up(before_next_sale, from, as_of))
     },
     pending_test: if @is_enough(totals) { tested_on } else { none },
+    next_change,
   }
 
   if @is_close(totals) { :approaching(progress) } else { :below(progress) }
@@ -433,22 +579,25 @@ pub fn World.expected(self) -> Standing {
 
 // ## The tests
 
-// A site usually triggers a duty, which would hide what the sales do.
-fn World.with_and_without_sites(self) -> List<World> { [self, World { ..self, sites: [] }] }
+// A site usually triggers a duty, which would hide what the sales do, and most regions never
+// change.
+fn World.variations(self) -> List<World> {
+  [self, World { ..self, amendments: [] }].flat_map(each => [each, World { ..each, sites: [] }])
+}
 
 test "the library agrees with the model" (drawn: World) {
-  for world in drawn.with_and_without_sites() { expect world.standing() == world.expected() }
+  for world in drawn.variations() { expect world.standing() == world.expected() }
 }
 
 test "the report is the same without the sales that the region excludes" (drawn: World) {
-  for world in drawn.with_and_without_sites() {
+  for world in drawn.variations() {
     expect world.standing() == world.standing(has_excluded: false)
   }
 }
 
 test "later records never change a trigger that has been reported" (drawn: World, later: When) {
   if later.date() < drawn.as_of.date() { return }
-  for world in drawn.with_and_without_sites() {
+  for world in drawn.variations() {
     :required(then) = world.standing() else continue
     expect World { ..world, as_of: later }.standing() is :required(now)
       and now.trigger == then.trigger
@@ -457,7 +606,7 @@ test "later records never change a trigger that has been reported" (drawn: World
 }
 
 test "selling the headroom on the report's date doesn't meet the threshold" (drawn: World) {
-  world = World { ..drawn, sites: [] }
+  world = World { ..drawn, sites: [], amendments: each(drawn.amendments, []) }
   :approaching(progress) | :below(progress) = world.standing() else return
   headroom = progress.headroom else return
   :left(room) = headroom.sales else return

@@ -5,11 +5,13 @@ import random { Rng }
 import ./books { Books }
 import ./formats
 import ./model {
-  Grace, Land, Limit, Limits, Order, Parcel, Product, Return, Shape, Site, When, World,
+  Amendment, Bar, Grace, Land, Limit, Limits, Order, Parcel, Product, Return, Shape, Site, When,
+  World,
 }
 import ./period { Frequency }
 import ./records { Channel, PresenceKind, Sale }
-import ./region { MarketplaceSales }
+import ./region { MarketplaceSales, Refunds }
+import ./report { PresenceTrigger, SaleTrigger, Standing, Trigger }
 import ./samples { sale }
 
 fn one_of<T: Copy>(edit rng: Rng, choices: [T]) -> T { choices[rng.below(choices.size)] }
@@ -37,6 +39,33 @@ fn draw_grace(edit rng: Rng) -> Grace {
     2 => :first_of_month(rng.between(1, 13))
     3 => :first_of_month_after_days(days)
     else => :first_of_next_year
+  }
+}
+
+fn sometimes<T: Owned>(is_given: Bool, take value: T) -> T? {
+  if is_given { value } else { none }
+}
+
+fn draw_amendment(edit rng: Rng, days: [When]) -> Amendment {
+  is_given = List.filled_by(8, _ => rng.chance(0.4))
+  exempt = rng.sample(Product.all, rng.below(3))
+  bar = Bar {
+    sales_limit: draw_limit(edit rng),
+    transaction_limit: draw_limit(edit rng),
+    limits: one_of(edit rng, Limits.all),
+    percent: rng.between(1, 100),
+  }
+
+  Amendment {
+    when: if rng.chance(0.5) { one_of(edit rng, days) } else { draw_when(edit rng) },
+    shape: sometimes(is_given[0], draw_shape(edit rng)),
+    bar: sometimes(is_given[1], bar),
+    grace: sometimes(is_given[2], draw_grace(edit rng)),
+    marketplace_sales: sometimes(is_given[3], one_of(edit rng, MarketplaceSales.all)),
+    exempt: sometimes(is_given[4], (exempt.get(0), exempt.get(1))),
+    refunds: sometimes(is_given[5], one_of(edit rng, Refunds.all)),
+    site_kinds: sometimes(is_given[6], rng.sample(PresenceKind.all, rng.below(4))),
+    site_grace: sometimes(is_given[7], draw_grace(edit rng)),
   }
 }
 
@@ -75,6 +104,7 @@ fn draw_world(edit rng: Rng, land: Land) -> World {
     refunds: if rng.chance(0.8) { :deducted } else { :ignored },
     site_kinds: rng.sample(PresenceKind.all, rng.below(4)),
     site_grace: draw_grace(edit rng),
+    amendments: List.filled_by(max(rng.between(-1, 3), 0), _ => draw_amendment(edit rng, days)),
     parcels,
     returns,
     sites,
@@ -84,6 +114,7 @@ fn draw_world(edit rng: Rng, land: Land) -> World {
 
 fn report_days(world: World) -> List<When> {
   var days = Set.of(world.parcels.map(each => each.when) + world.returns.map(each => each.when))
+  days.extend(world.amendments.map(each => each.when))
   days.add(world.as_of)
   days.keys()
 }
@@ -134,7 +165,8 @@ test "each of a shop's regions gets the model's report, though they share orders
 
 test "all the headroom can be used at once, even on the day of a refund" (seed: u64) {
   var rng = random.new(seed)
-  world = World { ..draw_world(edit rng, :north), sites: [], exempt: (none, none) }
+  var world = World { ..draw_world(edit rng, :north), sites: [], exempt: (none, none) }
+  for edit each in world.amendments { each.exempt = none }
   for as_of in report_days(world) {
     var shop = world.books()
     :approaching(before) | :below(before) = shop.report(as_of.date())[0].standing else continue
@@ -167,4 +199,76 @@ test "refunding every sale doesn't undo a duty that has begun" (seed: u64) {
   })
 
   expect World { ..world, returns }.standing() == :required(registration)
+}
+
+// ## Changes
+
+fn without_test_from(trigger: Trigger) -> Trigger {
+  match trigger {
+    :sale(by) => :sale(SaleTrigger { ..by, test_from: none })
+    :presence(by) => :presence(PresenceTrigger { ..by, test_from: none })
+  }
+}
+
+// Leaves out what only says that there's a change.
+fn substance(take standing: Standing) -> Standing {
+  match edit standing {
+    :required(registration) => {
+      registration.trigger = without_test_from(registration.trigger)
+      registration.hastened_by = registration.hastened_by.map(later => without_test_from(later))
+    }
+    :approaching(progress) => progress.next_change = none
+    :below(progress) => progress.next_change = none
+  }
+
+  standing
+}
+
+fn draw_with_or_without_sites(seed: u64) -> World {
+  var rng = random.new(seed)
+  world = draw_world(edit rng, :north)
+  if rng.chance(0.3) { world } else { World { ..world, sites: [] } }
+}
+
+test "a change that leaves the test as it was alters nothing, whatever its date" (
+  seed: u64,
+  other: When,
+) {
+  world = draw_with_or_without_sites(seed)
+  days = report_days(world) + [other]
+  for when in days {
+    changed = World { ..world, amendments: world.amendments + [Amendment { when }] }
+    for as_of in days {
+      expect substance(World { ..changed, as_of }.standing())
+        == substance(World { ..world, as_of }.standing())
+    }
+  }
+}
+
+test "a change alters nothing before its date, and never undoes or postpones a duty" (seed: u64) {
+  world = draw_with_or_without_sites(seed)
+  for change in world.valid_amendments() {
+    without = World {
+      ..world,
+      amendments: world.amendments.filter(each => each.when != change.when),
+    }
+
+    for as_of in report_days(world).filter(day => day.date() < change.when.date()) {
+      before = World { ..without, as_of }.standing()
+      expect substance(World { ..world, as_of }.standing()) == substance(before)
+      :required(then) = before else continue
+      expect World { ..world, as_of: When { month: 15, day: 1 } }.standing() is :required(now)
+        and now.trigger == then.trigger
+        and now.deadline <= then.deadline
+    }
+  }
+}
+
+test "a duty only arises on a day when the test that's named with it is in force" (seed: u64) {
+  world = World { ..draw_with_or_without_sites(seed), as_of: When { month: 15, day: 1 } }
+  :required(registration) = world.standing() else return
+  change_dates = world.amendments.map(each => each.when.date())
+  for trigger in [registration.trigger, registration.hastened_by else registration.trigger] {
+    expect trigger.test_from() == change_dates.filter(date => date <= trigger.date()).max()
+  }
 }

@@ -106,7 +106,7 @@ internal fn find_first_met(
     invariant tally.sales.units == cents_since(events[..at], first_day)
     invariant tally.transactions == transactions_since(events[..at], first_day)
 
-    if day_of(event.sale.date) >= first_day { tally.add(event) }
+    if event.sold_on() >= first_day { tally.add(event) }
     if at >= start and threshold.is_met(tally.totals()) { return at }
   }
 

@@ -10,9 +10,17 @@ internal type EventKind = transaction | further_sale | refund
 
 // `date` is the sale's own, unless this is a refund of it.
 internal data Event { kind: EventKind, sale: read Sale, date: Date, amount: Amount }
+  where kind == :refund or date == sale.date
+
+// Only a refund has to look at its sale, which is slow to reach if the rows aren't in date order.
+internal fn Event.sold_on(self) -> Day {
+  claim result == day_of(@sale.date)
+
+  if @kind == :refund { day_of(@sale.date) } else { day_of(@date) }
+}
 
 // Each channel numbers its own orders, so a name alone doesn't say which order it is.
-data Order { channel: Channel, name: Reference }
+data Order { channel: Channel, name: read Reference }
 
 spec fn is_part_of(sale: Sale, order: Order) -> Bool {
   sale.channel == order.channel and sale.order == order.name
@@ -314,6 +322,7 @@ fn with_transactions(take events: List<Event>) -> List<Event> {
 
   spec given = events
   var orders = Set<Order>()
+  orders.reserve(events.size)
   for at in 0..events.size {
     // The prover can find these two by itself, but only after a long search.
     invariant events.size == given.size and has_transactions_first(events[..at])

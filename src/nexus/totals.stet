@@ -29,7 +29,7 @@ internal fn totals_since(events: [Event], first_day: Day) -> Totals {
 
   var tally = Tally {}
   for event in events {
-    if day_of(event.sale.date) >= first_day { tally.add(event) }
+    if event.sold_on() >= first_day { tally.add(event) }
   }
 
   tally.totals()
@@ -39,7 +39,7 @@ internal fn totals_since(events: [Event], first_day: Day) -> Totals {
 internal fn totals_between(events: [Event], first_day: Day, last_day: Day) -> Totals {
   var tally = Tally {}
   for event in events {
-    if first_day <= day_of(event.sale.date) <= last_day { tally.add(event) }
+    if first_day <= event.sold_on() <= last_day { tally.add(event) }
   }
 
   tally.totals()
@@ -99,7 +99,7 @@ spec fn is_tally_of_day(tally: Tally, events: [Event], day: Day) -> Bool {
 fn Window.add(edit self, event: Event) {
   claim @events == old @events + [event] and @first_day == old @first_day
 
-  sold_on = day_of(event.sale.date)
+  sold_on = event.sold_on()
   @by_day.get_or_insert(sold_on, Tally {}).add(event)
   if sold_on >= @first_day { @tally.add(event) }
   @events = proof_only(@events + [event])

@@ -51,6 +51,21 @@ pub proof fn days_are_in_date_order(a: Date, b: Date) {
   claim (day_of(a) == day_of(b)) == (a == b)
 }
 
+// Returns none for the calendar's first day.
+internal fn day_before(date: Date) -> Date? {
+  claim every other: Date {
+    (day_of(other) < day_of(date)) == (result is some(eve) and day_of(other) <= day_of(eve))
+  }
+
+  prove every a: Date {
+    every b: Date {
+      (day_of(a) < day_of(b)) == (time.epoch_day(a) < time.epoch_day(b))
+    }
+  }
+
+  date.plus_days(-1)
+}
+
 // The first day of the period that's being measured on `date`. Claims say this, `test_day` and
 // `is_tested`, and not the methods below, so that they don't move with a slip in those.
 pub spec fn start_day(period: Period, date: Date) -> Day {

@@ -11,7 +11,7 @@ import ./period { Day, day_of, is_start_date, start_day, test_day }
 import ./progress { NextChange, Progress, is_progress_of, is_safe_to_sell, measure_progress }
 import ./records { BookedSale, Name, Presence, PresenceKind, Sale }
 import ./region { Region, excludes }
-import ./term { Term, terms }
+import ./term { Term, find_in_force, terms }
 import ./threshold { Totals, approaches, meets }
 import ./timeline { Event, counted_cents, is_in_order, timeline }
 
@@ -224,11 +224,10 @@ internal fn standing(
   }
 
   all = terms(region)
-  now = all.find_last_where(term => day_of(term.first_date()) <= day_of(as_of))
-    else panic("the region's own test begins with the calendar")
+  now = find_in_force(all, as_of)
   var earlier: Registration? = none
   for term in all[..now] {
-    last = term.last_date() else continue
+    last = term.last_date(as_of) else continue
     earlier = with_duties(earlier, term, timeline(term.rules, sales, last), presences, last)
   }
 

@@ -1,6 +1,6 @@
 // Works out which of a region's tests is in force on which days.
 import time { Date }
-import ./period { day_of, earliest_date }
+import ./period { Day, day_before, day_of, earliest_date }
 import ./region { Change, Region }
 
 // One test, as a region with no changes. It's in force from the day `from`, and gives way to the
@@ -9,20 +9,99 @@ internal data Term { rules: Region, from: Date?, until: Date? }
 
 internal fn Term.first_date(self) -> Date { @from else earliest_date }
 
-// Returns none for the region's last test, and for one that's replaced as the calendar begins.
-internal fn Term.last_date(self) -> Date? { (try @until).plus_days(-1) }
+internal spec fn is_in_force(term: Term, day: Day) -> Bool {
+  (if term.from is some(from) { day_of(from) <= day })
+    and (if term.until is some(until) { day < day_of(until) })
+}
+
+// Returns the last date up to `as_of` on which the test is in force, if there is one.
+internal fn Term.last_date(self, as_of: Date) -> Date? {
+  claim if result is some(last) {
+    is_in_force(self, day_of(last)) and day_of(last) <= day_of(as_of)
+  }
+
+  claim every date: Date {
+    if is_in_force(self, day_of(date)) and day_of(date) <= day_of(as_of) {
+      result is some(last) and day_of(date) <= day_of(last)
+    }
+  }
+
+  last = match @until {
+    some(until) if day_of(until) <= day_of(as_of) => try day_before(until)
+    else => as_of
+  }
+
+  if day_of(last) < day_of(@first_date()) { none } else { last }
+}
+
+// Whether `next` is the test that this change makes of the one before.
+spec fn follows(next: Term, before: Term, change: Change) -> Bool {
+  (now, was) = (next.rules, before.rules)
+  before.until == change.from
+    and next.from == change.from
+    and now.threshold == (change.threshold else was.threshold)
+    and now.period == (change.period else was.period)
+    and now.deadline == (change.deadline else was.deadline)
+    and now.marketplace_sales == (change.marketplace_sales else was.marketplace_sales)
+    and now.excluded_goods == (change.excluded_goods else was.excluded_goods)
+    and now.refunds == (change.refunds else was.refunds)
+    and now.presence == (change.presence else was.presence)
+    and now.presence_deadline == (change.presence_deadline else was.presence_deadline)
+}
+
+// Whether the terms cover the calendar in order, with no gap or overlap.
+internal spec fn covers_calendar(all: [Term]) -> Bool {
+  all.size > 0
+    and all[0].from is none
+    and all[all.size - 1].until is none
+    and (every at in 1..all.size {
+      all[at].from is not none and all[at - 1].until == all[at].from
+    })
+    and every later in 0..all.size {
+      every earlier in 0..later {
+        day_of(all[earlier].first_date()) <= day_of(all[later].first_date())
+      }
+    }
+}
 
 // Lists the region's tests in date order.
 internal fn terms(region: Region) -> List<Term> {
-  var all = List<Term>(), rules = Region { ..region, changes: [] }, from: Date? = none
-  for change in region.changes.sorted_by(change => day_of(change.from)) {
-    all.push(Term { rules, from, until: change.from })
-    rules = changed(rules, change)
-    from = change.from
+  claim covers_calendar(result), result.size == region.changes.size + 1
+  claim result[0].rules == Region { ..region, changes: [] }
+
+  // Each later test comes from a change, and no change is left out.
+  claim every at in 1..result.size {
+    any change in region.changes { follows(result[at], result[at - 1], change) }
   }
 
-  all.push(Term { rules, from, until: none })
+  claim every change in region.changes {
+    any at in 1..result.size { follows(result[at], result[at - 1], change) }
+  }
+
+  changes = region.changes.sorted_by(change => day_of(change.from))
+  var all: List<Term> = [Term { rules: Region { ..region, changes: [] }, from: none, until: none }]
+  for at, change in changes {
+    invariant all.size == at + 1 and all[0].from is none and all[at].until is none
+    invariant all[0].rules == Region { ..region, changes: [] }
+    invariant every done in 1..at + 1 { follows(all[done], all[done - 1], changes[done - 1]) }
+
+    all[at].until = change.from
+    all.push(Term { rules: changed(all[at].rules, change), from: change.from, until: none })
+  }
+
+  prove every at, change in changes { follows(all[at + 1], all[at], change) }
   all
+}
+
+// Returns the position of the one test that's in force on this date.
+internal fn find_in_force(all: [Term], date: Date) -> Size {
+  proved require covers_calendar(all)
+  claim result < all.size
+  claim every at, term in all { is_in_force(term, day_of(date)) == (at == result) }
+  claim every at, term in all { (day_of(term.first_date()) > day_of(date)) == (at > result) }
+
+  all.find_last_where(term => day_of(term.first_date()) <= day_of(date))
+    else panic("the region's own test begins with the calendar")
 }
 
 fn changed(take rules: Region, change: Change) -> Region {

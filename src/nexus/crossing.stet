@@ -1,8 +1,10 @@
 // Finds the sale that took a seller over a region's threshold.
 import time { Date }
-import ./period { Day, Period, day_of, is_tested, start_day }
+import ./period { Day, Period, day_of, is_tested, periods_move_forward, start_day, test_day }
 import ./threshold { Threshold, Totals, meets }
-import ./timeline { Event, cents_since, count_before, is_in_order }
+import ./timeline {
+  Event, cents_since, count_before, dated_before, falls_as_days_leave, is_in_order,
+}
 import ./totals { Tally, is_total_of, running_totals, transactions_since }
 
 // `tested_at` is the position of the last event before the first test that the seller met, and
@@ -31,6 +33,19 @@ internal spec fn satisfies_test(
   0 <= at < events.size
     and is_tested(period, events[at].date, events.get(at + 1)?.date, as_of)
     and is_met_at(threshold, events, at, start_day(period, events[at].date))
+}
+
+// Whether a period that's tested after every sale is under the threshold as the day `from` begins.
+internal spec fn starts_under(
+  threshold: Threshold,
+  period: Period,
+  events: [Event],
+  from: Date,
+) -> Bool {
+  before = events[..dated_before(events, day_of(from))]
+  first_day = start_day(period, from)
+  period is :completed(_)
+    or not meets(threshold, cents_since(before, first_day), transactions_since(before, first_day))
 }
 
 // The crossing's test was satisfied, and no test before it. Its sale is the earliest that brought
@@ -96,9 +111,13 @@ internal fn find_first_met(
   first_day: Day,
   start: Size = 0,
 ) -> Size? {
-  claim every at in 0..(result else events.size) { not is_met_at(threshold, events, at, first_day) }
-  claim if result is some(at) {
-    is_met_at(threshold, events, at, first_day) and events[at].kind != :refund
+  claim every at in start..(result else events.size) {
+    not is_met_at(threshold, events, at, first_day)
+  }
+
+  claim if result is some(at) { at >= start and is_met_at(threshold, events, at, first_day) }
+  claim if result is some(at) and not is_met_at(threshold, events, start - 1, first_day) {
+    events[at].kind != :refund
   }
 
   var tally = Tally {}

@@ -102,6 +102,18 @@ pub spec fn is_tested(period: Period, date: Date, next: Date?, as_of: Date) -> B
   }
 }
 
+// Whether `end` is the last day of the last period that ended before `date`.
+pub spec fn is_previous_end(period: Period, date: Date, end: Date) -> Bool {
+  opaque
+  opening = match period {
+    :year_to_date(year) => opening_month(:yearly, year.first_month, date)
+    :rolling(_) => return false
+    :completed(completed) => opening_month(completed.tested, completed.first_month, date)
+  }
+
+  12 * end.year + end.month == opening and end.day == time.month_length(end.year, end.month)
+}
+
 // The first month of the region's month, quarter or year that `date` is in.
 spec fn opening_month(unit: Frequency, first_month: time.Month, date: Date) -> Int {
   elapsed = 12 * date.year + date.month - first_month
@@ -187,6 +199,8 @@ pub fn Period.has_tested(self, date: Date, next: Date?, as_of: Date) -> Bool {
 
 // Whether the region tests a total that includes this date's sales on `from` or later.
 pub fn Period.is_tested_from(self, date: Date, from: Date) -> Bool {
+  claim result == (test_day(self, date) >= day_of(from))
+
   :completed(completed) = self else return day_of(date) >= day_of(from)
   completed.last_month(month_of(date)) >= month_of(from)
 }
@@ -194,6 +208,11 @@ pub fn Period.is_tested_from(self, date: Date, from: Date) -> Bool {
 // Returns the last day of the last period that ended before this date. There's none for a rolling
 // period, or before the calendar begins.
 pub fn Period.previous_end(self, date: Date) -> Date? {
+  claim every end: Date { (result == end) == is_previous_end(self, date, end) }
+  claim if result is some(end) {
+    is_previous_end(self, date, end) and day_of(end) < day_of(date)
+  }
+
   month = match self {
     :year_to_date(_) => @first_day(date).floor_div(days_per_month) - 1
     :rolling(_) => return none

@@ -10,7 +10,7 @@ internal type EventKind = transaction | further_sale | refund
 
 // `date` is the sale's own, unless this is a refund of it.
 internal data Event { kind: EventKind, sale: read Sale, date: Date, amount: Amount }
-  where kind == :refund or date == sale.date
+  where date == sale.date or (kind == :refund and day_of(date) > day_of(sale.date))
 
 // Only a refund has to look at its sale, which is slow to reach if the rows aren't in date order.
 internal fn Event.sold_on(self) -> Day {
@@ -355,7 +355,21 @@ fn with_transactions(take events: List<Event>) -> List<Event> {
   events
 }
 
-// Returns how many of the events are dated before `day`.
+// How many of the events are dated before `day`, if they're in order.
+internal spec fn dated_before(events: [Event], day: Day) -> Int {
+  opaque
+
+  claim 0 <= result <= events.size
+  claim if is_in_order(events) {
+    every at, event in events { (at < result) == (day_of(event.date) < day) }
+  }
+
+  events.find_where(event => day_of(event.date) >= day) else events.size
+}
+
 internal fn count_before(events: [Event], day: Day) -> Size {
+  proved require is_in_order(events)
+  claim result == dated_before(events, day)
+
   events.partition_point(event => day_of(event.date) < day)
 }

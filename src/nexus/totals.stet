@@ -1,7 +1,7 @@
 // Adds up a region's events over a measuring period.
 import ./period { Day, Period, day_of, periods_move_forward, start_day }
 import ./threshold { Money, Totals }
-import ./timeline { Event, cents_since, is_in_order }
+import ./timeline { Event, cents_since, is_in_order, signed_cents }
 
 // The transactions in a period that begins on `first_day`.
 internal spec fn transactions_since(events: [Event], first_day: Day) -> Int {
@@ -11,6 +11,21 @@ internal spec fn transactions_since(events: [Event], first_day: Day) -> Int {
 internal spec fn is_total_of(totals: Totals, events: [Event], first_day: Day) -> Bool {
   totals.sales.units == cents_since(events, first_day)
     and totals.transactions == transactions_since(events, first_day)
+}
+
+// These two are for a period that has ended. Its sales' later refunds still come off it.
+internal spec fn cents_between(events: [Event], first_day: Day, last_day: Day) -> Int {
+  events.sum(event => if first_day <= day_of(event.sale.date) <= last_day {
+    signed_cents(event)
+  } else {
+    0
+  })
+}
+
+internal spec fn transactions_between(events: [Event], first_day: Day, last_day: Day) -> Int {
+  events.count(
+    event => first_day <= day_of(event.sale.date) <= last_day and event.kind == :transaction
+  )
 }
 
 // Unlike Totals, this may be negative, as what a refund adds is.
@@ -35,8 +50,10 @@ internal fn totals_since(events: [Event], first_day: Day) -> Totals {
   tally.totals()
 }
 
-// Adds up the sales of a period that has ended, less their refunds, even those after its end.
 internal fn totals_between(events: [Event], first_day: Day, last_day: Day) -> Totals {
+  claim result.sales.units == cents_between(events, first_day, last_day)
+  claim result.transactions == transactions_between(events, first_day, last_day)
+
   var tally = Tally {}
   for event in events {
     if first_day <= event.sold_on() <= last_day { tally.add(event) }

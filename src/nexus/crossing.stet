@@ -3,7 +3,7 @@ import time { Date }
 import ./period { Day, Period, day_of, is_tested, periods_move_forward, start_day, test_day }
 import ./threshold { Threshold, Totals, meets }
 import ./timeline {
-  Event, cents_since, count_before, dated_before, falls_as_days_leave, is_in_order,
+  Event, cents_since, count_before, dated_before, falls_as_days_leave, falls_early_on, is_in_order,
 }
 import ./totals { Tally, is_total_of, running_totals, transactions_since }
 
@@ -22,15 +22,18 @@ internal spec fn is_met_at(threshold: Threshold, events: [Event], at: Int, first
     )
 }
 
-// Whether the region tested the totals just after this event, and found the threshold met.
+// Whether the region tested the totals just after this event, on a day from `from` to `as_of`, and
+// found the threshold met.
 internal spec fn satisfies_test(
   threshold: Threshold,
   period: Period,
   events: [Event],
   at: Int,
   as_of: Date,
+  from: Date,
 ) -> Bool {
   0 <= at < events.size
+    and test_day(period, events[at].date) >= day_of(from)
     and is_tested(period, events[at].date, events.get(at + 1)?.date, as_of)
     and is_met_at(threshold, events, at, start_day(period, events[at].date))
 }
@@ -49,52 +52,60 @@ internal spec fn starts_under(
 }
 
 // The crossing's test was satisfied, and no test before it. Its sale is the earliest that brought
-// that test's period to the threshold.
+// that test's period to the threshold, apart from any that were to be tested before `from`.
 internal spec fn is_first_crossing(
   threshold: Threshold,
   period: Period,
   events: [Event],
   as_of: Date,
+  from: Date,
   crossing: Crossing,
 ) -> Bool {
   last = events.get(crossing.tested_at) else return false
   first_day = start_day(period, last.date)
-  satisfies_test(threshold, period, events, crossing.tested_at, as_of)
+  satisfies_test(threshold, period, events, crossing.tested_at, as_of, from)
     and (every at in 0..crossing.tested_at {
-      not satisfies_test(threshold, period, events, at, as_of)
+      not satisfies_test(threshold, period, events, at, as_of, from)
     })
     and is_total_of(crossing.totals, events[..crossing.tested_at + 1], first_day)
     and crossing.sale_at <= crossing.tested_at
     and events[crossing.sale_at].kind != :refund
     and is_met_at(threshold, events, crossing.sale_at, first_day)
-    and every at in 0..crossing.sale_at { not is_met_at(threshold, events, at, first_day) }
+    and every at in 0..crossing.sale_at {
+      if period is :completed(_) or day_of(events[at].date) >= day_of(from) {
+        not is_met_at(threshold, events, at, first_day)
+      }
+    }
 }
 
-// Only the region's tests from `in_force_from` on are looked at, but they count every event.
+// Only the region's tests from `from` on are looked at, but they count every event.
 internal fn find_crossing(
   threshold: Threshold,
   period: Period,
   events: [Event],
   as_of: Date,
-  in_force_from: Date,
+  from: Date,
 ) -> Crossing? {
-  proved require is_in_order(events)
+  proved require is_in_order(events), falls_as_days_leave(events)
+  proved require starts_under(threshold, period, events, from)
   claim if result is some(crossing) {
-    is_first_crossing(threshold, period, events, as_of, crossing)
+    is_first_crossing(threshold, period, events, as_of, from, crossing)
   }
 
   claim if result is none {
-    every at in 0..events.size { not satisfies_test(threshold, period, events, at, as_of) }
+    every at in 0..events.size {
+      not satisfies_test(threshold, period, events, at, as_of, from)
+    }
   }
 
   for at, totals in running_totals(events, period) {
     date = events[at].date
     if threshold.is_met(totals)
         and period.has_tested(date, events.get(at + 1)?.date, as_of)
-        and period.is_tested_from(date, in_force_from) {
-      // A sale that's tested on its own date can't be the trigger if that was before the test
-      // began.
-      start = if period is :completed(_) { 0 } else { count_before(events, day_of(in_force_from)) }
+        and period.is_tested_from(date, from) {
+      // A sale that's tested on its own date can't be the trigger if that was before `from`.
+      start = if period is :completed(_) { 0 } else { count_before(events, day_of(from)) }
+      proof still_starts_under(threshold, period, events, from, date)
       sale_at = find_first_met(threshold, events, period.first_day(date), start)
         else panic("the threshold is met at `at`, if not before")
       return Crossing { tested_at: at, sale_at, totals }
@@ -102,6 +113,36 @@ internal fn find_crossing(
   }
 
   none
+}
+
+// The events before `from` don't meet the threshold in any later period, since days only leave it.
+internal proof fn still_starts_under(
+  threshold: Threshold,
+  period: Period,
+  events: [Event],
+  from: Date,
+  later: Date,
+) {
+  require is_in_order(events), falls_as_days_leave(events)
+  require starts_under(threshold, period, events, from)
+
+  spec before = events[..dated_before(events, day_of(from))]
+  spec now = start_day(period, later)
+  claim if period is not :completed(_) and day_of(from) <= day_of(later) {
+    not meets(threshold, cents_since(before, now), transactions_since(before, now))
+  }
+
+  if period is not :completed(_) and day_of(from) <= day_of(later) {
+    then = start_day(period, from)
+    periods_move_forward(period, from, later)
+    prove transactions_since(before, now) <= transactions_since(before, then)
+    if now <= day_of(from) {
+      falls_early_on(events, before.size, then, now)
+    } else {
+      prove every event in before { day_of(event.sale.date) < now }
+      prove cents_since(before, now) == 0 and transactions_since(before, now) == 0
+    }
+  }
 }
 
 // The events before the one at `start` are counted, but none of them is returned.

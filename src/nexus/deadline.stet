@@ -48,7 +48,11 @@ pub fn Deadline.date(self, arose_on: Date) -> Date fails BeyondCalendar {
   claim if succeeds { is_due_on(self, arose_on, result) }
   claim if succeeds { day_of(result) >= day_of(arose_on) }
   claim if fails {
-    every due: Date { not is_due_on(self, arose_on, due) }
+    every start: Date {
+      every due: Date {
+        if day_of(start) >= day_of(arose_on) { not is_due_on(self, start, due) }
+      }
+    }
   }
 
   prove every a: Date {

@@ -3,11 +3,12 @@
 pub module
 
 import time { Date }
-import ./crossing { satisfies_test }
+import ./crossing { satisfies_test, starts_under, still_starts_under }
 import ./period { Day, Period, day_of, is_start_date, periods_move_forward, start_day, test_day }
 import ./threshold { Headroom, Threshold, Totals, exceeds, fits, meets }
 import ./timeline {
-  Event, cents_refunded_on, cents_since, falls_as_days_leave, has_refunds_last, is_in_order,
+  Event, cents_refunded_on, cents_since, dated_before, falls_as_days_leave, has_refunds_last,
+  is_in_order,
 }
 import ./totals { is_total_of, totals_since, transactions_since }
 
@@ -77,16 +78,19 @@ spec fn cents_before_next_sale(
   }
 }
 
+// The test has been in force since `from`, and has given no duty.
 internal fn measure_progress(
   threshold: Threshold,
   period: Period,
   events: [Event],
   as_of: Date,
+  from: ProofOnly<Date>,
 ) -> Progress {
   proved require is_in_order(events), has_refunds_last(events), falls_as_days_leave(events)
   proved require every event in events { day_of(event.date) <= day_of(as_of) }
+  proved require day_of(from) <= day_of(as_of), starts_under(threshold, period, events, from)
   proved require every at in 0..events.size {
-    not satisfies_test(threshold, period, events, at, as_of)
+    not satisfies_test(threshold, period, events, at, as_of, from)
   }
 
   claim if succeeds { is_progress_of(result, threshold, period, events, as_of) }
@@ -96,7 +100,7 @@ internal fn measure_progress(
   totals = totals_since(events, first_day)
   is_met = threshold.is_met(totals)
   settled = events[..count_before_next_sale(events, period, as_of)]
-  proof stays_under(threshold, period, events, settled.size, as_of)
+  proof stays_under(threshold, period, events, settled.size, as_of, from)
   Progress {
     measured_from: period.first_date(as_of),
     totals,
@@ -111,6 +115,7 @@ fn count_before_next_sale(events: [Event], period: Period, as_of: Date) -> Size 
   proved require is_in_order(events), has_refunds_last(events)
   proved require every event in events { day_of(event.date) <= day_of(as_of) }
   claim come_before_next_sale(events, result, period, as_of)
+  claim every event in events[result..] { event.date == as_of }
 
   if period is :completed(_) { return events.size }
   count = events.find_where(event => event.kind == :refund and event.date == as_of) else events.size
@@ -150,10 +155,13 @@ proof fn stays_under(
   events: [Event],
   count: Int,
   as_of: Date,
+  from: Date,
 ) {
   require come_before_next_sale(events, count, period, as_of), falls_as_days_leave(events)
   require every event in events { day_of(event.date) <= day_of(as_of) }
-  require not satisfies_test(threshold, period, events, count - 1, as_of)
+  require not satisfies_test(threshold, period, events, count - 1, as_of, from)
+  require is_in_order(events), every event in events[count..] { event.date == as_of }
+  require day_of(from) <= day_of(as_of), starts_under(threshold, period, events, from)
 
   spec now = start_day(period, as_of)
   claim if period is not :completed(_) {
@@ -164,7 +172,11 @@ proof fn stays_under(
     )
   }
 
-  if count > 0 and period is not :completed(_) {
+  if count <= dated_before(events, day_of(from)) {
+    // That test was the look back.
+    prove count == dated_before(events, day_of(from))
+    still_starts_under(threshold, period, events, from, as_of)
+  } else if period is not :completed(_) {
     then = start_day(period, events[count - 1].date)
 
     // The period began no later at that test than it does now.

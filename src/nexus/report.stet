@@ -7,7 +7,7 @@ import time { Date }
 import ./crossing { Crossing, find_crossing, is_first_crossing, satisfies_test }
 import ./deadline { Deadline, is_due_on }
 import ./look_back { look_back }
-import ./period { Day, day_of, is_start_date, start_day, test_day }
+import ./period { Day, day_of, earliest_date, is_start_date, start_day, test_day }
 import ./progress { NextChange, Progress, is_progress_of, is_safe_to_sell, measure_progress }
 import ./records { BookedSale, Name, Presence, PresenceKind, Sale }
 import ./region { Region, excludes }
@@ -83,7 +83,7 @@ spec fn is_trigger(region: Region, presence: Presence, as_of: Date) -> Bool {
 // Whether this gives the sale, the period and the totals of the first crossing.
 spec fn is_sale_trigger(region: Region, events: [Event], as_of: Date, by: SaleTrigger) -> Bool {
   any crossing: Crossing {
-    is_first_crossing(region.threshold, region.period, events, as_of, crossing)
+    is_first_crossing(region.threshold, region.period, events, as_of, earliest_date, crossing)
       and by.sale == events[crossing.sale_at].sale
       and by.totals == crossing.totals
       and is_start_date(region.period, events[crossing.tested_at].date, by.measured_from)
@@ -133,7 +133,7 @@ internal fn standing(
     (result is :required(_))
       == (presences.any(presence => is_trigger(region, presence, as_of))
         or any at in 0..counted.size {
-          satisfies_test(region.threshold, region.period, counted, at, as_of)
+          satisfies_test(region.threshold, region.period, counted, at, as_of, earliest_date)
         })
   }
 
@@ -151,7 +151,7 @@ internal fn standing(
   // Nor is it later than any test that the sales satisfied.
   claim if succeeds and timeline(region, sales, as_of) returns counted {
     every at in 0..counted.size {
-      if satisfies_test(region.threshold, region.period, counted, at, as_of) {
+      if satisfies_test(region.threshold, region.period, counted, at, as_of, earliest_date) {
         result is :required(registration)
           and day_of(registration.trigger.date()) <= test_day(region.period, counted[at].date)
       }
@@ -190,7 +190,7 @@ internal fn standing(
       and result is :required(registration)
       and timeline(region, sales, as_of) returns counted {
     every at, event in counted {
-      if satisfies_test(region.threshold, region.period, counted, at, as_of) {
+      if satisfies_test(region.threshold, region.period, counted, at, as_of, earliest_date) {
         is_in_time(registration.deadline, region.deadline, test_day(region.period, event.date))
       }
     }
@@ -237,7 +237,13 @@ internal fn standing(
     return :required(registration)
   }
 
-  var so_far = measure_progress(rules.threshold, rules.period, events, as_of)
+  var so_far = measure_progress(
+    rules.threshold,
+    rules.period,
+    events,
+    as_of,
+    proof_only(all[now].first_date()),
+  )
   if all.get(now + 1) is some(next) { so_far.next_change = preview(next, sales, presences, as_of) }
   if rules.threshold.is_near(so_far.totals) { :approaching(so_far) } else { :below(so_far) }
 }

@@ -90,6 +90,16 @@ internal spec fn falls_as_days_leave(events: [Event]) -> Bool {
   }
 }
 
+// That holds of the first `count` events too, if no later sale is on a day that drops out.
+internal proof fn falls_early_on(events: [Event], count: Int, earlier: Day, later: Day) {
+  require falls_as_days_leave(events), 0 <= count <= events.size, earlier <= later
+  require every event in events[count..] { event.kind == :refund or day_of(event.date) >= later }
+  claim cents_since(events[..count], later) <= cents_since(events[..count], earlier)
+
+  prove cents_since(events[count..], later) >= cents_since(events[count..], earlier)
+  prove cents_since(events, later) <= cents_since(events, earlier)
+}
+
 internal spec fn signed_cents(event: Event) -> Int {
   if event.kind == :refund { -event.amount.units } else { event.amount.units }
 }

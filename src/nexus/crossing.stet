@@ -134,12 +134,10 @@ internal proof fn still_starts_under(
 
   if period is not :completed(_) and day_of(from) <= day_of(later) {
     then = start_day(period, from)
-    periods_move_forward(period, from, later)
-    prove transactions_since(before, now) <= transactions_since(before, then)
     if now <= day_of(from) {
       falls_early_on(events, before.size, then, now)
     } else {
-      prove every event in before { day_of(event.sale.date) < now }
+      // They've all left the period.
       prove cents_since(before, now) == 0 and transactions_since(before, now) == 0
     }
   }

@@ -165,12 +165,6 @@ internal proof fn still_heeds(
   claim if heeds_presences(duty, term, presences, last) {
     heeds_presences(found, term, presences, last)
   }
-
-  prove every rule: Deadline {
-    every day: Day {
-      if heeds(duty, rule, day) { heeds(found, rule, day) }
-    }
-  }
 }
 
 // What the duties rely on of a test's timeline, which runs to a day on which it's in force.

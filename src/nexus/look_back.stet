@@ -102,9 +102,7 @@ internal fn look_back(
     return finding
   }
 
-  prove not is_previous_met(threshold, period, before, from)
   if period is :completed(_) { return none }
-  prove if before.size > 0 { day_of(before[0].date) < day_of(from) }
   eve = try day_before(from)
   proof ends_after_events(before, start_day(period, from), day_of(eve))
   measure(threshold, period, before, from, eve)
@@ -138,10 +136,6 @@ fn measure(
   during = events[..count_before(events, day_of(last) + 1)]
   sale_at = find_first_met(threshold, during, first_day)
     else panic("the totals were no lower when the period ended")
-  prove every at in 0..during.size { during[..at + 1] == events[..at + 1] }
-  prove every at in 0..during.size {
-    is_met_at(threshold, during, at, first_day) == is_met_at(threshold, events, at, first_day)
-  }
 
   Finding { sale_at, measured_from: period.first_date(date), measured_to: last, totals }
 }

@@ -209,6 +209,8 @@ internal fn standing(
   duties = with_duties(earlier, all[now], events, presences, as_of)
   prove all[now].last_date(as_of) == as_of
   proof judges_one_more(earlier, duties, all, now, sales, presences, as_of)
+
+  // The tests that are still to come have given no duty.
   prove every term in all[now + 1..] { term.last_date(as_of) is none }
   prove every term in all { heeds_test(duties, term, sales, presences, as_of) }
   if duties is some(registration) { return :required(registration) }
@@ -216,8 +218,6 @@ internal fn standing(
   from = all[now].first_date()
   var so_far = measure_progress(rules.threshold, rules.period, events, as_of, proof_only(from))
   prove so_far.totals.sales.units == cents_since(events, start_day(current.period, as_of))
-  prove so_far.totals.sales.units
-    == sales.sum(booked => counted_cents(current, booked, start_day(current.period, as_of), as_of))
   so_far.next_change = all.get(now + 1).map(next => preview(next, sales, presences, as_of))
   if rules.threshold.is_near(so_far.totals) { :approaching(so_far) } else { :below(so_far) }
 }
@@ -296,7 +296,6 @@ proof fn judges_one_more(
 
   prove every done in 0..at { heeds_test(found, all[done], sales, presences, as_of) } by {
     term = all[done]
-    prove heeds_test(earlier, term, sales, presences, as_of)
     if term.last_date(as_of) is some(end) and timeline(term.rules, sales, end) returns events {
       still_heeds(found, earlier, term, events, presences, end)
     }

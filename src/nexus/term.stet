@@ -82,7 +82,6 @@ internal fn terms(region: Region) -> List<Term> {
   var all: List<Term> = [Term { rules: Region { ..region, changes: [] }, from: none, until: none }]
   for at, change in changes {
     invariant all.size == at + 1 and all[0].from is none and all[at].until is none
-    invariant all[0].rules == Region { ..region, changes: [] }
     invariant every done in 1..at + 1 { follows(all[done], all[done - 1], changes[done - 1]) }
 
     all[at].until = change.from

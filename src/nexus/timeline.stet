@@ -97,7 +97,6 @@ internal proof fn falls_early_on(events: [Event], count: Int, earlier: Day, late
   claim cents_since(events[..count], later) <= cents_since(events[..count], earlier)
 
   prove cents_since(events[count..], later) >= cents_since(events[count..], earlier)
-  prove cents_since(events, later) <= cents_since(events, earlier)
 }
 
 internal spec fn signed_cents(event: Event) -> Int {

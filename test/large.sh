@@ -31,3 +31,24 @@ North: required
   Counted:  4,900,000.00 in 250,000 transactions, from 2026-01-01 to 2026-12-31
   Deadline: 2027-01-30
 END
+
+# With three changes, each test counts the parcels afresh. Only the last one's look back is met.
+cat > regions.json <<'END'
+[{"name": "North", "threshold": {"sales": {"more_than": 4900000}}, "refunds": "deducted",
+  "period": {"kind": "rolling", "months": 12}, "deadline": {"days_after": 30},
+  "changes": [{"from": "2027-01-01", "refunds": "ignored"},
+              {"from": "2026-12-01", "marketplace_sales": "excluded"},
+              {"from": "2026-12-15", "period": {"kind": "year_to_date"}}]}]
+END
+
+"$PROGRAM" --regions regions.json --orders orders.csv --refunds refunds.csv --as-of 2027-01-07 > out
+
+# The 490,001st parcel is the 1,001st of the day that has the rows from 490,499 down.
+diff - out <<'END'
+As of 2027-01-07
+
+North: required
+  Trigger:  order 244750, parcel 2, on 2026-12-19, under the test from 2027-01-01
+  Counted:  5,000,000.00 in 250,000 transactions, from 2026-01-01 to 2026-12-31
+  Deadline: 2027-01-31
+END

@@ -18,6 +18,13 @@ expect_exit() {
 nexus --refunds "$example/refunds.csv" --presence "$example/presence.csv" --as-of 2026-09-30 > out
 diff "$example/report.txt" out
 
+# The change that README.md shows gives the report that it shows.
+readme_block() { sed -n "/^\`\`\`$1\$/,/^\`\`\`\$/p" "$example/../README.md" | grep -v '^```'; }
+sed "s/\"Eastland\",/& $(readme_block json),/" "$example/regions.json" > changed.json
+"$PROGRAM" --regions changed.json --orders "$example/orders.csv" --refunds "$example/refunds.csv" \
+  --as-of 2026-09-30 | grep -A 3 '^Eastland' > out
+readme_block text | diff - out
+
 # With no date, it has to be allowed to read the machine's time zone.
 nexus > out
 grep -q '^As of ' out

@@ -134,6 +134,9 @@ internal proof fn still_starts_under(
 
   if period is not :completed(_) and day_of(from) <= day_of(later) {
     then = start_day(period, from)
+
+    // The period began no later on that day than it does now.
+    periods_move_forward(period, from, later)
     if now <= day_of(from) {
       falls_early_on(events, before.size, then, now)
     } else {

@@ -1,7 +1,10 @@
 # Notes
 
 ## Open questions
-None.
+- What should `--working-days` show when the first duty arises on a weekend, and is due that same
+  weekend? Stock that arrives on a Saturday is due that day by default. The ticket asks for the Friday
+  before, but that's before the trigger, which rule 6 forbids. For now the rule wins: the deadline
+  stays on its Saturday or Sunday, and is shown like any other that hasn't moved.
 
 ## Rules that must always hold
 1. An order counts as one transaction in a region, however many parcels it has, and orders from
@@ -18,6 +21,8 @@ None.
 11. A change never alters my status or headroom before its date, and never undoes or postpones a
     duty that has begun.
 12. A change that leaves the test as it was alters no status, triggering event, deadline or headroom.
+13. Without `--working-days`, no deadline is moved, or shown as moved.
+14. `--working-days` never makes a deadline later, and alters no status, trigger, total or headroom.
 
 ## Other rules
 - A duty never lapses. Once a region's test has been met, the region is reported as required, even
@@ -56,7 +61,11 @@ None.
 - A `rolling` period begins the day after the same date that many months ago. If that month is too
   short to have the date, the period begins on the 1st of the next.
 - Any staff or stock of a kind that the region lists triggers it, however briefly they're there.
-- Deadlines aren't moved for weekends or holidays.
+- With `--working-days`, a Saturday or Sunday deadline moves to the Friday before, unless that's
+  before the trigger. It's moved after the duty that sets it is chosen. Holidays are working days.
+- For that, the trigger's date is the day on which the earliest duty arose, which may be the end of a
+  `completed` period or a change's date. So a deadline can move to before the later event that
+  brought it forward, since a duty had already begun by that Friday.
 - A seller with nothing counted is never approaching, even where the limit is 0.
 - Region names, goods and CSV column names ignore case. Order and parcel names don't. Spaces and
   invisible marks around an order, a parcel, goods or a column's name are dropped, and it doesn't

@@ -12,6 +12,7 @@ import ./records {
 import ./region { Region, has_one_change_a_day }
 import ./report { Report, standing }
 import ./threshold { Money }
+import ./weekend { move_deadline }
 
 pub type Books {
   ledgers: List<Ledger> = [],
@@ -435,20 +436,26 @@ pub fn Books.add_presence(edit self, take presence: Presence) fails Problem {
 }
 
 // Reports on each region at the end of `as_of`, in the order in which the regions were added.
-// Records with a later date are left out.
-pub fn Books.report(self, as_of: Date) -> List<Report> fails BeyondCalendar {
+// Records with a later date are left out. With `working_days`, a Saturday or Sunday deadline moves
+// to the Friday before, unless that's before the trigger.
+pub fn Books.report(self, as_of: Date, working_days: Bool = false) -> List<Report>
+    fails BeyondCalendar {
   // So all that `standing` claims is true of each region's report, and of all that region's
   // records.
   claim if succeeds {
     result.size == @ledgers.size and every at, ledger in @ledgers {
+      own = standing(ledger.region, ledger.sales, ledger.presences, as_of)
       result[at].region == ledger.region.name
-        and result[at].standing == standing(ledger.region, ledger.sales, ledger.presences, as_of)
+        and result[at].standing == if working_days { move_deadline(own) } else { own }
     }
   }
 
-  @ledgers.map(ledger => Report {
-    region: ledger.region.name,
-    standing: standing(ledger.region, ledger.sales, ledger.presences, as_of),
+  @ledgers.map(ledger => {
+    own = standing(ledger.region, ledger.sales, ledger.presences, as_of)
+    Report {
+      region: ledger.region.name,
+      standing: if working_days { move_deadline(own) } else { own },
+    }
   })
 }
 

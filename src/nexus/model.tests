@@ -552,6 +552,20 @@ pub fn World.expected(self) -> Standing {
   @in_force_on(@as_of.date()).progress(@next_change())
 }
 
+// Walks from the trigger to the deadline, and keeps the last working day, if there is one.
+pub fn World.expected_on_working_days(self) -> Standing {
+  standing = @expected()
+  :required(own) = standing else return standing
+  last = own.trigger.date().through(own.deadline).last_where(is_working_day) else return standing
+  if last == own.deadline { return standing }
+  :required(Registration { ..own, deadline: last, moved_from: own.deadline })
+}
+
+fn is_working_day(date: Date) -> Bool {
+  monday = on("2023-10-30")
+  time.days_between(monday, date) % 7 < 5
+}
+
 fn World.progress(self, next_change: NextChange?) -> Standing {
   steps = @steps()
   as_of = @as_of.date()

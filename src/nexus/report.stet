@@ -23,7 +23,13 @@ pub type Standing = required(Registration) | approaching(Progress) | below(Progr
 
 // `trigger` is that of the earliest duty. Sales and presence can have different deadlines, and so
 // can two tests, so a later duty may bring the deadline forward, and is then `hastened_by`.
-pub data Registration { trigger: Trigger, deadline: Date, hastened_by: Trigger? = none }
+// `moved_from` is the region's own deadline, if `deadline` has been moved off a weekend.
+pub data Registration {
+  trigger: Trigger,
+  deadline: Date,
+  moved_from: Date? = none,
+  hastened_by: Trigger? = none,
+}
 
 // In both, `test_from` is the date of the change under which the duty arose, if there was one.
 pub type Trigger = sale(SaleTrigger) | presence(PresenceTrigger)

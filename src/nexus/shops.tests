@@ -159,6 +159,8 @@ test "each of a shop's regions gets the model's report, though they share orders
       reports = shop.report(as_of.date())
       expect reports.map(each => each.region) == ["north", "south", "east"]
       expect reports[at].standing == World { ..world, as_of }.expected()
+      expect shop.report(as_of.date(), working_days: true)[at].standing
+        == World { ..world, as_of }.expected_on_working_days()
     }
   }
 }

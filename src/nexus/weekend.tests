@@ -1,0 +1,73 @@
+import ./books { Books }
+import ./period { Completed }
+import ./records { Presence }
+import ./region { Change, Region }
+import ./samples { north, on, sale }
+import ./threshold { Count }
+
+// Returns the deadline on working days, and the date that it was moved from.
+fn due(region: Region, sold_on: Str? = none, stocked_on: Str? = none) -> (Text, Text?) {
+  var shop = Books()
+  shop.add_region(region)
+  if sold_on is some(date) { shop.add_sale(sale("A", date, 1000)) }
+  if stocked_on is some(date) {
+    shop.add_presence(Presence { region: "North", kind: :stock, since: on(date), label: "Depot" })
+  }
+
+  :required(registration) = shop.report(on("9999-12-31"), working_days: true)[0].standing
+    else panic("registering should be required")
+  ("{registration.deadline}", registration.moved_from.map(date => "{date}"))
+}
+
+fn stock_due(stocked_on: Str, days: Count) -> (Text, Text?) {
+  due(Region { ..north(), presence_deadline: :days_after(days) }, stocked_on: stocked_on)
+}
+
+// 2026-07-31 is a Friday.
+test stock_due {
+  "2026-07-31", 0  => ("2026-07-31", none)
+  "2026-07-31", 1  => ("2026-07-31", "2026-08-01")
+  "2026-07-31", 2  => ("2026-07-31", "2026-08-02")
+  "2026-07-31", 3  => ("2026-08-03", none)
+  "2008-02-01", 30 => ("2008-02-29", "2008-03-02")
+  "1969-12-01", 27 => ("1969-12-26", "1969-12-28")
+  "9999-12-01", 25 => ("9999-12-24", "9999-12-26")
+}
+
+test "a deadline isn't moved to before its trigger" {
+  expect stock_due("2026-08-01", 0) == ("2026-08-01", none)
+  expect stock_due("2026-08-01", 1) == ("2026-08-02", none)
+  expect stock_due("2026-08-02", 0) == ("2026-08-02", none)
+  expect stock_due("2026-08-02", 6) == ("2026-08-07", "2026-08-08")
+  expect due(Region { ..north(), deadline: :days_after(1) }, sold_on: "2026-08-01")
+    == ("2026-08-02", none)
+}
+
+test "the calendar's first weekend has no Friday before it" {
+  expect stock_due("0000-01-01", 0) == ("0000-01-01", none)
+  expect stock_due("0000-01-01", 1) == ("0000-01-02", none)
+}
+
+test "a deadline isn't moved to before the end of the period that gave the duty" {
+  region = Region {
+    ..north(),
+    period: :completed(Completed { months: 12, tested: :monthly }),
+    deadline: :first_of_month(1),
+  }
+
+  expect due(region, sold_on: "2026-07-06") == ("2026-07-31", "2026-08-01")
+  expect due(region, sold_on: "2026-10-06") == ("2026-11-01", none)
+}
+
+test "a deadline isn't moved to before the change that gave the duty" {
+  change = Change { from: on("2026-08-01"), presence: [:stock] }
+  region = Region { ..north(), presence: [], changes: [change] }
+  expect due(region, stocked_on: "2026-03-10") == ("2026-08-01", none)
+}
+
+// The sale's Sunday deadline moves to the Friday, so leaving the stock's would postpone it.
+test "a Saturday's event that brings a deadline forward doesn't hold it on the weekend" {
+  expect due(north(), sold_on: "2026-07-03") == ("2026-07-31", "2026-08-02")
+  expect due(north(), sold_on: "2026-07-03", stocked_on: "2026-08-01")
+    == ("2026-07-31", "2026-08-01")
+}

@@ -2,6 +2,7 @@
 import json { Json }
 import printf
 import time { Date }
+import zone
 import ./nexus/progress { Progress }
 import ./nexus/records { Sale }
 import ./nexus/report { PresenceTrigger, Registration, Report, Trigger }
@@ -44,12 +45,19 @@ fn registration_lines(registration: Registration) -> List<Text> {
     details.push("Counted:  {totals_text(by.totals)}, from {by.measured_from} to {last}")
   }
 
+  due = deadline_text(registration)
   details.push(match registration.hastened_by {
-    some(later) => "Deadline: {registration.deadline}, brought forward by {trigger_text(later)}"
-    none => "Deadline: {registration.deadline}"
+    some(later) => "Deadline: {due}, brought forward by {trigger_text(later)}"
+    none => "Deadline: {due}"
   })
 
   details
+}
+
+fn deadline_text(registration: Registration) -> Text {
+  own = registration.moved_from else return "{registration.deadline}"
+  weekday = zone.format("%A", own.start_of_day())
+  "{registration.deadline} (moved from {weekday} {own})"
 }
 
 fn progress_lines(progress: Progress) -> List<Text> {

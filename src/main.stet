@@ -17,6 +17,7 @@ data Options {
   refunds: cli.File?,   // the refunds, as CSV
   presence: cli.File?,  // where staff and stock are, as CSV
   as_of: Date?,         // report on the end of this day, in place of today
+  working_days: Bool,   // move weekend deadlines to the Friday before, but never before the trigger
   json: Bool,           // print the report as JSON
 }
 
@@ -65,7 +66,7 @@ fn today() -> Date {
 
 fn run(options: Options) {
   as_of = options.as_of else today()
-  reports = read_books(options).report(as_of) catch period.BeyondCalendar(e) {
+  reports = read_books(options).report(as_of, options.working_days) catch period.BeyondCalendar(e) {
     fail Failure { kind: :invalid_records, message: "{e}" }
   }
 

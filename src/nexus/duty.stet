@@ -131,6 +131,8 @@ internal spec fn is_due_after_trigger(found: Registration?) -> Bool {
   }
 }
 
+internal spec fn is_unmoved(found: Registration?) -> Bool { found?.moved_from is none }
+
 // Whether `found` has just the `earlier` duties and those under this test.
 internal spec fn adds_duties(
   found: Registration?,
@@ -144,6 +146,7 @@ internal spec fn adds_duties(
     and heeds_presences(found, term, presences, last)
     and covers(found, earlier)
     and is_due_after_trigger(found)
+    and is_unmoved(found)
     and if found is some(now) {
       (has_trigger_of(now, earlier) or has_happened(term, events, presences, last, now.trigger))
         and (has_deadline_of(now, earlier)
@@ -186,6 +189,7 @@ internal fn with_duties(
   last: Date,
 ) -> Registration? {
   proved require is_timeline_of(events, term, last), is_due_after_trigger(earlier)
+  proved require is_unmoved(earlier)
   proved require if earlier is some(duty) {
     day_of(duty.trigger.date()) <= day_of(term.first_date())
   }
@@ -214,6 +218,7 @@ fn sale_duty(term: Term, events: [Event], last: Date) -> Registration? {
   claim if succeeds and result is some(duty) {
     duty.trigger is :sale(_)
       and duty.hastened_by is none
+      and duty.moved_from is none
       and has_happened(term, events, [], last, duty.trigger)
       and is_deadline_of(term.rules, duty.trigger, duty.deadline)
   }
@@ -289,6 +294,7 @@ fn presence_duty(term: Term, presences: [Presence], last: Date) -> Registration?
   claim if succeeds and result is some(duty) {
     duty.trigger is :presence(_)
       and duty.hastened_by is none
+      and duty.moved_from is none
       and has_happened(term, [], presences, last, duty.trigger)
       and is_deadline_of(term.rules, duty.trigger, duty.deadline)
   }
@@ -326,6 +332,7 @@ fn earliest(a: Registration?, b: Registration?) -> Registration? {
   claim (result is none) == (a is none and b is none)
   claim covers(result, a), covers(result, b)
   claim if is_due_after_trigger(a) and is_due_after_trigger(b) { is_due_after_trigger(result) }
+  claim if is_unmoved(a) and is_unmoved(b) { is_unmoved(result) }
   claim if result is some(both) {
     (has_trigger_of(both, a) or has_trigger_of(both, b))
       and (has_deadline_of(both, a) or has_deadline_of(both, b))

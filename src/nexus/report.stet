@@ -6,7 +6,7 @@ import json { Json }
 import time { Date }
 import ./duty {
   adds_duties, first_presence, has_happened, heeds_presences, heeds_sales, is_deadline_of,
-  is_due_after_trigger, is_trigger, most_urgent, still_heeds, with_duties,
+  is_due_after_trigger, is_trigger, is_unmoved, most_urgent, still_heeds, with_duties,
 }
 import ./look_back { is_met_already, look_back }
 import ./period { day_of, start_day }
@@ -175,6 +175,9 @@ internal fn standing(
     is_grounded(registration, tests, sales, presences, as_of) and is_due_after_trigger(registration)
   }
 
+  // The deadline is the region's own, and isn't shown as moved.
+  claim if succeeds and result is :required(registration) { is_unmoved(registration) }
+
   // A sale that the test in force excludes adds nothing to the total.
   claim if succeeds and result is :approaching(progress) | :below(progress) {
     progress.totals.sales.units == sales.sum(
@@ -252,6 +255,7 @@ spec fn judges(
     if at < count { heeds_test(found, term, sales, presences, as_of) }
   })
     and is_due_after_trigger(found)
+    and is_unmoved(found)
     and if found is some(registration) {
       is_grounded(registration, all, sales, presences, as_of) and every at, term in all {
         if at >= count {

@@ -1,12 +1,48 @@
 // Moves a deadline off a weekend, for an office that only works from Monday to Friday.
 import time { Date }
+import ./duty { is_due_after_trigger }
 import ./period { day_of }
 import ./report { Registration, Standing }
 
 const friday = 5
 
+// Whether `date` is a Saturday or a Sunday, and `earlier` is the Friday before it.
+spec fn is_friday_before(earlier: Date, date: Date) -> Bool {
+  days = time.epoch_day(date) - time.epoch_day(earlier)
+  (time.weekday_of(date), days) is (6, 1) | (7, 2)
+}
+
 // Moves a weekend deadline to the Friday before, unless no duty had arisen by then.
 internal fn move_deadline(take standing: Standing) -> Standing {
+  // Only a deadline changes. It's never made later, or put before its trigger.
+  claim match standing {
+    :required(own) => result is :required(now)
+      and now == Registration { ..own, deadline: now.deadline, moved_from: now.moved_from }
+      and day_of(now.deadline) <= day_of(own.deadline)
+      and (if is_due_after_trigger(own) { is_due_after_trigger(now) })
+    else => result == standing
+  }
+
+  // It moves only from a weekend to the Friday before, and then keeps the region's own date.
+  claim if standing is :required(own) and result is :required(now) {
+    now == own or (is_friday_before(now.deadline, own.deadline) and now.moved_from == own.deadline)
+  }
+
+  // It's only left on a weekend if there's no working day on which to register in time.
+  claim if result is :required(now) and time.weekday_of(now.deadline) is 6 | 7 {
+    every date: Date {
+      if day_of(now.trigger.date()) <= day_of(date) <= day_of(now.deadline) {
+        time.weekday_of(date) is 6 | 7
+      }
+    }
+  }
+
+  prove every a: Date {
+    every b: Date {
+      (day_of(a) < day_of(b)) == (time.epoch_day(a) < time.epoch_day(b))
+    }
+  }
+
   :required(own) = standing else return standing
   earlier = friday_before(own.deadline) else return standing
   if day_of(earlier) < day_of(own.trigger.date()) { return standing }
@@ -15,6 +51,11 @@ internal fn move_deadline(take standing: Standing) -> Standing {
 
 // Returns none for a working day, and for the weekend on which the calendar begins.
 fn friday_before(date: Date) -> Date? {
+  claim if result is some(earlier) { is_friday_before(earlier, date) }
+  claim if result is none {
+    every earlier: Date { not is_friday_before(earlier, date) }
+  }
+
   if date.weekday() <= friday { return none }
   date.plus_days(friday - date.weekday())
 }

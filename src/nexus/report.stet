@@ -311,6 +311,7 @@ proof fn judges_one_more(
     }
   }
 
+  // The earlier tests are still heeded, and so is the new one.
   prove heeds_test(found, all[at], sales, presences, as_of)
   prove if found is some(registration) and at + 1 < all.size {
     day_of(registration.trigger.date()) <= day_of(all[at + 1].first_date())

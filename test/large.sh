@@ -52,3 +52,8 @@ North: required
   Counted:  5,000,000.00 in 250,000 transactions, from 2026-01-01 to 2026-12-31
   Deadline: 2027-01-31
 END
+
+# On working days, only that Sunday deadline changes.
+"$PROGRAM" --regions regions.json --orders orders.csv --refunds refunds.csv --as-of 2027-01-07 \
+  --working-days > moved
+sed 's/2027-01-31/2027-01-29 (moved from Sunday &)/' out | diff - moved

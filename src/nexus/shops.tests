@@ -274,3 +274,18 @@ test "a duty only arises on a day when the test that's named with it is in force
     expect trigger.test_from() == change_dates.filter(date => date <= trigger.date()).max()
   }
 }
+
+// ## Working days
+
+test "on working days, no later record or change postpones a deadline" (seed: u64) {
+  var rng = random.new(seed)
+  drawn = draw_world(edit rng, :north)
+  world = World { ..drawn, site_grace: each(drawn.site_grace, :days_after(0)) }
+  shop = world.books()
+  var last_shown = period.last_date
+  for as_of in report_days(world).map(day => day.date()).sorted() {
+    :required(now) = shop.report(as_of, working_days: true)[0].standing else continue
+    expect now.trigger.date() <= now.deadline <= last_shown
+    last_shown = now.deadline
+  }
+}

@@ -29,7 +29,7 @@ Headroom is the most that can be added without reaching a limit. There's none if
 already met, and only waits for its period to end. `--json` prints
 [example/report.json](example/report.json) instead. `--refunds` and `--presence` are optional, and
 `--as-of` is today unless you give it. Records dated after it are checked, but not counted. An
-option that's given twice is refused, so put all the orders in one file.
+option that's given two values is refused, so put all the orders in one file.
 
 It exits with 0 after any report, 1 for an invalid record, 2 for a wrong option or a file that can't
 be read, and 3 if the output was lost. Two million rows take 2 to 3 seconds and 1 to 1.5 GB.
@@ -111,6 +111,22 @@ still to come, a last line gives the next one, which is `next_change` in JSON an
 
 It's already met if that test's look back would find a duty in the records up to the report's date.
 
+### Working days
+With `--working-days`, a deadline that falls on a Saturday or a Sunday moves to the Friday before,
+whatever the report's date. The example's Northland then has:
+
+    Deadline: 2026-07-31 (moved from Saturday 2026-08-01)
+
+In JSON and the library, `deadline` is the new date, and `moved_from` is the region's own. A deadline
+that hasn't moved has no `moved_from`. The duty that sets the deadline is still chosen by the region's
+own dates. No other date moves, and public holidays count as working days.
+
+**A deadline is never moved to before its trigger.** If a region's first duty arises on a weekend and
+is due that same weekend, the deadline stays there, with no remark. That happens if stock arrives on a
+Saturday and `presence_deadline` is the default. A `completed` period's duty arises on its last day,
+and a look back's on the change's date. If a duty had already arisen by the Friday, the deadline does
+move, even to before the event that brought it forward.
+
 ### Records
 These are CSV files with a header row. Rows may be in any order, and other columns are ignored.
 Dates are like 2026-09-30. Amounts are in the region's own currency, with at most two decimals.
@@ -128,7 +144,8 @@ one row, with their sum.
 ## The library
 It's the folder src/nexus, which reads no files and no clock. Start at `Books` in books.stet, and
 use formats.stet to fill it from the text of the files above. To use it from another project, run
-`stet add DIR/src/nexus tax/books` there, where DIR is this folder.
+`stet add DIR/src/nexus tax/books` there, where DIR is this folder. For
+[working days](#working-days), call `shop.report(date, working_days: true)`.
 
 ```stet
 import time { Date }
@@ -174,13 +191,15 @@ way of counting holds for each of its tests.
 | 3. Exclusions | A marketplace sale that the region excludes, or a sale of any of its excluded goods, adds no money and no transaction, and is never the trigger. | That goods are the same in any case, and that the whole report is the same without those sales |
 | 4. Refunds | A sale's refunds never come before it, or add up to more than it. Where they're deducted, each comes off on its own date. | That a refund doesn't undo a duty |
 | 5. Headroom | A region that isn't required has headroom, unless the report warns that its threshold is already met. Adding the headroom to the totals that a further sale on the report's date would be tested with doesn't meet it. Going past it does, on either limit or on both, as the region needs. | Adding such sales to the books, and asking for the report again |
-| 6. Deadline | It's the very day that the test then in force gives for a duty that the report names. It's never before the trigger, or after the deadline for any duty under any test so far. | Which event is named when two deadlines tie |
+| 6. Deadline | The region's own date is the very day that the test then in force gives for a duty that the report names. Moved or not, the deadline is never before the trigger, or after the deadline for any duty under any test so far. | Which event is named when two deadlines tie |
 | 7. Records | A sale or a presence goes to the region that it names, and a refund to the one sale that it matches. A region is reported from all its records and no others. `Books` accepts every valid record, and one that it refuses changes nothing and stops the command's reading of the books. | That every file and row reaches `Books`, that a region's name is the same in any case, and the exit codes |
 | 8. Repeats | No sale has two refunds with the same date and amount. A second is refused as a repeat, however it names the sale, and even if it's more than what's left. | That `300` and `300.00` are read as one amount, and the message |
 | 9. Matching | A refund is only accepted if exactly one of the sales added so far has its order, and any channel, parcel and goods that it gives. It's added to that sale and no other. | That a blank or missing `channel` is read as not given, and an unknown one refused. Whether the message says that no sale matches, or several |
 | 10. In force | Exactly one test is in force on each day, and it's the region's own with the changes so far, in date order. Each duty that's named arose on a day when its test was in force. Two changes with one date are refused. | The message |
 | 11. Before and after | Status and headroom follow from the duties so far and the test in force on the report's date. A duty under an earlier test still makes the region required, with no later a trigger or deadline. | Comparing the reports with and without a change |
 | 12. No real change | Nothing | That such a change alters only what announces or names it |
+| 13. Own dates | Unless the library is asked for working days, the deadline is the region's own, with no `moved_from`. | That the command passes the option on, and prints the same reports without it |
+| 14. Working days | Only `deadline` and `moved_from` can differ, and the deadline is never later. It moves only from a weekend to the Friday before, and `moved_from` is then the region's own date. It's left on a weekend only if there's no working day from the trigger to the deadline. | Printing the moved date and the day's name |
 
 It's also proved that periods begin and are tested on the days that are described above and in
 NOTES.md, that the totals shown are those of the period shown, that a day's refunds come after its

@@ -25,6 +25,10 @@ sed "s/\"Eastland\",/& $(readme_block json),/" "$example/regions.json" > changed
   --as-of 2026-09-30 | grep -A 3 '^Eastland' > out
 readme_block text | diff - out
 
+# On working days, the example has the moved deadline that README.md shows.
+nexus --refunds "$example/refunds.csv" --as-of 2026-09-30 --working-days | grep 'moved from' > out
+sed -n 's/^  \(  Deadline: .*moved from\)/\1/p' "$example/../README.md" | diff - out
+
 # With no date, it has to be allowed to read the machine's time zone.
 nexus > out
 grep -q '^As of ' out

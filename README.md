@@ -180,36 +180,71 @@ test "a large order triggers a duty" {
 ```
 
 ## What's proved, and what's tested
-The proofs are about calls that return. They run from the records that are added to `Books` to the
-report that it gives, and the numbers are those of the rules in NOTES.md. What's said of a region's
-way of counting holds for each of its tests.
+The proofs cover the library, from the records that are added to `Books` to the report that it gives.
+They hold for each test that a region has had, and rely on what Stet's own library says about dates,
+lists and maps.
 
-| Rule | Proved | Only tested |
-|-|-|-|
-| 1. Orders | An order, which is a channel and a name, is exactly one transaction in a region if any of its sales count there, and otherwise none. That transaction is the first of those sales. | That names which look the same are one order |
-| 2. Trigger | A region is required exactly when, under a test that was in force, its sales met the threshold, a look back found that they had, or a presence that the test lists had begun. The trigger is one of those duties, and none arose on an earlier date. A sale that's named is the first that took that period to the threshold. Where a changed test is met on a sale's own date, it's the first since the change. | That a day's sales keep the order of their rows, and that presences and then a look back come before them. That a look back names the earliest presence |
-| 3. Exclusions | A marketplace sale that the region excludes, or a sale of any of its excluded goods, adds no money and no transaction, and is never the trigger. | That goods are the same in any case, and that the whole report is the same without those sales |
-| 4. Refunds | A sale's refunds never come before it, or add up to more than it. Where they're deducted, each comes off on its own date. | That a refund doesn't undo a duty |
-| 5. Headroom | A region that isn't required has headroom, unless the report warns that its threshold is already met. Adding the headroom to the totals that a further sale on the report's date would be tested with doesn't meet it. Going past it does, on either limit or on both, as the region needs. | Adding such sales to the books, and asking for the report again |
-| 6. Deadline | The region's own date is the very day that the test then in force gives for a duty that the report names. Moved or not, the deadline is never before the trigger, or after the deadline for any duty under any test so far. | Which event is named when two deadlines tie |
-| 7. Records | A sale or a presence goes to the region that it names, and a refund to the one sale that it matches. A region is reported from all its records and no others. `Books` accepts every valid record, and one that it refuses changes nothing and stops the command's reading of the books. | That every file and row reaches `Books`, that a region's name is the same in any case, and the exit codes |
-| 8. Repeats | No sale has two refunds with the same date and amount. A second is refused as a repeat, however it names the sale, and even if it's more than what's left. | That `300` and `300.00` are read as one amount, and the message |
-| 9. Matching | A refund is only accepted if exactly one of the sales added so far has its order, and any channel, parcel and goods that it gives. It's added to that sale and no other. | That a blank or missing `channel` is read as not given, and an unknown one refused. Whether the message says that no sale matches, or several |
-| 10. In force | Exactly one test is in force on each day, and it's the region's own with the changes so far, in date order. Each duty that's named arose on a day when its test was in force. Two changes with one date are refused. | The message |
-| 11. Before and after | Status and headroom follow from the duties so far and the test in force on the report's date. A duty under an earlier test still makes the region required, with no later a trigger or deadline. | Comparing the reports with and without a change |
-| 12. No real change | Nothing | That such a change alters only what announces or names it |
-| 13. Own dates | Unless the library is asked for working days, the deadline is the region's own, with no `moved_from`. | That the command passes the option on, and prints the same reports without it |
-| 14. Working days | Only `deadline` and `moved_from` can differ, and the deadline is never later. It moves only from a weekend to the Friday before, and `moved_from` is then the region's own date. It's left on a weekend only if there's no working day from the trigger to the deadline. | Printing the moved date and the day's name |
+These are only tested, for every rule below:
+- Reading the options and files, the defaults, printing, the messages and the exit codes. That
+  includes that every row reaches `Books`, and that `300` and `300.00` are one amount.
+- Which spellings are the same region, order, parcel or goods.
+- That valid books get a report at all, unless it needs a date after the year 9999. That no total is
+  negative or overflows is checked at run time.
 
-It's also proved that periods begin and are tested on the days that are described above and in
-NOTES.md, that the totals shown are those of the period shown, that a day's refunds come after its
-sales, that approaching begins exactly at the region's percentage, and that the next change is called
-already met exactly when its look back finds a duty in the records so far. The proofs rely on what
-Stet's own library says about dates, lists and maps.
+A duty *arises* on the date of its sale or presence, on the last day of a `completed` period, or on
+the date of the change that looked back. That can be months after the date in the `Trigger:` line.
 
-Reading the files, a region's defaults and printing are only tested. So is that valid books get a
-report at all, unless it needs a date after the year 9999. Whole reports are compared with a slow
-day-by-day model, on generated shops with up to three regions, each with up to three changes
-(model.tests and shops.tests).
+The rules have the same numbers as in NOTES.md. Each is proved, apart from what it calls only tested.
 
-Checked at run time: that no total is negative or overflows.
+1. **Orders.** An order is one transaction in a region if any of its sales count there, and otherwise
+   none. It counts on the date of the first of those sales, and not again in a later period.
+2. **Trigger.** A region is required exactly when sales or a presence have given a duty under a test
+   then in force, which includes its look back. The trigger is that of the earliest duty. A sale
+   that's named is the first that took its period to the threshold, or the first since the change if
+   it met a changed test on its own date. *Only tested:* which event is named among those of one day,
+   and that a look back names the earliest presence.
+3. **Exclusions.** A sale that the region excludes, by its channel or its goods, adds no money and no
+   transaction, and is never the trigger. *Only tested:* that the whole report is the same without it.
+4. **Refunds.** A sale's refunds never come before it, or add up to more than it. Where they're
+   deducted, each comes off its sale's period, from the refund's date on. *Only tested:* that a refund
+   doesn't undo a duty.
+5. **Headroom.** A region that isn't required has headroom, unless the report warns that its threshold
+   is already met. Selling the headroom on the report's date keeps the totals under the threshold.
+   Going past it meets the threshold, on one limit or on both, as the region needs. *Only tested:*
+   adding those sales to the books, and asking for a new report.
+6. **Deadline.** The region's own deadline is the very day that its test gives for a duty that the
+   report names. Moved or not, the deadline is never before the first duty arose, or after the
+   deadline of any duty so far. *Only tested:* which event is named when two deadlines tie.
+7. **Records.** A sale or a presence goes to the region that it names, and a region is reported from
+   all its records so far, and no others. `Books` accepts every valid record. One that it refuses
+   changes nothing, and stops the command's reading.
+8. **Repeats.** No sale has two refunds with the same date and amount. The second is refused as a
+   repeat, however it names the sale, and even if it's more than what's left.
+9. **Matching.** A refund is only accepted if it matches exactly one of the sales added so far, and
+   it goes to that sale alone. So in the library, add all the sales first, as the command does.
+10. **In force.** Exactly one test is in force on each day: the region's own, with its changes so far
+    in date order. Each duty that's named arose while its test was in force. Two changes with one
+    date are refused.
+11. **Before and after a change.** Status and headroom depend only on the duties so far and the test
+    in force on the report's date. A change never undoes an earlier duty, or postpones its trigger or
+    deadline. *Only tested:* comparing the reports with and without a change.
+12. **No real change.** *Only tested:* a change that leaves the test as it was alters no status,
+    triggering event, deadline or headroom.
+13. **Own dates.** With working days off, the deadline is the region's own, with no `moved_from`.
+    *Only tested:* that they're off unless you ask for them.
+14. **Working days.** Only `deadline` and `moved_from` can differ, and the deadline is never later. It
+    moves only from a weekend to the Friday before, and `moved_from` is then the region's own date. It
+    stays on a weekend only if the first duty arose that same weekend. So if a `completed` period ends
+    on a Saturday, a deadline of the next day stays on that Sunday, however early the sale was.
+
+It's also proved that:
+- Periods begin and are tested on the days that are described above and in NOTES.md, and a day's
+  refunds come after its sales.
+- The totals are those of the period shown, with two exceptions. If a sale meets a `year_to_date` or
+  `rolling` test on its own date, they stop at that sale, and leave out the rest of its day. In a look
+  back, the period's refunds come off up to the change, even those after the period ended.
+- Approaching begins exactly at the region's percentage.
+- The next change is called already met exactly when its look back finds a duty in the records so far.
+
+The tests also compare whole reports with a slow day-by-day model, on generated shops with up to three
+regions, each with up to three changes (model.tests and shops.tests).

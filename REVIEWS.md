@@ -65,3 +65,67 @@ Each was seen, and follows from README.md or NOTES.md, but could hurt a user. Th
 7. **In the library, a refund can go to the wrong channel's sale.** Add direct order A, a refund of A
    with no channel, and then marketplace order A. The refund stays on the direct sale. The command,
    which adds all the sales first, would refuse it as in doubt.
+
+## 2027-01-08, a second look, at 8289d42
+One small bug, which refuses a valid file. No report was found that breaks README.md or NOTES.md.
+The code hasn't changed since the review above, so its bug and its gaps are still open.
+
+### What was tried
+- The rules that README.md calls only tested, by comparing pairs of reports on 20,000 random regions:
+  with and without excluded goods, later records, later changes and changes that alter nothing; with
+  the days' rows in another order; on a later date; and after selling the headroom. All held.
+- The text report against the JSON one, line by line, on those regions. They agreed.
+- 1,500 ways to write the same orders and refunds, mixing column order, capitals, padding, quotes,
+  blank lines and a header inside a cell. The totals and the line of an error were always right.
+- About 70 cases by hand, mostly malformed tests, and reports on the days around a change.
+- Two million rows that are all refunded (5 s), ten to an order (5 s), in Greek and Vietnamese (4 s),
+  or with 70 more columns (9 s and 1.9 GB). Two million presences (under 1 s).
+- In the library, a copy of `Books`, and writing regions, records and reports out and reading them back.
+
+### Bug: a refund's optional cell is refused as blank if it has a no-break space
+**Input.** A `parcel` cell that looks empty but holds U+00A0, as one pasted from a web page's table may.
+
+    printf 'order,parcel,date,amount\n1001,\302\240,2026-02-20,500.00\n' > refunds.csv
+    tmp/main --regions example/regions.json --orders example/orders.csv --refunds refunds.csv
+
+**Right answer.** The report with 500.00 off order 1001, as when the cell is empty or has a plain
+space. NOTES.md drops spaces and invisible marks around a parcel or goods, and README.md lets a
+refund leave those cells out.
+
+**What it did.** It exited with 1 and `parcel: can't be blank, on line 2`, which isn't true of a
+refund's parcel. `goods` does the same, and so does a zero-width or an ideographic space.
+
+### For the owner to decide
+Each was seen, and README.md and NOTES.md allow it, but it could hurt a user. The worst is first.
+In 1, 3 and 4, the only sale is 1,200.00 on 2026-03-01.
+
+1. **A required region shows a deadline that's about to be brought forward, with no warning.** It has
+   no `Change:` or `Warning:` line, so a seller who notes the date and stops checking registers late.
+   Take a limit of 1,000 and `"first_of_next_year"`.
+   - With `year_to_date` and the change `{"from": "2026-10-01", "deadline": {"days_after": 0}}`, the
+     report on 2026-09-30 has `Deadline: 2027-01-01`. The next day's has 2026-10-01.
+   - With a yearly `completed` period, no changes, and staff since 2026-12-15 who are due in 60 days,
+     the report on 2026-12-30 has `Deadline: 2027-02-13`. The next day's has 2027-01-01.
+2. **A refunds column with another heading is ignored, so a refund can come off the wrong sale.**
+   Direct order 1001 is 900.00, and 1002 is 300.00, against a limit of 1,000 with refunds deducted.
+   Between them comes a refund of 500.00 for the marketplace's 1001, which isn't among the orders.
+   Under the heading `channel` it's refused. Under `Sales Channel` it comes off the direct sale, and a
+   required region is `below threshold`.
+3. **A coming change isn't always flagged, though the sales are over its limit.** Say that it lowers
+   the limit from 10,000 to 1,000. In both of these, the report on 2026-09-30 is `below threshold`,
+   with 8,800.00 of headroom and no "already met".
+   - It begins on 2026-10-02, after a harmless change on 2026-10-01. Only that one is announced, and
+     the `year_to_date` region is required two days later.
+   - It begins on 2026-12-01, with a yearly `completed` period. Its look back only sees 2025, and the
+     region is required on 2026-12-31.
+4. **A change from 1 January gives a whole extra year under `"first_of_next_year"`.** With a yearly
+   `completed` period, that lower limit from 2027-01-01 makes 2026's sales due on 2028-01-01. From
+   2026-12-31, it makes them due on 2027-01-01. Is the later date what a region would mean?
+5. **All marketplaces are one channel.** Two marketplaces' orders 1001, with different goods, are one
+   transaction, so `{"at_least": 2}` isn't met. So are two long order numbers that a spreadsheet has
+   saved as `1.23457E+11`, if their parcels differ.
+6. **A region that starts to tax still ignores staff and stock.** README.md says to give an untaxed one
+   `"presence": []`. That carries on through a change that gives only a threshold, so staff who arrive
+   afterwards trigger nothing.
+7. **JSON doesn't give the trigger's goods as they were written.** `Maß-AB12` comes out as `mass-ab12`,
+   so a program that looks the row up by its product code won't find it.

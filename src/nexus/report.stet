@@ -24,11 +24,14 @@ pub type Standing = required(Registration) | approaching(Progress) | below(Progr
 // `trigger` is that of the earliest duty. Sales and presence can have different deadlines, and so
 // can two tests, so a later duty may bring the deadline forward, and is then `hastened_by`.
 // `moved_from` is the region's own deadline, if `deadline` has been moved off a weekend.
+// `coming_deadline` is the earliest that a later report will give on the records so far, if that's
+// before `deadline`.
 pub data Registration {
   trigger: Trigger,
   deadline: Date,
   moved_from: Date? = none,
   hastened_by: Trigger? = none,
+  coming_deadline: Date? = none,
 }
 
 // In both, `test_from` is the date of the change under which the duty arose, if there was one.

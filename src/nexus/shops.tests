@@ -275,6 +275,51 @@ test "a duty only arises on a day when the test that's named with it is in force
   }
 }
 
+// ## Coming deadlines
+
+// The same world, without the records that are dated after its report.
+fn books_so_far(world: World) -> Books {
+  as_of = world.as_of.date()
+  var shop = Books()
+  shop.add_region(world.region())
+  for at, parcel in world.parcels {
+    if parcel.when.date() <= as_of { shop.add_sale(world.sale(at)) }
+  }
+
+  for back in world.valid_returns() {
+    if back.when.date() <= as_of { shop.add_refund(world.refund(back)) }
+  }
+
+  for at, site in world.sites {
+    if site.when.date() <= as_of { shop.add_presence(world.presence(at)) }
+  }
+
+  shop
+}
+
+test "without later records, a deadline comes forward just as far as I was warned" (seed: u64) {
+  var rng = random.new(seed)
+  drawn = draw_world(edit rng, :north)
+
+  // A slow first test leaves time for a later duty to overtake it.
+  slow = Grace.first_of_month(13)
+  world = each(drawn, World { ..drawn, site_grace: slow }, World { ..drawn, grace: slow })
+  working_days = each(false, true)
+  days = report_days(world)
+  for as_of in days {
+    :required(shown) = world.books().report(as_of.date(), working_days)[0].standing else continue
+    shop = books_so_far(World { ..world, as_of })
+    var earliest = shown.deadline
+    for later in days.map(day => day.date()) + [period.last_date] {
+      if later <= as_of.date() { continue }
+      :required(then) = shop.report(later, working_days)[0].standing else panic("a duty lapsed")
+      earliest = min(earliest, then.deadline)
+    }
+
+    expect shown.coming_deadline == sometimes(earliest < shown.deadline, earliest)
+  }
+}
+
 // ## Working days
 
 test "on working days, no later record or change postpones a deadline" (seed: u64) {

@@ -23,6 +23,8 @@
 12. A change that leaves the test as it was alters no status, triggering event, deadline or headroom.
 13. Without `--working-days`, no deadline is moved, or shown as moved.
 14. `--working-days` never makes a deadline later, and alters no status, trigger, total or headroom.
+15. Without later records, a deadline that I've been shown never comes forward unless that report
+    warned me.
 
 ## Other rules
 - A duty never lapses. Once a region's test has been met, the region is reported as required, even
@@ -66,6 +68,9 @@
 - For that, the trigger's date is the day on which the earliest duty arose, which may be the end of a
   `completed` period or a change's date. So a deadline can move to before the later event that
   brought it forward, since a duty had already begun by that Friday.
+- With `--working-days`, a coming deadline is moved as the later report will move it. If that takes
+  it to the Friday that's already shown, there's no warning.
+- A coming deadline that's after the year 9999 is passed over, and never stops the report.
 - A seller with nothing counted is never approaching, even where the limit is 0.
 - Region names, goods and CSV column names ignore case. Order and parcel names don't. Spaces and
   invisible marks around an order, a parcel, goods or a column's name are dropped, and it doesn't

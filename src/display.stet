@@ -51,6 +51,10 @@ fn registration_lines(registration: Registration) -> List<Text> {
     none => "Deadline: {due}"
   })
 
+  if registration.coming_deadline is some(date) {
+    details.push("Warning:  on the records so far, the deadline will be brought forward to {date}")
+  }
+
   details
 }
 

@@ -5,6 +5,7 @@ pub module
 
 import time { Date }
 import unicode
+import ./outlook { look_ahead }
 import ./period { BeyondCalendar, day_of }
 import ./records {
   BookedSale, Channel, Goods, Presence, Reference, Refund, RefundProblem, Repayment, Sale,
@@ -440,18 +441,20 @@ pub fn Books.add_presence(edit self, take presence: Presence) fails Problem {
 // to the Friday before, unless that's before the trigger.
 pub fn Books.report(self, as_of: Date, working_days: Bool = false) -> List<Report>
     fails BeyondCalendar {
-  // So all that `standing` claims is true of each region's report, and of all that region's
-  // records.
+  // So all that `standing` and `look_ahead` claim is true of each region's report, and of all that
+  // region's records.
   claim if succeeds {
     result.size == @ledgers.size and every at, ledger in @ledgers {
-      own = standing(ledger.region, ledger.sales, ledger.presences, as_of)
+      so_far = standing(ledger.region, ledger.sales, ledger.presences, as_of)
+      own = look_ahead(so_far, ledger.region, ledger.sales, ledger.presences, as_of)
       result[at].region == ledger.region.name
         and result[at].standing == if working_days { move_deadline(own) } else { own }
     }
   }
 
   @ledgers.map(ledger => {
-    own = standing(ledger.region, ledger.sales, ledger.presences, as_of)
+    so_far = standing(ledger.region, ledger.sales, ledger.presences, as_of)
+    own = look_ahead(so_far, ledger.region, ledger.sales, ledger.presences, as_of)
     Report {
       region: ledger.region.name,
       standing: if working_days { move_deadline(own) } else { own },

@@ -212,7 +212,7 @@ internal fn with_duties(
   duties
 }
 
-fn sale_duty(term: Term, events: [Event], last: Date) -> Registration? {
+internal fn sale_duty(term: Term, events: [Event], last: Date) -> Registration? {
   proved require is_timeline_of(events, term, last)
   claim if succeeds { heeds_sales(result, term, events, last) }
   claim if succeeds and result is some(duty) {

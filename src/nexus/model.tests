@@ -488,24 +488,30 @@ fn World.look_back(self, steps: [Step], date: Date) -> SaleTrigger? {
   none
 }
 
-fn World.listed_presences(self) -> List<Presence> {
-  List.filled_by(@sites.size, at => @presence(at)).filter(each => @site_kinds.has(each.kind))
+fn World.steps_so_far(self) -> List<Step> { @steps().filter(step => step.date <= @as_of.date()) }
+
+// Those of a kind that the test lists.
+fn World.presences_so_far(self) -> List<Presence> {
+  List
+    .filled_by(@sites.size, at => @presence(at))
+    .filter(each => @site_kinds.has(each.kind) and each.since <= @as_of.date())
 }
 
 data Duty { trigger: Trigger, due: Date }
 
-// Lists the duties that arise on each day, in the order in which they do.
-fn World.duties(self) -> List<Duty> {
+// Lists the duties that arise on each day up to `last`, in the order in which they do. Only the
+// records up to the report's date are used.
+fn World.duties(self, last: Date) -> List<Duty> {
   var duties = List<Duty>(), test_from: Date? = none
-  var world = copy self, steps = @steps(), presences = @listed_presences()
+  var world = copy self, steps = @steps_so_far(), presences = @presences_so_far()
   change_dates = @amendments.map(each => each.when.date())
-  for date in on("2023-11-01").through(@as_of.date()) {
+  for date in on("2023-11-01").through(last) {
     is_first_day = change_dates.has(date)
     if is_first_day {
       test_from = date
       world = @in_force_on(date)
-      steps = world.steps()
-      presences = world.listed_presences().sorted_by(each => each.since)
+      steps = world.steps_so_far()
+      presences = world.presences_so_far().sorted_by(each => each.since)
     }
 
     for presence in presences {
@@ -534,31 +540,43 @@ fn World.next_change(self) -> NextChange? {
   as_of = @as_of.date()
   from = try @amendments.map(each => each.when.date()).filter(date => date > as_of).min()
   next = @in_force_on(from)
-  already_met = next.listed_presences().any(each => each.since <= as_of)
-    or next.look_back(next.steps().filter(step => step.date <= as_of), from) is not none
+  already_met =
+    not next.presences_so_far().is_empty() or next.look_back(next.steps_so_far(), from) is not none
   NextChange { from, already_met }
 }
 
 pub fn World.expected(self) -> Standing {
-  duties = @duties()
+  duties = @duties(@as_of.date())
   if duties.find_min_by(duty => duty.due) is some(soonest) {
+    // A duty that arises after the deadline can't be due before it.
+    sooner = @duties(duties[soonest].due).filter(duty => duty.due < duties[soonest].due)
     return :required(Registration {
       trigger: duties[0].trigger,
       deadline: duties[soonest].due,
       hastened_by: if soonest > 0 { duties[soonest].trigger } else { none },
+      coming_deadline: sooner.map(duty => duty.due).min(),
     })
   }
 
   @in_force_on(@as_of.date()).progress(@next_change())
 }
 
-// Walks from the trigger to the deadline, and keeps the last working day, if there is one.
 pub fn World.expected_on_working_days(self) -> Standing {
   standing = @expected()
   :required(own) = standing else return standing
-  last = own.trigger.date().through(own.deadline).last_where(is_working_day) else return standing
-  if last == own.deadline { return standing }
-  :required(Registration { ..own, deadline: last, moved_from: own.deadline })
+  last = last_chance(own.trigger, own.deadline)
+  coming = last_chance(own.trigger, own.coming_deadline else own.deadline)
+  :required(Registration {
+    ..own,
+    deadline: last,
+    moved_from: if last < own.deadline { own.deadline } else { none },
+    coming_deadline: if coming < last { coming } else { none },
+  })
+}
+
+// Walks from the trigger to the deadline, and keeps the last working day, if there is one.
+fn last_chance(trigger: Trigger, due: Date) -> Date {
+  trigger.date().through(due).last_where(is_working_day) else due
 }
 
 fn is_working_day(date: Date) -> Bool {

@@ -200,7 +200,14 @@ test "refunding every sale doesn't undo a duty that has begun" (seed: u64) {
     amount: world.parcels[parcel].amount,
   })
 
-  expect World { ..world, returns }.standing() == :required(registration)
+  expect without_warning(World { ..world, returns }.standing())
+    == without_warning(:required(registration))
+}
+
+// Leaves out what's about a duty that hasn't begun.
+fn without_warning(take standing: Standing) -> Standing {
+  if edit standing is :required(registration) { registration.coming_deadline = none }
+  standing
 }
 
 // ## Changes
@@ -257,7 +264,8 @@ test "a change alters nothing before its date, and never undoes or postpones a d
 
     for as_of in report_days(world).filter(day => day.date() < change.when.date()) {
       before = World { ..without, as_of }.standing()
-      expect substance(World { ..world, as_of }.standing()) == substance(before)
+      expect substance(without_warning(World { ..world, as_of }.standing()))
+        == substance(without_warning(before))
       :required(then) = before else continue
       expect World { ..world, as_of: When { month: 15, day: 1 } }.standing() is :required(now)
         and now.trigger == then.trigger

@@ -17,7 +17,12 @@ internal fn move_deadline(take standing: Standing) -> Standing {
   // Only a deadline changes. It's never made later, or put before its trigger.
   claim match standing {
     :required(own) => result is :required(now)
-      and now == Registration { ..own, deadline: now.deadline, moved_from: now.moved_from }
+      and now == Registration {
+        ..own,
+        deadline: now.deadline,
+        moved_from: now.moved_from,
+        coming_deadline: now.coming_deadline,
+      }
       and day_of(now.deadline) <= day_of(own.deadline)
       and (if is_due_after_trigger(own) { is_due_after_trigger(now) })
     else => result == standing
@@ -25,7 +30,8 @@ internal fn move_deadline(take standing: Standing) -> Standing {
 
   // It moves only from a weekend to the Friday before, and then keeps the region's own date.
   claim if standing is :required(own) and result is :required(now) {
-    now == own or (is_friday_before(now.deadline, own.deadline) and now.moved_from == own.deadline)
+    (now.deadline == own.deadline and now.moved_from == own.moved_from)
+      or (is_friday_before(now.deadline, own.deadline) and now.moved_from == own.deadline)
   }
 
   // It's only left on a weekend if there's no working day on which to register in time.
@@ -44,9 +50,21 @@ internal fn move_deadline(take standing: Standing) -> Standing {
   }
 
   :required(own) = standing else return standing
-  earlier = friday_before(own.deadline) else return standing
-  if day_of(earlier) < day_of(own.trigger.date()) { return standing }
-  :required(Registration { ..own, deadline: earlier, moved_from: own.deadline })
+  arose_on = own.trigger.date()
+  deadline = moved(own.deadline, arose_on)
+  coming = own.coming_deadline.map(date => moved(date, arose_on))
+  :required(Registration {
+    ..own,
+    deadline,
+    moved_from: if deadline == own.deadline { own.moved_from } else { own.deadline },
+    // Two deadlines on one weekend move to the same Friday, which leaves nothing to warn of.
+    coming_deadline: if coming == deadline { none } else { coming },
+  })
+}
+
+fn moved(deadline: Date, arose_on: Date) -> Date {
+  earlier = friday_before(deadline) else return deadline
+  if day_of(earlier) < day_of(arose_on) { deadline } else { earlier }
 }
 
 // Returns none for a working day, and for the weekend on which the calendar begins.

@@ -71,3 +71,27 @@ test "a Saturday's event that brings a deadline forward doesn't hold it on the w
   expect due(north(), sold_on: "2026-07-03", stocked_on: "2026-08-01")
     == ("2026-07-31", "2026-08-01")
 }
+
+// The stock is due on Sunday 2026-08-02, until a change makes it due at once.
+fn coming(stocked_on: Str, changed_on: Str) -> Text? {
+  since = on(stocked_on)
+  var shop = Books()
+  shop.add_region(Region {
+    ..north(),
+    presence_deadline: :days_after(time.days_between(since, on("2026-08-02"))),
+    changes: [Change { from: on(changed_on), presence_deadline: :days_after(0) }],
+  })
+
+  shop.add_presence(Presence { region: "North", kind: :stock, since, label: "Depot" })
+  :required(registration) =
+    shop.report(since, working_days: true)[0].standing else panic("registering should be required")
+  registration.coming_deadline.map(date => "{date}")
+}
+
+test coming {
+  "2026-07-01", "2026-07-26" => "2026-07-24"
+  "2026-07-01", "2026-07-30" => "2026-07-30"
+  "2026-07-01", "2026-07-31" => none
+  "2026-07-01", "2026-08-01" => none
+  "2026-07-25", "2026-07-26" => "2026-07-26"
+}

@@ -76,7 +76,7 @@ internal spec fn most_urgent(registration: Registration) -> Trigger {
 }
 
 // Whether `date` is no later than the rule allows, for a duty that arose on the day `arose_on`.
-spec fn is_in_time(date: Date, rule: Deadline, arose_on: Day) -> Bool {
+internal spec fn is_in_time(date: Date, rule: Deadline, arose_on: Day) -> Bool {
   opaque
   every start: Date {
     every due: Date {

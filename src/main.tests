@@ -1147,3 +1147,25 @@ test "a period's test that will bring a deadline from staff forward gets a warni
       """)
   })
 }
+
+// ## Half a threshold
+
+test "a threshold that gives a percentage or needs, but no limit, is refused" with scenarios {
+  (fields, path) = each(
+    (
+      `"threshold": {"sales": {"more_than": 1000}}, `
+        + `"changes": [{"from": "2026-01-01", "threshold": {"approaching_percent": 50}}]`,
+      "[0].changes[0].threshold",
+    ),
+    (`"threshold": {"needs": "either", "approaching_percent": 80}`, "[0].threshold"),
+  )
+  rest = `"name": "North", "period": {"kind": "year_to_date"}, "deadline": {"days_after": 30}`
+  with_example(() => {
+    write_file("regions", "[\{{rest}, {fields}}]")
+    write_file("orders", header + "A,1,2026-03-01,North,direct,toys,1200.00\n")
+    expect run_command("{sales_only} --as-of 2026-09-30") == CommandResult {
+      exit_code: 1,
+      stderr: "nexus: regions: \"{path}\": gives approaching_percent or needs, but no limit\n",
+    }
+  })
+}

@@ -151,6 +151,8 @@ test region_complaint {
   `"rolling", "months": 12`, `"completed", "months": 2, "tested": "quarterly"` => `"[0].period": must measure at least the months between two tests`
   `{"days_after": 30}`, `"first_of_next_year"`          => "accepted"
   `"rolling", "months": 12`, `"year_to_date", "first_mont": 3` => `"[0].period": line 4: first_mont isn't allowed here. Did you mean first_month?`
+  `"sales"`, `"needs": null, "sales"`                   => `"[0].threshold.needs": is null`
+  `"sales"`, `"approaching_percent": null, "sales"`     => `"[0].threshold.approaching_percent": is null`
   `"sales"`, `"sale"`                                   => `"[0].threshold": line 3: sale isn't allowed here. Did you mean sales?`
   `["staff"]`, `["staff"], "presence": []`              => `"[0].presence": appears twice`
   `"rolling", "months": 12`, `"year_to_date"`           => "accepted"
@@ -172,6 +174,36 @@ test change_complaint {
   `{"from": "2026-07-01", "threshold": {"needs": "both"}}` => `"[0].changes[0].threshold": needs both limits, so give both`
   `{"from": "2026-07-01", "period": {"kind": "year_to_date", "months": 3}}` => `"[0].changes[0].period": line 2: the name at column 73 isn't allowed here`
   `{"from": "2026-07-01"}, {"from": "2026-01-01"}, {"from": "2026-07-01"}` => "the region North has two changes from 2026-07-01"
+}
+
+test "a threshold has no limits only if it asks for nothing else" {
+  sales = each("", `"sales": null`, `"sales": {"more_than": 5}`)
+  transactions = each("", `"transactions": null`, `"transactions": {"at_least": 5}`)
+  needs = each("", `"needs": "either"`, `"needs": "both"`)
+  percent = each("", `"approaching_percent": 80`, `"approaching_percent": 50`)
+  fields = [sales, transactions, needs, percent].filter(field => not field.is_empty()).join(", ")
+  answer = if each(false, true) {
+    change_complaint("\{\"from\": \"2026-07-01\", \"threshold\": \{{fields}}}")
+  } else {
+    region_complaint(`"sales": {"more_than": 1000}, "transactions": {"at_least": 10}`, fields)
+  }
+
+  limits = fields.count("5}")
+  if limits == 0 and (needs != "" or percent != "") {
+    expect answer.contains("no limit")
+  } else if limits == 1 and needs.contains("both") {
+    expect answer.ends_with("needs both limits, so give both")
+  } else {
+    expect answer == "accepted"
+  }
+}
+
+test "a threshold that the library writes can be read back" (drawn: Threshold) {
+  threshold = each(drawn, Threshold {})
+  has_limit = threshold.sales is not none or threshold.transactions is not none
+  written = json.encode(Region { ..samples.north(), threshold })
+  expect json.decode_strict<Region>(written).threshold
+    == if has_limit { threshold } else { Threshold {} }
 }
 
 test "a region's defaults are those in README.md" {

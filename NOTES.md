@@ -42,6 +42,8 @@
   is the trigger, even if the totals had been as high before the test began.
 - A change that leaves the test as it was is still announced, and named with a trigger under it.
 - The warning about a `completed` period is given even if its test will be replaced before it ends.
+- A limit of `null` is no limit, so it doesn't let a threshold give `needs` or `approaching_percent`.
+  The library accepts a `Threshold` with no limits whatever its percentage, and writes it as `{}`.
 - A change can't give `null` for a field. It leaves out the fields that stay as they were.
 - A `completed` period's trigger is the first sale that took its totals to the threshold, even if a
   refund then took them back under.

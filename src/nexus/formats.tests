@@ -171,7 +171,7 @@ test change_complaint {
   `{"from": "2026-07-01", "changes": []}`                  => `"[0].changes[0]": line 2: the name at column 38 isn't allowed here`
   `{"from": "2026-07-01", "threshold": null}`              => `"[0].changes[0].threshold": is null`
   `{"from": "2026-07-01", "presence": null}`               => `"[0].changes[0].presence": is null`
-  `{"from": "2026-07-01", "threshold": {"needs": "both"}}` => `"[0].changes[0].threshold": needs both limits, so give both`
+  `{"from": "2026-07-01", "threshold": {"needs": "both"}}` => `"[0].changes[0].threshold": gives approaching_percent or needs, but no limit`
   `{"from": "2026-07-01", "period": {"kind": "year_to_date", "months": 3}}` => `"[0].changes[0].period": line 2: the name at column 73 isn't allowed here`
   `{"from": "2026-07-01"}, {"from": "2026-01-01"}, {"from": "2026-07-01"}` => "the region North has two changes from 2026-07-01"
 }

@@ -2,6 +2,8 @@
 
 pub module
 
+import json { Json }
+
 // Money is in the currency of the region that it belongs to. Nothing is converted.
 pub type Money = Decimal(2)
 pub type Amount = Money where it >= 0, "can't be negative"
@@ -26,6 +28,44 @@ pub data Threshold {
 }
   where needs == :either or (sales is not none and transactions is not none),
     "needs both limits, so give both"
+
+// A threshold as a file has it, which shows what was left out. A limit may also be null.
+pub data WrittenThreshold {
+  sales: SalesLimit?? = none,
+  transactions: TransactionLimit?? = none,
+  needs: Needs? = none,
+  approaching_percent: Percent? = none,
+}
+  // A change replaces a threshold whole, so one that only meant to adjust it would drop its limits.
+  where sales is some(some(_))
+      or transactions is some(some(_))
+      or (needs is none and approaching_percent is none),
+    "gives approaching_percent or needs, but no limit"
+
+pub WrittenThreshold is Json { null_is_none = false }
+
+pub Threshold is StandIn {
+  fn stand_in(self) -> WrittenThreshold {
+    if @sales is none and @transactions is none { return WrittenThreshold {} }
+    WrittenThreshold {
+      sales: @sales.map(limit => some(limit)),
+      transactions: @transactions.map(limit => some(limit)),
+      needs: @needs,
+      approaching_percent: @approaching_percent,
+    }
+  }
+
+  rejection = "needs both limits, so give both"
+
+  fn from_stand_in(take written: WrittenThreshold) -> Threshold? {
+    usual = Threshold {}
+    (sales, transactions) = (written.sales else none, written.transactions else none)
+    needs = written.needs else usual.needs
+    if needs == :both and (sales is none or transactions is none) { return none }
+    approaching_percent = written.approaching_percent else usual.approaching_percent
+    Threshold { sales, transactions, needs, approaching_percent }
+  }
+}
 
 // What a region counted in one measuring period.
 pub data Totals { sales: Amount = 0, transactions: Count = 0 }

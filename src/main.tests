@@ -1057,9 +1057,135 @@ test "a duty that arises and is due on a Saturday keeps that deadline" with scen
     expect run_command("{everything} --as-of 2026-09-30 --working-days").stdout.ends_with("""
       Westland: required
         Trigger:  staff (Office) since 2026-08-01
-        Deadline: 2026-08-01
+        Deadline: 2026-08-01 (a Saturday, not moved)
 
       """)
+  })
+}
+
+test "a deadline that stays on a weekend is marked, but only with working days" with scenarios {
+  tests = `
+    [{"name": "North", "threshold": {"sales": {"more_than": 1000}},
+      "period": {"kind": "year_to_date"}, "deadline": {"days_after": 30}},
+     {"name": "South", "threshold": {"sales": {"more_than": 1000}},
+      "period": {"kind": "completed", "months": 12, "tested": "yearly"},
+      "deadline": "first_of_next_year"},
+     {"name": "East", "threshold": {"sales": {"more_than": 1000}},
+      "period": {"kind": "year_to_date"}, "deadline": {"days_after": 30}}]
+    `
+  marked = """
+    As of 2026-09-30
+
+    North: required
+      Trigger:  stock (Shed) since 2026-08-01
+      Deadline: 2026-08-01 (a Saturday, not moved)
+
+    South: required
+      Trigger:  order A, parcel 1, on 2022-05-10
+      Counted:  1,200.00 in 1 transaction, from 2022-01-01 to 2022-12-31
+      Deadline: 2023-01-01 (a Sunday, not moved)
+
+    East: required
+      Trigger:  order B, parcel 1, on 2026-08-01
+      Counted:  1,200.00 in 1 transaction, from 2026-01-01 to 2026-08-01
+      Deadline: 2026-08-02 (a Sunday, not moved), brought forward by stock (Depot) since 2026-08-02
+
+    """
+  plain = marked.replace(" (a Saturday, not moved)", "").replace(" (a Sunday, not moved)", "")
+  command = "{sales_only} --presence presence --as-of 2026-09-30"
+  with_example(() => {
+    write_file("regions", tests)
+    write_file(
+      "orders",
+      header + """
+        A,1,2022-05-10,South,direct,toys,1200.00
+        B,1,2026-08-01,East,direct,toys,1200.00
+        """,
+    )
+    write_file(
+      "presence",
+      "region,kind,since,label\nNorth,stock,2026-08-01,Shed\nEast,stock,2026-08-02,Depot\n",
+    )
+    expect run_command("{command} --working-days") == CommandResult { stdout: marked }
+    expect run_command(command) == CommandResult { stdout: plain }
+    expect not run_command("{command} --json").stdout.contains("on_weekend")
+  })
+}
+
+test "a coming deadline that will stay on a weekend is marked too" with scenarios {
+  tests = `
+    [{"name": "North", "threshold": {}, "period": {"kind": "year_to_date"},
+      "deadline": {"days_after": 30}, "presence_deadline": {"days_after": 30},
+      "changes": [{"from": "2026-08-02", "presence_deadline": {"days_after": 0}}]}]
+    `
+  command = "{sales_only} --presence presence --as-of 2026-08-01"
+  with_example(() => {
+    write_file("regions", tests)
+    write_file("orders", header)
+    write_file("presence", "region,kind,since,label\nNorth,stock,2026-08-01,Shed\n")
+    expect run_command("{command} --working-days").stdout
+      .ends_with("brought forward to 2026-08-02 (a Sunday, not moved)\n")
+    expect run_command(command).stdout.ends_with("brought forward to 2026-08-02\n")
+  })
+}
+
+test "in JSON, on_weekend follows its deadline, and coming_deadline comes last" with scenarios {
+  tests = `
+    [{"name": "North", "threshold": {"sales": {"more_than": 1000}},
+      "period": {"kind": "completed", "months": 12, "tested": "yearly"},
+      "deadline": {"days_after": 2}, "presence_deadline": {"days_after": 60}},
+     {"name": "South", "threshold": {"sales": {"more_than": 1000}},
+      "period": {"kind": "year_to_date"}, "deadline": {"days_after": 30}}]
+    `
+  with_example(() => {
+    write_file("regions", tests)
+    write_file("orders", header + "A,1,2026-03-01,North,direct,toys,1200.00\n")
+    write_file(
+      "presence",
+      "region,kind,since,label\nNorth,staff,2026-12-15,Office\nSouth,stock,2026-08-01,Shed\n",
+    )
+    expect run_command("{sales_only} --presence presence --as-of 2026-12-30 --working-days --json")
+      == CommandResult {
+        stdout: """
+          \{
+            "as_of": "2026-12-30",
+            "reports": [
+              \{
+                "region": "North",
+                "standing": \{
+                  "status": "required",
+                  "trigger": \{
+                    "type": "presence",
+                    "region": "North",
+                    "kind": "staff",
+                    "since": "2026-12-15",
+                    "label": "Office"
+                  },
+                  "deadline": "2027-02-12",
+                  "moved_from": "2027-02-13",
+                  "coming_deadline": "2027-01-01"
+                }
+              },
+              \{
+                "region": "South",
+                "standing": \{
+                  "status": "required",
+                  "trigger": \{
+                    "type": "presence",
+                    "region": "South",
+                    "kind": "stock",
+                    "since": "2026-08-01",
+                    "label": "Shed"
+                  },
+                  "deadline": "2026-08-01",
+                  "on_weekend": true
+                }
+              }
+            ]
+          }
+
+          """,
+      }
   })
 }
 

@@ -131,7 +131,11 @@ internal spec fn is_due_after_trigger(found: Registration?) -> Bool {
   }
 }
 
-internal spec fn is_unmoved(found: Registration?) -> Bool { found?.moved_from is none }
+internal spec fn is_unmoved(found: Registration?) -> Bool {
+  if found is some(registration) {
+    registration.moved_from is none and not registration.on_weekend
+  }
+}
 
 // Whether `found` has just the `earlier` duties and those under this test.
 internal spec fn adds_duties(
@@ -218,7 +222,7 @@ internal fn sale_duty(term: Term, events: [Event], last: Date) -> Registration? 
   claim if succeeds and result is some(duty) {
     duty.trigger is :sale(_)
       and duty.hastened_by is none
-      and duty.moved_from is none
+      and is_unmoved(duty)
       and has_happened(term, events, [], last, duty.trigger)
       and is_deadline_of(term.rules, duty.trigger, duty.deadline)
   }
@@ -294,7 +298,7 @@ fn presence_duty(term: Term, presences: [Presence], last: Date) -> Registration?
   claim if succeeds and result is some(duty) {
     duty.trigger is :presence(_)
       and duty.hastened_by is none
-      and duty.moved_from is none
+      and is_unmoved(duty)
       and has_happened(term, [], presences, last, duty.trigger)
       and is_deadline_of(term.rules, duty.trigger, duty.deadline)
   }

@@ -23,12 +23,14 @@ pub type Standing = required(Registration) | approaching(Progress) | below(Progr
 
 // `trigger` is that of the earliest duty. Sales and presence can have different deadlines, and so
 // can two tests, so a later duty may bring the deadline forward, and is then `hastened_by`.
-// `moved_from` is the region's own deadline, if `deadline` has been moved off a weekend.
+// With working days, `moved_from` is the region's own deadline, if `deadline` has been moved off a
+// weekend, and `on_weekend` says that it had to stay on one.
 // `coming_deadline` is the earliest that a later report will give on the records so far, if that's
 // before `deadline`.
 pub data Registration {
   trigger: Trigger,
   deadline: Date,
+  on_weekend: Bool = false,
   moved_from: Date? = none,
   hastened_by: Trigger? = none,
   coming_deadline: Date? = none,
@@ -62,6 +64,7 @@ pub fn PresenceTrigger.new(presence: Presence, test_from: Date? = none) -> Prese
 }
 
 pub Report is Json
+pub Registration is Json { omits_defaults = true }
 pub Standing is Json { tag = :member("status") }
 pub Trigger is Json { tag = :member("type") }
 
@@ -178,7 +181,7 @@ internal fn standing(
     is_grounded(registration, tests, sales, presences, as_of) and is_due_after_trigger(registration)
   }
 
-  // The deadline is the region's own, and isn't shown as moved.
+  // The deadline is the region's own, and isn't shown as moved or marked.
   claim if succeeds and result is :required(registration) { is_unmoved(registration) }
 
   // A sale that the test in force excludes adds nothing to the total.

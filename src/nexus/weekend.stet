@@ -20,6 +20,7 @@ internal fn move_deadline(take standing: Standing) -> Standing {
       and now == Registration {
         ..own,
         deadline: now.deadline,
+        on_weekend: now.on_weekend,
         moved_from: now.moved_from,
         coming_deadline: now.coming_deadline,
       }
@@ -42,6 +43,9 @@ internal fn move_deadline(take standing: Standing) -> Standing {
       }
     }
   }
+
+  // Every deadline is a weekday or is marked, and never both.
+  claim if result is :required(now) { now.on_weekend == (time.weekday_of(now.deadline) is 6 | 7) }
 
   prove every a: Date {
     every b: Date {

@@ -1,10 +1,10 @@
 # Notes
 
 ## Open questions
-- What should `--working-days` show when the first duty arises on a weekend, and is due that same
-  weekend? Stock that arrives on a Saturday is due that day by default. The ticket asks for the Friday
-  before, but that's before the trigger, which rule 6 forbids. For now the rule wins: the deadline
-  stays on its Saturday or Sunday, and is shown like any other that hasn't moved.
+- How should a coming deadline be marked if it stays on a weekend? With `--working-days`, that happens
+  in a report on the Saturday of the first duty, if another will arise and be due on the Sunday.
+  Rule 16 covers every deadline, so the warning ends with "(a Sunday, not moved)". JSON and the
+  library have no such mark on `coming_deadline`, since `on_weekend` is only for `deadline`.
 
 ## Rules that must always hold
 1. An order counts as one transaction in a region, however many parcels it has, and orders from
@@ -21,10 +21,11 @@
 11. A change never alters my status or headroom before its date, and never undoes or postpones a
     duty that has begun.
 12. A change that leaves the test as it was alters no status, triggering event, deadline or headroom.
-13. Without `--working-days`, no deadline is moved, or shown as moved.
+13. Without `--working-days`, no deadline is moved, shown as moved, or marked.
 14. `--working-days` never makes a deadline later, and alters no status, trigger, total or headroom.
 15. Without later records, a deadline that I've been shown never comes forward unless that report
     warned me.
+16. With `--working-days`, every deadline is a weekday, or is marked.
 
 ## Other rules
 - A duty never lapses. Once a region's test has been met, the region is reported as required, even

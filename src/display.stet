@@ -7,6 +7,7 @@ import ./nexus/progress { Progress }
 import ./nexus/records { Sale }
 import ./nexus/report { PresenceTrigger, Registration, Report, Trigger }
 import ./nexus/threshold { Headroom, Totals }
+import ./nexus/weekend { is_weekend }
 
 data Document { as_of: Date, reports: List<Report> }
 
@@ -16,19 +17,19 @@ pub fn as_json(as_of: Date, take reports: List<Report>) -> Text {
   json.pretty(json.encode(Document { as_of, reports })) + "\n"
 }
 
-pub fn as_text(as_of: Date, reports: [Report]) -> Text {
+pub fn as_text(as_of: Date, reports: [Report], working_days: Bool) -> Text {
   var text = "As of {as_of}\n"
   for each in reports {
     text.add("\n")
-    for line in lines(each) { text.add("{printf.replace_control_chars(line)}\n") }
+    for line in lines(each, working_days) { text.add("{printf.replace_control_chars(line)}\n") }
   }
 
   text
 }
 
-fn lines(each: Report) -> List<Text> {
+fn lines(each: Report, working_days: Bool) -> List<Text> {
   (status, details) = match each.standing {
-    :required(registration) => ("required", registration_lines(registration))
+    :required(registration) => ("required", registration_lines(registration, working_days))
     :approaching(progress) => ("approaching", progress_lines(progress))
     :below(progress) => ("below threshold", progress_lines(progress))
   }
@@ -38,7 +39,7 @@ fn lines(each: Report) -> List<Text> {
   all
 }
 
-fn registration_lines(registration: Registration) -> List<Text> {
+fn registration_lines(registration: Registration, working_days: Bool) -> List<Text> {
   var details: List<Text> = ["Trigger:  {trigger_text(registration.trigger)}"]
   if registration.trigger is :sale(by) {
     last = by.measured_to else by.met_on
@@ -52,17 +53,24 @@ fn registration_lines(registration: Registration) -> List<Text> {
   })
 
   if registration.coming_deadline is some(date) {
-    details.push("Warning:  on the records so far, the deadline will be brought forward to {date}")
+    coming = if working_days and is_weekend(date) { unmoved_text(date) } else { "{date}" }
+    details.push(
+      "Warning:  on the records so far, the deadline will be brought forward to {coming}"
+    )
   }
 
   details
 }
 
 fn deadline_text(registration: Registration) -> Text {
+  if registration.on_weekend { return unmoved_text(registration.deadline) }
   own = registration.moved_from else return "{registration.deadline}"
-  weekday = zone.format("%A", own.start_of_day())
-  "{registration.deadline} (moved from {weekday} {own})"
+  "{registration.deadline} (moved from {weekday_text(own)} {own})"
 }
+
+fn unmoved_text(date: Date) -> Text { "{date} (a {weekday_text(date)}, not moved)" }
+
+fn weekday_text(date: Date) -> Text { zone.format("%A", date.start_of_day()) }
 
 fn progress_lines(progress: Progress) -> List<Text> {
   var details: List<Text> = [

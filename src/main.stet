@@ -73,7 +73,7 @@ fn run(options: Options) {
   output = if options.json {
     display.as_json(as_of, reports)
   } else {
-    display.as_text(as_of, reports)
+    display.as_text(as_of, reports, options.working_days)
   }
 
   io.with_stdout(add => add(output)) catch e {

@@ -438,7 +438,7 @@ pub fn Books.add_presence(edit self, take presence: Presence) fails Problem {
 
 // Reports on each region at the end of `as_of`, in the order in which the regions were added.
 // Records with a later date are left out. With `working_days`, a Saturday or Sunday deadline moves
-// to the Friday before, unless that's before the trigger.
+// to the Friday before, or is marked if that's before the trigger.
 pub fn Books.report(self, as_of: Date, working_days: Bool = false) -> List<Report>
     fails BeyondCalendar {
   // So all that `standing` and `look_ahead` claim is true of each region's report, and of all that

@@ -569,6 +569,7 @@ pub fn World.expected_on_working_days(self) -> Standing {
   :required(Registration {
     ..own,
     deadline: last,
+    on_weekend: not is_working_day(last),
     moved_from: if last < own.deadline { own.deadline } else { none },
     coming_deadline: if coming < last { coming } else { none },
   })

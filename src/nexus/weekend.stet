@@ -12,7 +12,7 @@ spec fn is_friday_before(earlier: Date, date: Date) -> Bool {
   (time.weekday_of(date), days) is (6, 1) | (7, 2)
 }
 
-// Moves a weekend deadline to the Friday before, unless no duty had arisen by then.
+// Moves a weekend deadline to the Friday before, or marks it if no duty had arisen by then.
 internal fn move_deadline(take standing: Standing) -> Standing {
   // Only a deadline changes. It's never made later, or put before its trigger.
   claim match standing {
@@ -60,6 +60,7 @@ internal fn move_deadline(take standing: Standing) -> Standing {
   :required(Registration {
     ..own,
     deadline,
+    on_weekend: is_weekend(deadline),
     moved_from: if deadline == own.deadline { own.moved_from } else { own.deadline },
     // Two deadlines on one weekend move to the same Friday, which leaves nothing to warn of.
     coming_deadline: if coming == deadline { none } else { coming },
@@ -78,6 +79,8 @@ fn friday_before(date: Date) -> Date? {
     every earlier: Date { not is_friday_before(earlier, date) }
   }
 
-  if date.weekday() <= friday { return none }
+  if not is_weekend(date) { return none }
   date.plus_days(friday - date.weekday())
 }
+
+pub fn is_weekend(date: Date) -> Bool { date.weekday() > friday }

@@ -1295,3 +1295,56 @@ test "a threshold that gives a percentage or needs, but no limit, is refused" wi
     }
   })
 }
+
+// ## Lists of exempt goods
+
+test "a list of exempt goods may be in any order, repeat itself, and be replaced" with scenarios {
+  tests = `
+    [{"name": "North", "threshold": {"sales": {"more_than": 1000}},
+      "period": {"kind": "year_to_date"}, "deadline": {"days_after": 30},
+      "excluded_goods": ["9780000000010", "Food", "9780000000005", "food"],
+      "changes": [{"from": "2026-07-01", "deadline": {"days_after": 60}}]},
+     {"name": "South", "threshold": {"sales": {"more_than": 1000}},
+      "period": {"kind": "year_to_date"}, "deadline": {"days_after": 30},
+      "excluded_goods": ["9780000000005"],
+      "changes": [{"from": "2026-07-01", "excluded_goods": ["9780000000010"]}]},
+     {"name": "East", "threshold": {"sales": {"more_than": 1000}},
+      "period": {"kind": "year_to_date"}, "deadline": {"days_after": 30},
+      "changes": [{"from": "2026-01-01", "threshold": {}}]}]
+    `
+  with_example(() => {
+    write_file("regions", tests)
+    write_file(
+      "orders",
+      header + """
+        N1,1,2026-03-01,North,direct,9780000000005,100.00
+        N2,1,2026-03-01,North,direct,9780000000010,200.00
+        N3,1,2026-03-01,North,direct,FOOD,400.00
+        N4,1,2026-03-01,North,direct,9780000000001,50.00
+        S1,1,2026-03-01,South,direct,9780000000005,100.00
+        S2,1,2026-03-01,South,direct,9780000000010,200.00
+        S3,1,2026-03-01,South,direct,FOOD,400.00
+        S4,1,2026-03-01,South,direct,9780000000001,50.00
+        E1,1,2026-03-01,East,direct,toys,1200.00
+        """,
+    )
+    expect run_command("{sales_only} --as-of 2026-09-30") == CommandResult {
+      stdout: """
+        As of 2026-09-30
+
+        North: below threshold
+          Counted:  50.00 in 1 transaction, since 2026-01-01
+          Headroom: 950.00 of sales
+
+        South: below threshold
+          Counted:  550.00 in 3 transactions, since 2026-01-01
+          Headroom: 450.00 of sales
+
+        East: below threshold
+          Counted:  1,200.00 in 1 transaction, since 2026-01-01
+          Headroom: no limit
+
+        """,
+    }
+  })
+}

@@ -1,6 +1,6 @@
 #!/bin/sh
-# Runs the built program, $PROGRAM, on half a million sales of 100,000 ISBNs, in a region that
-# excludes 20,000 of them. That takes a second, or most of a minute if each sale searches the list.
+# Runs the built program, $PROGRAM, on half a million sales of 100,000 ISBNs. Wherever a region lists
+# its exempt goods, 20,000 of them may take at most twice as long as one.
 set -eu
 ulimit -t 10
 
@@ -18,14 +18,44 @@ isbns() {
   }'
 }
 
-cat > regions.json <<END
-[{"name": "North", "threshold": {"sales": {"more_than": 1000000000}},
-  "period": {"kind": "year_to_date"}, "deadline": {"days_after": 30},
-  "excluded_goods": [$(isbns 20000)],
+# Prints the processor time of the quickest of three reports. Its first argument is the number of
+# ISBNs, and the second the region's other fields, in which ISBNS stands for the list.
+seconds() {
+  cat > regions.json <<END
+[{"name": "North", "period": {"kind": "year_to_date"}, "deadline": "first_of_next_year",
+  ${2%%ISBNS*}[$(isbns "$1")]${2#*ISBNS}}]
+END
+  for _ in 1 2 3; do
+    ("$PROGRAM" --regions regions.json --orders orders.csv --as-of 2026-09-30 > out; times)
+  done | awk -F '[ms ]+' 'NR % 2 == 0 { print 60 * ($1 + $3) + $2 + $4 }' | sort -n | head -n 1
+}
+
+# The second argument is part of the report with the long list.
+try() {
+  short=$(seconds 1 "$1")
+  long=$(seconds 20000 "$1")
+  echo "$short s with one ISBN, and $long s with 20,000"
+  grep -qF "$2" out
+  awk "BEGIN { exit !($long <= 2 * $short) }"
+}
+
+high='"threshold": {"sales": {"more_than": 1000000000}}'
+low='"threshold": {"sales": {"more_than": 1000}}'
+
+# The region's own list, which three changes carry on.
+try "$high"', "excluded_goods": ISBNS,
   "changes": [{"from": "2026-07-01", "deadline": {"days_after": 60}},
               {"from": "2026-08-01", "deadline": {"days_after": 60}},
-              {"from": "2026-09-01", "deadline": {"days_after": 60}}]}]
-END
+              {"from": "2026-09-01", "deadline": {"days_after": 60}}]' \
+  'Counted:  4,000,000.00 in 400,000 transactions,'
 
-"$PROGRAM" --regions regions.json --orders orders.csv --as-of 2026-09-30 > out
-grep -qF 'Counted:  4,000,000.00 in 400,000 transactions,' out
+# The list of a change that's announced.
+try "$high"', "changes": [{"from": "2026-10-01", "excluded_goods": ISBNS,
+                           "threshold": {"sales": {"more_than": 4000000}}}]' \
+  'a new test begins on 2026-10-01'
+if grep -qF 'already met' out; then exit 1; fi
+
+# The list of a change that will bring the deadline forward.
+try "$low"', "changes": [{"from": "2026-10-01", "excluded_goods": ISBNS,
+                          "deadline": {"days_after": 0}}]' \
+  'brought forward to 2026-10-01'

@@ -51,11 +51,25 @@ pub spec fn excludes(region: Region, sale: Sale) -> Bool {
     or any goods in region.excluded_goods { goods == sale.goods }
 }
 
+// For a caller with one sale to ask about. A report uses `Exclusions`, which needs no search.
 pub fn Region.counts(self, sale: Sale) -> Bool {
   claim result == not excludes(self, sale)
 
   if sale.channel == :marketplace and @marketplace_sales == :excluded { return false }
   not @excluded_goods.has(sale.goods)
+}
+
+// The sales that a test leaves out, in a form that's quick to ask however many goods it lists.
+internal type Exclusions { marketplace_sales: MarketplaceSales, goods: Set<Goods> }
+
+internal fn Exclusions.new(region: Region) -> Exclusions {
+  claim every sale: Sale { result.has(sale) == excludes(region, sale) }
+
+  Exclusions { marketplace_sales: region.marketplace_sales, goods: Set.of(region.excluded_goods) }
+}
+
+internal fn Exclusions.has(self, sale: Sale) -> Bool {
+  (sale.channel == :marketplace and @marketplace_sales == :excluded) or @goods.has(sale.goods)
 }
 
 pub spec fn has_one_change_a_day(region: Region) -> Bool {

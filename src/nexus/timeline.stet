@@ -2,7 +2,7 @@
 import time { Date }
 import ./period { Day, day_of }
 import ./records { BookedSale, Channel, Reference, Repayment, Sale }
-import ./region { Region, excludes }
+import ./region { Exclusions, Region, excludes }
 import ./threshold { Amount }
 
 // A `transaction` is the first sale of an order, and a `further_sale` is any other sale in it.
@@ -205,6 +205,7 @@ internal fn timeline(region: Region, sales: [BookedSale], as_of: Date) -> List<E
     transactions_of(result, order) == min(counted_sales_of(region, sales, order, as_of), 1)
   }
 
+  excluded = Exclusions(region)
   var events = List<Event>()
   for at, booked in sales {
     invariant every event in events {
@@ -237,7 +238,7 @@ internal fn timeline(region: Region, sales: [BookedSale], as_of: Date) -> List<E
       }
     }
 
-    if not region.counts(booked.sale) or day_of(booked.sale.date) > day_of(as_of) { continue }
+    if excluded.has(booked.sale) or day_of(booked.sale.date) > day_of(as_of) { continue }
     events.push(Event {
       kind: :further_sale,
       sale: booked.sale,

@@ -792,8 +792,7 @@ test "changes in the JSON report" with scenarios {
   })
 }
 
-test "the next change comes after a warning, which is given though it won't be tested"
-    with scenarios {
+test "the next change comes after a warning, which says that the test will change" with scenarios {
   tests = `
     [{"name": "North", "threshold": {"sales": {"at_least": 5}}, "deadline": {"days_after": 30},
       "period": {"kind": "completed", "months": 12, "tested": "yearly"},
@@ -803,10 +802,59 @@ test "the next change comes after a warning, which is given though it won't be t
     write_file("regions", tests)
     write_file("orders", header + "A,1,2026-03-01,North,direct,toys,5\n")
     expect run_command("{sales_only} --as-of 2026-09-30").stdout.ends_with("""
-        Warning:  the threshold is met, and the region tests it on 2026-12-31
+        Warning:  the threshold is met, but the test changes before its period ends on 2026-12-31
         Change:   a new test begins on 2026-12-31
 
       """)
+  })
+}
+
+test "a period's test is only promised if no change comes by its last day" with scenarios {
+  tests = `
+    [{"name": "North", "threshold": {"sales": {"more_than": 1000}},
+      "period": {"kind": "completed", "months": 12, "tested": "yearly"},
+      "deadline": {"days_after": 30},
+      "changes": [{"from": "2026-11-01", "threshold": {"sales": {"more_than": 5000}}}]},
+     {"name": "South", "threshold": {"sales": {"more_than": 1000}},
+      "period": {"kind": "completed", "months": 12, "tested": "yearly"},
+      "deadline": {"days_after": 30},
+      "changes": [{"from": "2026-12-31", "deadline": {"days_after": 10}}]},
+     {"name": "East", "threshold": {"sales": {"more_than": 1000}},
+      "period": {"kind": "completed", "months": 12, "tested": "yearly"},
+      "deadline": {"days_after": 30},
+      "changes": [{"from": "2027-01-01", "threshold": {"sales": {"more_than": 5000}}}]}]
+    `
+  with_example(() => {
+    write_file("regions", tests)
+    write_file(
+      "orders",
+      header + """
+        A,1,2026-03-01,North,direct,toys,1200.00
+        B,1,2026-03-01,South,direct,toys,1200.00
+        C,1,2026-03-01,East,direct,toys,1200.00
+        """,
+    )
+    expect run_command("{sales_only} --as-of 2026-09-30") == CommandResult {
+      stdout: """
+        As of 2026-09-30
+
+        North: approaching
+          Counted:  1,200.00 in 1 transaction, since 2026-01-01
+          Warning:  the threshold is met, but the test changes before its period ends on 2026-12-31
+          Change:   a new test begins on 2026-11-01
+
+        South: approaching
+          Counted:  1,200.00 in 1 transaction, since 2026-01-01
+          Warning:  the threshold is met, but the test changes before its period ends on 2026-12-31
+          Change:   a new test begins on 2026-12-31
+
+        East: approaching
+          Counted:  1,200.00 in 1 transaction, since 2026-01-01
+          Warning:  the threshold is met, and the region tests it on 2026-12-31
+          Change:   a new test begins on 2027-01-01
+
+        """,
+    }
   })
 }
 

@@ -1,4 +1,7 @@
+import random
+import ./nexus/model { World }
 import ./nexus/records { PresenceKind }
+import ./nexus/shops { books_so_far, draw_world, report_days }
 
 test headroom_text {
   Headroom { sales: :left(1234.5), transactions: :left(1) } => "1,234.50 of sales; 1 transaction"
@@ -17,4 +20,30 @@ test kind_text {
   :staff             => "staff (Depot) since 2026-03-01"
   :stock             => "stock (Depot) since 2026-03-01"
   :marketplace_stock => "stock held by a marketplace (Depot) since 2026-03-01"
+}
+
+test "a test that I'm warned of does happen, and otherwise I'm told that it changes" (seed: u64) {
+  var rng = random.new(seed)
+  world = World {
+    ..draw_world(edit rng, :north),
+    shape: :completed(12, each(:quarterly, :yearly), 1),
+    sites: [],
+  }
+
+  for as_of in report_days(world) {
+    shop = books_so_far(World { ..world, as_of })
+    reports = shop.report(as_of.date())
+    :approaching(Progress { pending_test: some(end), .. }) = reports[0].standing else continue
+    text = as_text(as_of.date(), reports, false)
+    changes = world.amendments.map(change => change.when.date())
+    if changes.any(from => as_of.date() < from <= end) {
+      expect text.contains("is met, but the test changes before its period ends on {end}\n")
+      expect not text.contains("tests it")
+    } else {
+      expect text.contains("is met, and the region tests it on {end}\n")
+      expect shop.report(end)[0].standing is :required(then)
+        and then.trigger.date() == end
+        and then.trigger.test_from() == changes.filter(from => from <= as_of.date()).max()
+    }
+  }
 }

@@ -69,7 +69,7 @@ fn draw_amendment(edit rng: Rng, days: [When]) -> Amendment {
   }
 }
 
-fn draw_world(edit rng: Rng, land: Land) -> World {
+pub fn draw_world(edit rng: Rng, land: Land) -> World {
   days = List.filled_by(5, _ => draw_when(edit rng))
   parcels = List.filled_by(7, _ => Parcel {
     order: one_of(edit rng, Order.all),
@@ -112,7 +112,7 @@ fn draw_world(edit rng: Rng, land: Land) -> World {
   }
 }
 
-fn report_days(world: World) -> List<When> {
+pub fn report_days(world: World) -> List<When> {
   var days = Set.of(world.parcels.map(each => each.when) + world.returns.map(each => each.when))
   days.extend(world.amendments.map(each => each.when))
   days.add(world.as_of)
@@ -286,7 +286,7 @@ test "a duty only arises on a day when the test that's named with it is in force
 // ## Coming deadlines
 
 // The same world, without the records that are dated after its report.
-fn books_so_far(world: World) -> Books {
+pub fn books_so_far(world: World) -> Books {
   as_of = world.as_of.date()
   var shop = Books()
   shop.add_region(world.region())

@@ -42,7 +42,8 @@
 - If a look back finds nothing, and a later sale meets a `year_to_date` or `rolling` test, that sale
   is the trigger, even if the totals had been as high before the test began.
 - A change that leaves the test as it was is still announced, and named with a trigger under it.
-- The warning about a `completed` period is given even if its test will be replaced before it ends.
+- The warning about a `completed` period says that its test changes if any change comes by its last
+  day, even one that leaves the test as it was.
 - A limit of `null` is no limit, so it doesn't let a threshold give `needs` or `approaching_percent`.
   The library accepts a `Threshold` with no limits whatever its percentage, and writes it as `{}`.
 - A change can't give `null` for a field. It leaves out the fields that stay as they were.

@@ -77,8 +77,14 @@ fn progress_lines(progress: Progress) -> List<Text> {
     "Counted:  {totals_text(progress.totals)}, since {progress.measured_from}",
   ]
   if progress.headroom is some(headroom) { details.push("Headroom: {headroom_text(headroom)}") }
-  if progress.pending_test is some(date) {
-    details.push("Warning:  the threshold is met, and the region tests it on {date}")
+  if progress.pending_test is some(end) {
+    details.push(
+      if progress.next_change is some(change) and change.from <= end {
+        "Warning:  the threshold is met, but the test changes before its period ends on {end}"
+      } else {
+        "Warning:  the threshold is met, and the region tests it on {end}"
+      }
+    )
   }
 
   if progress.next_change is some(change) {

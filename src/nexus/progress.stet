@@ -13,8 +13,9 @@ import ./timeline {
 import ./totals { is_total_of, totals_since, transactions_since }
 
 // `totals` runs from `measured_from` to the end of the report's date. If it already meets the
-// threshold of a period that hasn't ended, `pending_test` is the date on which that's tested, and
-// there's no headroom. All those are by the test that's in force on the report's date.
+// threshold of a period that hasn't ended, `pending_test` is that period's last day, and there's
+// no headroom. All those are by the test that's in force on the report's date, which only tests the
+// period if `next_change` comes after that day.
 pub data Progress {
   measured_from: Date,
   totals: Totals,

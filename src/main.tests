@@ -1396,3 +1396,35 @@ test "a list of exempt goods may be in any order, repeat itself, and be replaced
     }
   })
 }
+
+// ## Cells that look empty
+
+test "a refund's cell with only spaces or invisible marks is left out" with scenarios {
+  tests = `
+    [{"name": "North", "threshold": {"sales": {"more_than": 1000}},
+      "period": {"kind": "year_to_date"}, "deadline": {"days_after": 30}, "refunds": "deducted"}]
+    `
+  with_example(() => {
+    write_file("regions", tests)
+    write_file("orders", header + "A,1,2026-03-01,North,direct,toys,900.00\n")
+    write_file(
+      "refunds",
+      """
+        order,channel,parcel,goods,date,amount
+        A,,\u{a0},,2026-03-10,500.00
+        A,direct,1,\u{200b},2026-03-11,50.00
+        A,\u{a0},\u{3000} ,toys,2026-03-12,20.00
+        """,
+    )
+    expect run_command("{sales_only} --refunds refunds --as-of 2026-09-30") == CommandResult {
+      stdout: """
+        As of 2026-09-30
+
+        North: below threshold
+          Counted:  330.00 in 1 transaction, since 2026-01-01
+          Headroom: 670.00 of sales
+
+        """,
+    }
+  })
+}

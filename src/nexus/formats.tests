@@ -307,6 +307,35 @@ test "orders, parcels, goods and headings that look the same are the same" (seed
   expect complaint(north, orders).contains("already has a sale of books")
 }
 
+// Returns what's counted after this one row of refunds, or the complaint.
+fn after_refund_row(row: Str) -> Text {
+  orders = header
+    + "A,1,2026-03-01,North,direct,books,10\n"
+    + "B,1,2026-03-01,North,direct,books,10\n"
+    + "B,2,2026-03-01,North,direct,books,10\n"
+  refunds = "order,channel,parcel,goods,date,amount\n{row}\n"
+  books = load(north, orders, refunds) catch e { return e.message }
+  :below(progress) = books.report(on("2026-06-30"))[0].standing else panic("the limit is high")
+  "{progress.totals.sales}"
+}
+
+test "a refund's cell that looks empty does just what an empty one does" (seed: u64) {
+  var rng = random.new(seed)
+  order = each("A", "B", "")
+  optional = [each("", "direct"), each("", "2"), each("", "books")]
+  rest = if order == "" { "," } else { "2026-03-02,1" }
+  disguised = optional.map(cell => if cell == "" { retyped(edit rng, [cell]) } else { cell })
+  expect after_refund_row("{order},{disguised.join(",")},{rest}")
+    == after_refund_row("{order},{optional.join(",")},{rest}")
+}
+
+test "a row that looks empty is skipped, but a sale's cell that looks empty is refused" {
+  char = each(unseen.char_list())
+  expect row_complaint(",\"{char}\",,,,,") == "accepted"
+  expect row_complaint("A,\"{char}\",2026-03-01,North,direct,books,1")
+    == "parcel: can't be blank, on line 2"
+}
+
 // Returns what's counted after a sale and a refund, or none if either is refused.
 fn net_sales(sold: Str, refunded: Str) -> Money? {
   books = load(

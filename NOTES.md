@@ -79,6 +79,7 @@
 - Region names, goods and CSV column names ignore case. Order and parcel names don't. Spaces and
   invisible marks around an order, a parcel, goods or a column's name are dropped, and it doesn't
   matter how an accent was typed.
+- A row whose cells hold only spaces or invisible marks is skipped, like an empty one.
 - Goods that aren't in a region's `excluded_goods` count, so a misspelling errs toward registering.
 - Zeros after an amount's two decimals are allowed, as in 61.0000. But 61.000 is refused, since it
   may mean sixty-one thousand. In the regions' JSON, a point is always a decimal point.

@@ -7,9 +7,11 @@ pub module
 
 import csv { Csv }
 import json
+import time { Date }
 import ./books { Books, Problem }
-import ./records { Presence, Refund, Sale, trim_unseen }
+import ./records { Channel, Goods, Presence, Reference, Refund, Sale, looks_empty, trim_unseen }
 import ./region { Region }
+import ./threshold { Amount }
 
 pub data InvalidInput { message: Text }
 
@@ -30,7 +32,43 @@ pub fn add_orders(edit books: Books, text: Str) fails InvalidInput {
 }
 
 pub fn add_refunds(edit books: Books, text: Str) fails InvalidInput {
-  each_row<Refund>(text, ["channel", "parcel", "goods"], refund => books.add_refund(refund))
+  each_row<RefundRow>(text, ["channel", "parcel", "goods"], row => books.add_refund(row.refund()))
+}
+
+// The reader only leaves out a cell that's empty, so these also take one that just looks it.
+data RefundRow {
+  order: Reference,
+  channel: ChannelCell?,
+  parcel: Text?,
+  goods: Text?,
+  date: Date,
+  amount: Amount,
+}
+
+RefundRow is Csv
+
+fn RefundRow.refund(take self) -> Refund {
+  Refund {
+    order: @order,
+    channel: @channel?.channel,
+    parcel: Reference.read(@parcel else ""),
+    goods: Goods.read(@goods else ""),
+    date: @date,
+    amount: @amount,
+  }
+}
+
+data ChannelCell { channel: Channel? }
+
+ChannelCell is Shown {
+  fn text(self) -> Text { @channel?.name else "" }
+}
+
+ChannelCell is FromText {
+  misfit = "must be one of the allowed values (direct, marketplace)"
+  fn read(text: Str) -> ChannelCell? {
+    ChannelCell { channel: if looks_empty(text) { none } else { try Channel.from_name(text) } }
+  }
 }
 
 pub fn add_presences(edit books: Books, text: Str) fails InvalidInput {
@@ -56,7 +94,7 @@ fn each_row<T: Csv + Owned>(text: Str, optional_columns: [Str], add: fn(take T) 
     }
 
     while reader.next() {
-      if reader.row.all(cell => cell.is_blank()) { continue }
+      if reader.row.all(cell => looks_empty(cell)) { continue }
       if reader.get("amount") is some(cell) and could_be_thousands(cell) {
         fail InvalidInput {
           message: "amount: must be a number with at most 2 decimal places, on line {reader.line}",

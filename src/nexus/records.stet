@@ -15,6 +15,8 @@ internal fn trim_unseen(text: Str) -> Str {
   unicode.trim_where(text, char => char.is_space() or unicode.is_default_ignorable(char))
 }
 
+internal fn looks_empty(text: Str) -> Bool { trim_unseen(text).is_empty() }
+
 // The name of an order or a parcel. Its case counts, but not what's unseen around it, or how its
 // accents were typed.
 pub type Reference { name: Name }
@@ -35,7 +37,7 @@ pub Reference is Shown {
 pub Reference is FromText {
   misfit = "can't be blank"
   fn read(text: Str) -> Reference? {
-    if trim_unseen(text).is_empty() { none } else { Reference(text) }
+    if looks_empty(text) { none } else { Reference(text) }
   }
 }
 
@@ -53,7 +55,7 @@ pub Goods is Shown {
 pub Goods is FromText {
   misfit = "can't be blank"
   fn read(text: Str) -> Goods? {
-    if trim_unseen(text).is_empty() { none } else { Goods(text) }
+    if looks_empty(text) { none } else { Goods(text) }
   }
 }
 

@@ -34,10 +34,12 @@ option that's given two values is refused, so put all the orders in one file.
 It exits with 0 after any report, 1 for an invalid record, 2 for a wrong option or a file that can't
 be read, and 3 if the output was lost. Two million rows take 2 to 3 seconds and 1 to 1.5 GB.
 Each change has its region's rows counted again, so with three in every region they take 2 to 4.
+A long list of `excluded_goods` takes no longer than a short one.
 
 ### Regions
 A JSON list, as in [example/regions.json](example/regions.json). Every region that the records name
-needs an entry. Give one with no sales tax `"threshold": {}` and `"presence": []`.
+needs an entry. Give one with no sales tax `"threshold": {}` and `"presence": []`. A threshold that
+gives `needs` or `approaching_percent`, but neither limit, is refused.
 
 | Field | Value | Default |
 |-|-|-|
@@ -111,6 +113,19 @@ still to come, a last line gives the next one, which is `next_change` in JSON an
 
 It's already met if that test's look back would find a duty in the records up to the report's date.
 
+If a `completed` period has met the threshold, and any change is still to come by its last day, its
+warning doesn't promise a test. JSON has the two dates, as `pending_test` and `next_change`.
+
+    Warning:  the threshold is met, but the test changes before its period ends on 2026-12-31
+
+### Coming deadlines
+A change, or the test of a `completed` period, can bring a required region's deadline forward with no
+new record. If a later report will do that, with the same options and only the records up to this
+report's date, a last line has the earliest such deadline. In JSON and the library it's
+`coming_deadline`.
+
+    Warning:  on the records so far, the deadline will be brought forward to 2026-10-01
+
 ### Working days
 With `--working-days`, a deadline that falls on a Saturday or a Sunday moves to the Friday before,
 whatever the report's date. The example's Northland then has:
@@ -119,13 +134,19 @@ whatever the report's date. The example's Northland then has:
 
 In JSON and the library, `deadline` is the new date, and `moved_from` is the region's own. A deadline
 that hasn't moved has no `moved_from`. The duty that sets the deadline is still chosen by the region's
-own dates. No other date moves, and public holidays count as working days.
+own dates. A coming deadline moves too, but no other date does, and public holidays count as working
+days.
 
 **A deadline is never moved to before its trigger.** If a region's first duty arises on a weekend and
-is due that same weekend, the deadline stays there, with no remark. That happens if stock arrives on a
+is due that same weekend, the deadline stays there, and is marked. That happens if stock arrives on a
 Saturday and `presence_deadline` is the default. A `completed` period's duty arises on its last day,
 and a look back's on the change's date. If a duty had already arisen by the Friday, the deadline does
 move, even to before the event that brought it forward.
+
+    Deadline: 2026-08-01 (a Saturday, not moved)
+
+In JSON and the library, such a deadline has `on_weekend`, which is true. A coming deadline that stays
+on a weekend is only marked in the text.
 
 ### Records
 These are CSV files with a header row. Rows may be in any order, and other columns are ignored.
@@ -134,7 +155,7 @@ Dates are like 2026-09-30. Amounts are in the region's own currency, with at mos
 | File | Columns | Rows |
 |-|-|-|
 | Orders | `order`, `parcel`, `date`, `region`, `channel`, `goods`, `amount` | One for each kind of goods in each parcel, and a repeat is refused. `channel` is `direct` or `marketplace`. An order is known by its channel and its name together |
-| Refunds | `order`, `channel`, `parcel`, `goods`, `date`, `amount` | Each has to match exactly one row of the orders, and can't be before it or exceed what's left of it. Leave out `channel`, `parcel` or `goods`, as a column or a cell, if the rest is enough |
+| Refunds | `order`, `channel`, `parcel`, `goods`, `date`, `amount` | Each has to match exactly one row of the orders, and can't be before it or exceed what's left of it. Leave out `channel`, `parcel` or `goods`, as a column or a cell, if the rest is enough. A cell with only spaces or invisible marks is left out |
 | Presence | `region`, `kind`, `since`, `label` | `kind` is `staff`, `stock` or `marketplace_stock`, and `label` says who or what it is |
 
 A refund is refused if an earlier row has the same sale, date and amount, as happens when two exports
@@ -186,7 +207,8 @@ lists and maps.
 
 These are only tested, for every rule below:
 - Reading the options and files, the defaults, printing, the messages and the exit codes. That
-  includes that every row reaches `Books`, and that `300` and `300.00` are one amount.
+  includes that every row reaches `Books`, that `300` and `300.00` are one amount, which thresholds
+  are refused, and which warning a `completed` period gets.
 - Which spellings are the same region, order, parcel or goods.
 - That valid books get a report at all, unless it needs a date after the year 9999. That no total is
   negative or overflows is checked at run time.
@@ -230,12 +252,20 @@ The rules have the same numbers as in NOTES.md. Each is proved, apart from what 
     deadline. *Only tested:* comparing the reports with and without a change.
 12. **No real change.** *Only tested:* a change that leaves the test as it was alters no status,
     triggering event, deadline or headroom.
-13. **Own dates.** With working days off, the deadline is the region's own, with no `moved_from`.
-    *Only tested:* that they're off unless you ask for them.
-14. **Working days.** Only `deadline` and `moved_from` can differ, and the deadline is never later. It
-    moves only from a weekend to the Friday before, and `moved_from` is then the region's own date. It
-    stays on a weekend only if the first duty arose that same weekend. So if a `completed` period ends
-    on a Saturday, a deadline of the next day stays on that Sunday, however early the sale was.
+13. **Own dates.** With working days off, the deadline is the region's own, with no `moved_from` or
+    `on_weekend`. *Only tested:* that they're off unless you ask for them.
+14. **Working days.** Only `deadline`, `on_weekend`, `moved_from` and `coming_deadline` can differ, and
+    the deadline is never later. It moves only from a weekend to the Friday before, and `moved_from` is
+    then the region's own date. It stays on a weekend only if the first duty arose that same weekend.
+    So if a `completed` period ends on a Saturday, a deadline of the next day stays on that Sunday,
+    however early the sale was. *Only tested:* how a coming deadline moves.
+15. **Coming deadlines.** By the region's own dates, no duty that the records so far will give, under
+    the test in force or any to come, is due before `coming_deadline`, or before `deadline` if there's
+    no warning. A coming deadline is earlier than `deadline`, and is the very day that a test gives for
+    a duty from those records. *Only tested:* comparing it with the later reports themselves, with and
+    without working days.
+16. **Marks.** With working days, `on_weekend` is true exactly when `deadline` is a Saturday or a
+    Sunday. *Only tested:* the mark on a coming deadline.
 
 It's also proved that:
 - Periods begin and are tested on the days that are described above and in NOTES.md, and a day's

@@ -63,12 +63,6 @@ proof fn still_foresees(
 ) {
   require day_of(earlier) <= day_of(date), foresees(date, term, sales, presences, as_of)
   claim foresees(earlier, term, sales, presences, as_of)
-
-  prove every rule: Deadline {
-    every day: Day {
-      if is_in_time(date, rule, day) { is_in_time(earlier, rule, day) }
-    }
-  }
 }
 
 spec fn is_due_for_sales(

@@ -212,6 +212,7 @@ internal fn timeline(region: Region, sales: [BookedSale], as_of: Date) -> List<E
       any each in sales { is_event_of(event, each) }
     }
 
+    // Only what the test counts gets in, and transactions are picked after the sort.
     invariant every event in events {
       event.kind != :transaction
         and not excludes(region, event.sale)

@@ -25,8 +25,8 @@ That prints [example/report.txt](example/report.txt), which begins:
       Counted:  41,250.00 in 1 transaction, since 2025-10-01
       Headroom: 8,749.99 of sales
 
-Headroom is the most that can be added without reaching a limit. There's none if the threshold is
-already met, and only waits for its period to end. `--json` prints
+Headroom is the most that can be added without reaching a limit. If the threshold is already met, and
+only waits for its period to end, the region is approaching, with a warning and no headroom. `--json` prints
 [example/report.json](example/report.json) instead. `--refunds` and `--presence` are optional, and
 `--as-of` is today unless you give it. Records dated after it are checked, but not counted. An
 option that's given two values is refused, so put all the orders in one file.
@@ -218,53 +218,53 @@ the date of the change that looked back. That can be months after the date in th
 
 The rules have the same numbers as in NOTES.md. Each is proved, apart from what it calls only tested.
 
-1. **Orders.** An order is one transaction in a region if any of its sales count there, and otherwise
-   none. It counts on the date of the first of those sales, and not again in a later period.
+1. **Orders.** An order is one transaction in a region if any of its sales count there, and
+   otherwise none. It counts on the date of the first of those sales, and not again in a later
+   period.
 2. **Trigger.** A region is required exactly when sales or a presence have given a duty under a test
    then in force, which includes its look back. The trigger is that of the earliest duty. A sale
    that's named is the first that took its period to the threshold, or the first since the change if
-   it met a changed test on its own date. *Only tested:* which event is named among those of one day,
-   and that a look back names the earliest presence.
-3. **Exclusions.** A sale that the region excludes, by its channel or its goods, adds no money and no
-   transaction, and is never the trigger. *Only tested:* that the whole report is the same without it.
-4. **Refunds.** A sale's refunds never come before it, or add up to more than it. Where they're
-   deducted, each comes off its sale's period, from the refund's date on. *Only tested:* that a refund
-   doesn't undo a duty.
-5. **Headroom.** A region that isn't required has headroom, unless the report warns that its threshold
-   is already met. Selling the headroom on the report's date keeps the totals under the threshold.
-   Going past it meets the threshold, on one limit or on both, as the region needs. *Only tested:*
-   adding those sales to the books, and asking for a new report.
+   it met a changed test on its own date. *Only tested:* which event is named among those of one
+   day, and that a look back names the earliest presence.
+3. **Exclusions.** A sale that the region excludes, by its channel or its goods, adds no money and
+   no transaction, and is never the trigger. *Only tested:* that the whole report is the same
+   without it.
+4. **Refunds.** A refund is only accepted if it matches exactly one of the sales added so far, and
+   it goes to that sale alone. So in the library, add all the sales first, as the command does. No
+   sale has two refunds with the same date and amount. The second is refused as a repeat, however it
+   names the sale, and even if it's more than what's left. A sale's refunds never come before it, or
+   add up to more than it. Where they're deducted, each comes off its sale's period, from the
+   refund's date on. *Only tested:* that a refund doesn't undo a duty.
+5. **Headroom.** A region that isn't required has headroom, unless the report warns that its
+   threshold is already met. Selling the headroom on the report's date keeps the totals under the
+   threshold. Going past it meets the threshold, on one limit or on both, as the region needs. *Only
+   tested:* adding those sales to the books, and asking for a new report.
 6. **Deadline.** The region's own deadline is the very day that its test gives for a duty that the
    report names. Moved or not, the deadline is never before the first duty arose, or after the
    deadline of any duty so far. *Only tested:* which event is named when two deadlines tie.
 7. **Records.** A sale or a presence goes to the region that it names, and a region is reported from
    all its records so far, and no others. `Books` accepts every valid record. One that it refuses
    changes nothing, and stops the command's reading.
-8. **Repeats.** No sale has two refunds with the same date and amount. The second is refused as a
-   repeat, however it names the sale, and even if it's more than what's left.
-9. **Matching.** A refund is only accepted if it matches exactly one of the sales added so far, and
-   it goes to that sale alone. So in the library, add all the sales first, as the command does.
-10. **In force.** Exactly one test is in force on each day: the region's own, with its changes so far
-    in date order. Each duty that's named arose while its test was in force. Two changes with one
-    date are refused.
-11. **Before and after a change.** Status and headroom depend only on the duties so far and the test
-    in force on the report's date. A change never undoes an earlier duty, or postpones its trigger or
-    deadline. *Only tested:* comparing the reports with and without a change.
-12. **No real change.** *Only tested:* a change that leaves the test as it was alters no status,
-    triggering event, deadline or headroom.
-13. **Own dates.** With working days off, the deadline is the region's own, with no `moved_from` or
-    `on_weekend`. *Only tested:* that they're off unless you ask for them.
-14. **Working days.** Only `deadline`, `on_weekend`, `moved_from` and `coming_deadline` can differ, and
-    the deadline is never later. It moves only from a weekend to the Friday before, and `moved_from` is
-    then the region's own date. It stays on a weekend only if the first duty arose that same weekend.
-    So if a `completed` period ends on a Saturday, a deadline of the next day stays on that Sunday,
-    however early the sale was. *Only tested:* how a coming deadline moves.
-15. **Coming deadlines.** By the region's own dates, no duty that the records so far will give, under
-    the test in force or any to come, is due before `coming_deadline`, or before `deadline` if there's
-    no warning. A coming deadline is earlier than `deadline`, and is the very day that a test gives for
-    a duty from those records. *Only tested:* comparing it with the later reports themselves, with and
-    without working days.
-16. **Marks.** With working days, `on_weekend` is true exactly when `deadline` is a Saturday or a
+8. **Changes.** Exactly one test is in force on each day: the region's own, with its changes so far
+   in date order. Each duty that's named arose while its test was in force. Two changes with one
+   date are refused. Status and headroom depend only on the duties so far and the test in force on
+   the report's date. A change never undoes an earlier duty, or postpones its trigger or deadline.
+   *Only tested:* comparing the reports with and without a change.
+9. **No real change.** *Only tested:* a change that leaves the test as it was alters no status,
+   triggering event, deadline or headroom.
+10. **Coming deadlines.** By the region's own dates, no duty that the records so far will give,
+    under the test in force or any to come, is due before `coming_deadline`, or before `deadline` if
+    there's no warning. A coming deadline is earlier than `deadline`, and is the very day that a
+    test gives for a duty from those records. *Only tested:* comparing it with the later reports
+    themselves, with and without working days.
+11. **Working days.** With working days off, the deadline is the region's own, with no `moved_from`
+    or `on_weekend`. With them on, only `deadline`, `on_weekend`, `moved_from` and `coming_deadline`
+    can differ, and the deadline is never later. It moves only from a weekend to the Friday before,
+    and `moved_from` is then the region's own date. It stays on a weekend only if the first duty
+    arose that same weekend. So if a `completed` period ends on a Saturday, a deadline of the next
+    day stays on that Sunday, however early the sale was. *Only tested:* that they're off unless you
+    ask for them, and how a coming deadline moves.
+12. **Marks.** With working days, `on_weekend` is true exactly when `deadline` is a Saturday or a
     Sunday. *Only tested:* the mark on a coming deadline.
 
 It's also proved that:

@@ -162,6 +162,22 @@ A refund is refused if an earlier row has the same sale, date and amount, as hap
 overlap. The records can't tell such a repeat from two real refunds that are equal, so enter those as
 one row, with their sum.
 
+## Limits
+- A column that has another heading is ignored. If your refunds have `Sales Channel` in place of
+  `channel`, a refund can come off the other channel's sale. The orders file has every column that a
+  refund needs, so it's accepted as `--refunds`, and refunds every sale in full.
+- If a channel uses an order's name again, that's the same order, even a year later. All marketplaces
+  are one channel, so give their orders different names.
+- A damaged file goes unnoticed if it's still valid CSV. So does a date that's mistyped as a later
+  one, such as 2062 for 2026, whose record then isn't counted until that date.
+- A presence has no end, so staff or stock count however briefly they were there.
+- `"presence": []` carries on through a change that gives only a threshold. When a region starts to
+  tax, list its kinds of presence in the change too.
+- Only the next change is announced, and "already met" is only about that change's look back. A
+  region can become required on the records so far without those words.
+- Under `"first_of_next_year"`, a duty that a look back finds on 1 January is due a year later.
+- JSON gives a trigger's goods with their case folded, so `Maß-AB12` comes out as `mass-ab12`.
+
 ## The library
 It's the folder src/nexus, which reads no files and no clock. Start at `Books` in books.stet, and
 use formats.stet to fill it from the text of the files above. To use it from another project, run

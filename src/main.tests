@@ -8,12 +8,12 @@ const presence: Str = embed "../example/presence.csv"
 const expected_report: Str = embed "../example/report.txt"
 const expected_json: Str = embed "../example/report.json"
 
-const header = "order,parcel,date,region,channel,goods,amount\n"
-const sales_only = "--regions regions --orders orders"
-const everything = "--regions regions --orders orders --refunds refunds --presence presence"
+pub const header = "order,parcel,date,region,channel,goods,amount\n"
+pub const sales_only = "--regions regions --orders orders"
+pub const everything = "--regions regions --orders orders --refunds refunds --presence presence"
 
 // Runs a test's commands on a machine that starts with the example's files.
-fn with_example(scene: fn()) {
+pub fn with_example(scene: fn()) {
   scenarios.run(
     main,
     autostart: false,
@@ -225,178 +225,6 @@ test "a reader that goes away ends the tool with 141" with scenarios {
     process = start_command(sales_only)
     process.close_output()
     expect process.wait_for_exit(1m) == 141
-  })
-}
-
-// ## Orders that share a name
-
-const over_1000 = `"threshold": {"sales": {"more_than": 1000}}`
-const deducted = `"refunds": "deducted"`
-
-// Reports on North alone, which measures the year to date, and has these other fields.
-fn run_north(fields: [Str], order_rows: [Str], refund_lines: [Str]) -> CommandResult {
-  common = `"name": "North", "period": {"kind": "year_to_date"}, "deadline": {"days_after": 30}`
-  write_file("regions", "[\{{common}, {fields.join(", ")}}]")
-  write_file("orders", header + order_rows.join("\n"))
-  write_file("refunds", refund_lines.join("\n"))
-  run_command("{sales_only} --refunds refunds --as-of 2026-09-30")
-}
-
-test "the shop's order 1001 and a marketplace's are two transactions" with scenarios {
-  with_example(() => {
-    result = run_north(
-      [`"threshold": {"transactions": {"at_least": 2}}`],
-      [
-        "1001,1,2026-03-01,North,direct,toys,10.00",
-        "1001,1,2026-04-01,North,marketplace,books,20.00",
-      ],
-      ["order,date,amount"],
-    )
-    expect result == CommandResult {
-      stdout: """
-        As of 2026-09-30
-
-        North: required
-          Trigger:  marketplace order 1001, parcel 1, on 2026-04-01
-          Counted:  30.00 in 2 transactions, from 2026-01-01 to 2026-04-01
-          Deadline: 2026-05-01
-
-        """,
-    }
-  })
-}
-
-test "a refund only needs a channel if the rest matches a sale in each" with scenarios {
-  with_example(() => {
-    result = run_north(
-      [`"threshold": {"sales": {"more_than": 1000}, "transactions": {"at_least": 10}}`, deducted],
-      [
-        "1001,1,2026-03-01,North,direct,toys,100.00",
-        "1001,1,2026-03-02,North,marketplace,toys,100.00",
-        "1001,2,2026-03-03,North,direct,toys,50.00",
-        "1001,2,2026-03-04,North,marketplace,books,70.00",
-      ],
-      [
-        "order,channel,parcel,goods,date,amount",
-        "1001,direct,1,,2026-03-10,25.00",
-        "1001,marketplace,1,,2026-03-10,25.00",
-        "1001,,,books,2026-03-10,25.00",
-      ],
-    )
-    expect result == CommandResult {
-      stdout: """
-        As of 2026-09-30
-
-        North: below threshold
-          Counted:  245.00 in 2 transactions, since 2026-01-01
-          Headroom: 755.00 of sales; 7 transactions
-
-        """,
-    }
-  })
-}
-
-fn run_without_marketplace(refund_lines: [Str]) -> CommandResult {
-  run_north(
-    [over_1000, deducted, `"marketplace_sales": "excluded"`],
-    [
-      "1001,1,2026-03-01,North,direct,toys,500.00",
-      "1001,1,2026-03-02,North,marketplace,toys,400.00",
-    ],
-    refund_lines,
-  )
-}
-
-test "a refund of an excluded marketplace order doesn't come off the shop's" with scenarios {
-  with_example(() => {
-    result = run_without_marketplace([
-      "order,channel,date,amount",
-      "1001,marketplace,2026-03-10,400.00",
-      "1001,direct,2026-03-11,30.00",
-    ])
-    expect result == CommandResult {
-      stdout: """
-        As of 2026-09-30
-
-        North: below threshold
-          Counted:  470.00 in 1 transaction, since 2026-01-01
-          Headroom: 530.00 of sales
-
-        """,
-    }
-  })
-}
-
-test "a refund's channel isn't guessed from which sale counts, or is large enough" with scenarios {
-  with_example(() => {
-    result =
-      run_without_marketplace(["order,parcel,goods,date,amount", "1001,1,toys,2026-03-10,450.00"])
-    message = "several sales of order 1001 match this refund, so give its channel, parcel and goods"
-    expect result
-      == CommandResult { exit_code: 1, stderr: "nexus: refunds: {message}, on line 2\n" }
-  })
-}
-
-const orders_a_and_b: [Str] = [
-  "A,1,2026-03-01,North,direct,toys,800.00", "B,1,2026-04-01,North,direct,toys,600.00",
-]
-
-test "a marketplace's refund doesn't match the shop's order" with scenarios {
-  with_example(() => {
-    lines = ["order,channel,date,amount", "A,marketplace,2026-03-10,300.00"]
-    expect run_north([over_1000, deducted], orders_a_and_b, lines) == CommandResult {
-      exit_code: 1,
-      stderr: "nexus: refunds: no sale matches this refund of order A, on line 2\n",
-    }
-  })
-}
-
-// ## Repeated refunds
-
-fn repeat_on_line(line: Int) -> CommandResult {
-  CommandResult {
-    exit_code: 1,
-    stderr: "nexus: refunds: this refund of order A repeats an earlier one, on line {line}\n",
-  }
-}
-
-test "a repeated refund stops the report, however it's written" with scenarios {
-  with_example(() => {
-    result = run_north([over_1000, deducted], orders_a_and_b, [
-      "order,parcel,goods,date,amount",
-      "A,,,2026-03-10,300.00",
-      "A,,,2026-03-11,5.00",
-      "A,1,Toys,2026-03-10,300",
-    ])
-    expect result == repeat_on_line(4)
-  })
-}
-
-test "a repeat is the reason even if it's ignored, after the report and too large" with scenarios {
-  with_example(() => {
-    lines = ["order,date,amount", "A,2026-10-05,800.00", "A,2026-10-05,800.00"]
-    expect run_north([over_1000], orders_a_and_b, lines) == repeat_on_line(3)
-  })
-}
-
-test "refunds that differ in date or amount are all deducted" with scenarios {
-  with_example(() => {
-    result = run_north([over_1000, deducted], orders_a_and_b, [
-      "order,date,amount",
-      "A,2026-03-10,200.00",
-      "A,2026-03-11,200.00",
-      "A,2026-03-10,199.99",
-    ])
-    expect result == CommandResult {
-      stdout: """
-        As of 2026-09-30
-
-        North: approaching
-          Counted:  800.01 in 2 transactions, since 2026-01-01
-          Headroom: 199.99 of sales
-
-        """,
-    }
   })
 }
 
@@ -1391,38 +1219,6 @@ test "a list of exempt goods may be in any order, repeat itself, and be replaced
         East: below threshold
           Counted:  1,200.00 in 1 transaction, since 2026-01-01
           Headroom: no limit
-
-        """,
-    }
-  })
-}
-
-// ## Cells that look empty
-
-test "a refund's cell with only spaces or invisible marks is left out" with scenarios {
-  tests = `
-    [{"name": "North", "threshold": {"sales": {"more_than": 1000}},
-      "period": {"kind": "year_to_date"}, "deadline": {"days_after": 30}, "refunds": "deducted"}]
-    `
-  with_example(() => {
-    write_file("regions", tests)
-    write_file("orders", header + "A,1,2026-03-01,North,direct,toys,900.00\n")
-    write_file(
-      "refunds",
-      """
-        order,channel,parcel,goods,date,amount
-        A,,\u{a0},,2026-03-10,500.00
-        A,direct,1,\u{200b},2026-03-11,50.00
-        A,\u{a0},\u{3000} ,toys,2026-03-12,20.00
-        """,
-    )
-    expect run_command("{sales_only} --refunds refunds --as-of 2026-09-30") == CommandResult {
-      stdout: """
-        As of 2026-09-30
-
-        North: below threshold
-          Counted:  330.00 in 1 transaction, since 2026-01-01
-          Headroom: 670.00 of sales
 
         """,
     }

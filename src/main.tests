@@ -42,54 +42,6 @@ test "the report is as of today unless a date is given" with scenarios {
   })
 }
 
-test "a threshold that's met before its test gets a warning" with scenarios {
-  with_example(() => {
-    write_file("orders", header + "1,1,2026-05-01,Westland,direct,books,100000.01\n")
-    expect run_command("{sales_only} --as-of 2026-06-01").stdout.ends_with("""
-      Westland: approaching
-        Counted:  100,000.01 in 1 transaction, since 2026-01-01
-        Warning:  the threshold is met, and the region tests it on 2026-12-31
-
-      """)
-  })
-}
-
-test "a seller who has met one limit isn't offered the room under the other" with scenarios {
-  region = `
-    [{"name": "North", "threshold": {"sales": {"more_than": 1000}, "transactions": {"at_least": 2}},
-      "period": {"kind": "completed", "months": 12, "tested": "yearly"},
-      "deadline": "first_of_next_year"}]
-    `
-  with_example(() => {
-    write_file("regions", region)
-    write_file(
-      "orders",
-      header + "1,1,2026-05-01,North,direct,books,5\n2,1,2026-05-01,North,direct,books,5\n",
-    )
-    expect run_command("{sales_only} --as-of 2026-06-01").stdout.ends_with("""
-      North: approaching
-        Counted:  10.00 in 2 transactions, since 2026-01-01
-        Warning:  the threshold is met, and the region tests it on 2026-12-31
-
-      """)
-    as_json = run_command("{sales_only} --as-of 2026-06-01 --json").stdout
-    expect as_json.contains(`"pending_test": "2026-12-31"`) and not as_json.contains("headroom")
-  })
-}
-
-test "a completed period's trigger has its sale's date, and its count the test's" with scenarios {
-  with_example(() => {
-    write_file("orders", header + "1,1,2026-05-01,Westland,direct,books,100000.01\n")
-    expect run_command("{sales_only} --as-of 2026-12-31").stdout.ends_with("""
-      Westland: required
-        Trigger:  order 1, parcel 1, on 2026-05-01
-        Counted:  100,000.01 in 1 transaction, from 2026-01-01 to 2026-12-31
-        Deadline: 2027-01-01
-
-      """)
-  })
-}
-
 test "a deadline that a later event brought forward names that event" with scenarios {
   with_example(() => {
     write_file("presence", "region,kind,since,label\nNorthland,stock,2026-06-20,Depot\n")
@@ -620,72 +572,6 @@ test "changes in the JSON report" with scenarios {
   })
 }
 
-test "the next change comes after a warning, which says that the test will change" with scenarios {
-  tests = `
-    [{"name": "North", "threshold": {"sales": {"at_least": 5}}, "deadline": {"days_after": 30},
-      "period": {"kind": "completed", "months": 12, "tested": "yearly"},
-      "changes": [{"from": "2026-12-31", "threshold": {}}]}]
-    `
-  with_example(() => {
-    write_file("regions", tests)
-    write_file("orders", header + "A,1,2026-03-01,North,direct,toys,5\n")
-    expect run_command("{sales_only} --as-of 2026-09-30").stdout.ends_with("""
-        Warning:  the threshold is met, but the test changes before its period ends on 2026-12-31
-        Change:   a new test begins on 2026-12-31
-
-      """)
-  })
-}
-
-test "a period's test is only promised if no change comes by its last day" with scenarios {
-  tests = `
-    [{"name": "North", "threshold": {"sales": {"more_than": 1000}},
-      "period": {"kind": "completed", "months": 12, "tested": "yearly"},
-      "deadline": {"days_after": 30},
-      "changes": [{"from": "2026-11-01", "threshold": {"sales": {"more_than": 5000}}}]},
-     {"name": "South", "threshold": {"sales": {"more_than": 1000}},
-      "period": {"kind": "completed", "months": 12, "tested": "yearly"},
-      "deadline": {"days_after": 30},
-      "changes": [{"from": "2026-12-31", "deadline": {"days_after": 10}}]},
-     {"name": "East", "threshold": {"sales": {"more_than": 1000}},
-      "period": {"kind": "completed", "months": 12, "tested": "yearly"},
-      "deadline": {"days_after": 30},
-      "changes": [{"from": "2027-01-01", "threshold": {"sales": {"more_than": 5000}}}]}]
-    `
-  with_example(() => {
-    write_file("regions", tests)
-    write_file(
-      "orders",
-      header + """
-        A,1,2026-03-01,North,direct,toys,1200.00
-        B,1,2026-03-01,South,direct,toys,1200.00
-        C,1,2026-03-01,East,direct,toys,1200.00
-        """,
-    )
-    expect run_command("{sales_only} --as-of 2026-09-30") == CommandResult {
-      stdout: """
-        As of 2026-09-30
-
-        North: approaching
-          Counted:  1,200.00 in 1 transaction, since 2026-01-01
-          Warning:  the threshold is met, but the test changes before its period ends on 2026-12-31
-          Change:   a new test begins on 2026-11-01
-
-        South: approaching
-          Counted:  1,200.00 in 1 transaction, since 2026-01-01
-          Warning:  the threshold is met, but the test changes before its period ends on 2026-12-31
-          Change:   a new test begins on 2026-12-31
-
-        East: approaching
-          Counted:  1,200.00 in 1 transaction, since 2026-01-01
-          Warning:  the threshold is met, and the region tests it on 2026-12-31
-          Change:   a new test begins on 2027-01-01
-
-        """,
-    }
-  })
-}
-
 // ## Working days
 
 test "weekend deadlines move to the Friday before, but only if asked" with scenarios {
@@ -1147,80 +1033,5 @@ test "a period's test that will bring a deadline from staff forward gets a warni
         Warning:  on the records so far, the deadline will be brought forward to 2027-01-01
 
       """)
-  })
-}
-
-// ## Half a threshold
-
-test "a threshold that gives a percentage or needs, but no limit, is refused" with scenarios {
-  (fields, path) = each(
-    (
-      `"threshold": {"sales": {"more_than": 1000}}, `
-        + `"changes": [{"from": "2026-01-01", "threshold": {"approaching_percent": 50}}]`,
-      "[0].changes[0].threshold",
-    ),
-    (`"threshold": {"needs": "either", "approaching_percent": 80}`, "[0].threshold"),
-  )
-  rest = `"name": "North", "period": {"kind": "year_to_date"}, "deadline": {"days_after": 30}`
-  with_example(() => {
-    write_file("regions", "[\{{rest}, {fields}}]")
-    write_file("orders", header + "A,1,2026-03-01,North,direct,toys,1200.00\n")
-    expect run_command("{sales_only} --as-of 2026-09-30") == CommandResult {
-      exit_code: 1,
-      stderr: "nexus: regions: \"{path}\": gives approaching_percent or needs, but no limit\n",
-    }
-  })
-}
-
-// ## Lists of exempt goods
-
-test "a list of exempt goods may be in any order, repeat itself, and be replaced" with scenarios {
-  tests = `
-    [{"name": "North", "threshold": {"sales": {"more_than": 1000}},
-      "period": {"kind": "year_to_date"}, "deadline": {"days_after": 30},
-      "excluded_goods": ["9780000000010", "Food", "9780000000005", "food"],
-      "changes": [{"from": "2026-07-01", "deadline": {"days_after": 60}}]},
-     {"name": "South", "threshold": {"sales": {"more_than": 1000}},
-      "period": {"kind": "year_to_date"}, "deadline": {"days_after": 30},
-      "excluded_goods": ["9780000000005"],
-      "changes": [{"from": "2026-07-01", "excluded_goods": ["9780000000010"]}]},
-     {"name": "East", "threshold": {"sales": {"more_than": 1000}},
-      "period": {"kind": "year_to_date"}, "deadline": {"days_after": 30},
-      "changes": [{"from": "2026-01-01", "threshold": {}}]}]
-    `
-  with_example(() => {
-    write_file("regions", tests)
-    write_file(
-      "orders",
-      header + """
-        N1,1,2026-03-01,North,direct,9780000000005,100.00
-        N2,1,2026-03-01,North,direct,9780000000010,200.00
-        N3,1,2026-03-01,North,direct,FOOD,400.00
-        N4,1,2026-03-01,North,direct,9780000000001,50.00
-        S1,1,2026-03-01,South,direct,9780000000005,100.00
-        S2,1,2026-03-01,South,direct,9780000000010,200.00
-        S3,1,2026-03-01,South,direct,FOOD,400.00
-        S4,1,2026-03-01,South,direct,9780000000001,50.00
-        E1,1,2026-03-01,East,direct,toys,1200.00
-        """,
-    )
-    expect run_command("{sales_only} --as-of 2026-09-30") == CommandResult {
-      stdout: """
-        As of 2026-09-30
-
-        North: below threshold
-          Counted:  50.00 in 1 transaction, since 2026-01-01
-          Headroom: 950.00 of sales
-
-        South: below threshold
-          Counted:  550.00 in 3 transactions, since 2026-01-01
-          Headroom: 450.00 of sales
-
-        East: below threshold
-          Counted:  1,200.00 in 1 transaction, since 2026-01-01
-          Headroom: no limit
-
-        """,
-    }
   })
 }

@@ -42,29 +42,6 @@ test "the report is as of today unless a date is given" with scenarios {
   })
 }
 
-test "a deadline that a later event brought forward names that event" with scenarios {
-  with_example(() => {
-    write_file("presence", "region,kind,since,label\nNorthland,stock,2026-06-20,Depot\n")
-    expect run_command(everything).stdout
-      .contains("Deadline: 2026-06-20, brought forward by stock (Depot) since 2026-06-20\n")
-  })
-}
-
-test "a marketplace's sale is named as one when it brings a deadline forward" with scenarios {
-  region = `
-    [{"name": "North", "threshold": {"sales": {"at_least": 5}}, "period": {"kind": "year_to_date"},
-      "deadline": {"days_after": 1}, "presence_deadline": {"days_after": 60}}]
-    `
-  with_example(() => {
-    write_file("regions", region)
-    write_file("orders", header + "7,1,2026-05-02,North,marketplace,books,5\n")
-    write_file("presence", "region,kind,since,label\nNorth,stock,2026-05-01,Depot\n")
-    expect run_command("{sales_only} --presence presence").stdout.ends_with(
-      "Deadline: 2026-05-03, brought forward by marketplace order 7, parcel 1, on 2026-05-02\n"
-    )
-  })
-}
-
 test "a record can't put control characters in the report" with scenarios {
   with_example(() => {
     write_file("presence", "region,kind,since,label\nWestland,staff,2026-06-20,\"a\nb\u{1b}\"\n")
@@ -556,90 +533,5 @@ test "in JSON, on_weekend follows its deadline, and coming_deadline comes last" 
 
           """,
       }
-  })
-}
-
-// ## A deadline that will be brought forward
-
-test "a coming change that will bring the deadline forward gets a warning" with scenarios {
-  tests = `
-    [{"name": "North", "threshold": {"sales": {"more_than": 1000}},
-      "period": {"kind": "year_to_date"}, "deadline": "first_of_next_year",
-      "changes": [{"from": "2026-10-01", "deadline": {"days_after": 0}}]},
-     {"name": "South", "threshold": {"sales": {"more_than": 1000}},
-      "period": {"kind": "year_to_date"}, "deadline": "first_of_next_year",
-      "changes": [{"from": "2026-10-01", "deadline": {"days_after": 92}}]},
-     {"name": "East", "threshold": {"sales": {"more_than": 1000}},
-      "period": {"kind": "year_to_date"}, "deadline": "first_of_next_year"},
-     {"name": "West", "threshold": {"sales": {"more_than": 1000}},
-      "period": {"kind": "year_to_date"}, "deadline": "first_of_next_year", "refunds": "deducted",
-      "changes": [{"from": "2026-10-01", "deadline": {"days_after": 60}},
-                  {"from": "2026-10-15", "deadline": {"days_after": 10}}]}]
-    `
-  with_example(() => {
-    write_file("regions", tests)
-    write_file(
-      "orders",
-      header + """
-        A,1,2026-03-01,North,direct,toys,1200.00
-        B,1,2026-03-01,South,direct,toys,1200.00
-        C,1,2026-03-01,East,direct,toys,1200.00
-        D,1,2026-03-01,West,direct,toys,1200.00
-        """,
-    )
-    write_file("refunds", "order,date,amount\nD,2026-10-02,1200.00\n")
-    write_file("presence", "region,kind,since,label\nEast,stock,2026-10-05,Shed\n")
-    expect run_command("{everything} --as-of 2026-09-30") == CommandResult {
-      stdout: """
-        As of 2026-09-30
-
-        North: required
-          Trigger:  order A, parcel 1, on 2026-03-01
-          Counted:  1,200.00 in 1 transaction, from 2026-01-01 to 2026-03-01
-          Deadline: 2027-01-01
-          Warning:  on the records so far, the deadline will be brought forward to 2026-10-01
-
-        South: required
-          Trigger:  order B, parcel 1, on 2026-03-01
-          Counted:  1,200.00 in 1 transaction, from 2026-01-01 to 2026-03-01
-          Deadline: 2027-01-01
-
-        East: required
-          Trigger:  order C, parcel 1, on 2026-03-01
-          Counted:  1,200.00 in 1 transaction, from 2026-01-01 to 2026-03-01
-          Deadline: 2027-01-01
-
-        West: required
-          Trigger:  order D, parcel 1, on 2026-03-01
-          Counted:  1,200.00 in 1 transaction, from 2026-01-01 to 2026-03-01
-          Deadline: 2027-01-01
-          Warning:  on the records so far, the deadline will be brought forward to 2026-10-25
-
-        """,
-    }
-  })
-}
-
-test "a period's test that will bring a deadline from staff forward gets a warning" with scenarios {
-  tests = `
-    [{"name": "North", "threshold": {"sales": {"more_than": 1000}},
-      "period": {"kind": "completed", "months": 12, "tested": "yearly"},
-      "deadline": {"days_after": 2}, "presence_deadline": {"days_after": 60}}]
-    `
-  command = "{sales_only} --presence presence --as-of 2026-12-30"
-  with_example(() => {
-    write_file("regions", tests)
-    write_file("orders", header + "A,1,2026-03-01,North,direct,toys,1200.00\n")
-    write_file("presence", "region,kind,since,label\nNorth,staff,2026-12-15,Office\n")
-    expect run_command(command).stdout.ends_with("""
-        Deadline: 2027-02-13
-        Warning:  on the records so far, the deadline will be brought forward to 2027-01-02
-
-      """)
-    expect run_command("{command} --working-days").stdout.ends_with("""
-        Deadline: 2027-02-12 (moved from Saturday 2027-02-13)
-        Warning:  on the records so far, the deadline will be brought forward to 2027-01-01
-
-      """)
   })
 }

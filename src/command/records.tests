@@ -1,4 +1,4 @@
-// How the command tells orders apart, and places or refuses a refund.
+// How the command reads the records, tells orders apart, and places or refuses a refund.
 import server/scenarios { CommandResult }
 import ./shop { Region, Shop, deducted, printed, refused }
 
@@ -135,7 +135,7 @@ test "refunds that differ in date or amount are all deducted" with scenarios {
     """)
 }
 
-// ## Cells that look empty
+// ## Cells that look empty, or look alike
 
 test "a refund's cell with only spaces or invisible marks is left out" with scenarios {
   shop = Shop {
@@ -156,4 +156,42 @@ test "a refund's cell with only spaces or invisible marks is left out" with scen
       Counted:  330.00 in 1 transaction, since 2026-01-01
       Headroom: 670.00 of sales
     """)
+}
+
+test "a spreadsheet's spellings and empty rows don't change what's counted" with scenarios {
+  threshold = `{"sales": {"more_than": 1000}, "transactions": {"at_least": 10}}`
+  shop = Shop {
+    regions: [Region { threshold }],
+    orders_header: "\u{feff}Amount, Order,Parcel,Date,Region,Channel,Goods,Note,Note\r\n",
+    orders: "61.0000,A,1,2026-03-01,north,direct,Toys,gift,late\r\n"
+      + ",\u{200e},,,,,,,\r\n"
+      + "39,A\u{a0},2,2026-03-02,NORTH,direct,toys,,\r\n"
+      + "0,a,1,2026-03-03,North,direct,toys,,\r\n",
+  }
+
+  expect shop.run() == printed("""
+    As of 2026-09-30
+
+    North: below threshold
+      Counted:  100.00 in 2 transactions, since 2026-01-01
+      Headroom: 900.00 of sales; 7 transactions
+    """)
+}
+
+// ## Invalid records
+
+test "an amount with three decimals stops the report" with scenarios {
+  shop = Shop { orders: "A,1,2026-03-01,North,direct,toys,61.000" }
+
+  expect shop.run()
+    == refused("orders: amount: must be a number with at most 2 decimal places, on line 2")
+}
+
+test "a presence in an unknown region stops even an earlier report" with scenarios {
+  shop = Shop {
+    orders: "A,1,2026-03-01,North,direct,toys,100.00",
+    presence: "Nowhere,staff,2026-10-01,Office",
+  }
+
+  expect shop.run() == refused("presence: there's no test for the region Nowhere, on line 2")
 }

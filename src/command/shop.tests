@@ -54,6 +54,7 @@ fn Region.json(self) -> Text {
 // `orders` and `presence` are rows with no header. `refunds` has its own, since its columns vary.
 pub data Shop {
   regions: List<Region> = [Region {}],
+  orders_header: Text = header,
   orders: Text = "",
   refunds: Text? = none,
   presence: Text? = none,
@@ -64,7 +65,7 @@ pub fn Shop.run(self, options: Str = "--as-of 2026-09-30") -> CommandResult {
   with_example(() => {
     var files: Text = sales_only
     write_file("regions", "[{@regions.map(region => region.json()).join(",\n")}]")
-    write_file("orders", header + @orders)
+    write_file("orders", @orders_header + @orders)
     if @refunds is some(lines) {
       write_file("refunds", lines)
       files.add(" --refunds refunds")

@@ -3,6 +3,105 @@ import server/scenarios { run_command, write_file }
 import ../main { header, sales_only, with_example }
 import ./shop { Region, Shop, deadline_from, limit_from, printed, refused, yearly }
 
+test "approaching begins at the region's share of each limit that it needs" with scenarios {
+  shop = Shop {
+    regions: [
+      Region {
+        threshold: `{"sales": {"more_than": 1000}, "transactions": {"at_least": 3}, "needs": "both"}`,
+      },
+      Region {
+        name: "South",
+        threshold: `{"sales": {"at_least": 1000}, "transactions": {"more_than": 1}, "needs": "both"}`,
+      },
+      Region {
+        name: "East",
+        threshold: `{"sales": {"more_than": 1000}, "approaching_percent": 50}`,
+      },
+      Region {
+        name: "West",
+        threshold: `{"sales": {"more_than": 1000}, "approaching_percent": 50}`,
+      },
+    ],
+    orders: """
+      A,1,2026-03-01,North,direct,toys,1200.00
+      B,1,2026-03-01,South,direct,toys,400.00
+      C,1,2026-03-02,South,direct,toys,400.00
+      D,1,2026-03-01,East,direct,toys,500.00
+      E,1,2026-03-01,West,direct,toys,499.99
+      """,
+  }
+
+  expect shop.run() == printed("""
+    As of 2026-09-30
+
+    North: below threshold
+      Counted:  1,200.00 in 1 transaction, since 2026-01-01
+      Headroom: sales limit reached; 1 transaction
+
+    South: approaching
+      Counted:  800.00 in 2 transactions, since 2026-01-01
+      Headroom: 199.99 of sales; transaction limit reached
+
+    East: approaching
+      Counted:  500.00 in 1 transaction, since 2026-01-01
+      Headroom: 500.00 of sales
+
+    West: below threshold
+      Counted:  499.99 in 1 transaction, since 2026-01-01
+      Headroom: 500.01 of sales
+    """)
+}
+
+test "each region has its own period, and its own kind of deadline" with scenarios {
+  shop = Shop {
+    regions: [
+      Region {
+        period: `{"kind": "year_to_date", "first_month": 10}`,
+        deadline: `{"days_after_month_end": 15}`,
+      },
+      Region { name: "South", period: `{"kind": "rolling", "months": 1}` },
+      Region {
+        name: "East",
+        period: `{"kind": "completed", "months": 12, "tested": "quarterly", "first_month": 3}`,
+        deadline: `{"first_of_month_after_days": 30}`,
+      },
+      Region { name: "West", deadline: `{"first_of_month_after_days": 30}` },
+    ],
+    orders: """
+      A,1,2025-09-30,North,direct,toys,900.00
+      B,1,2025-10-01,North,direct,toys,600.00
+      C,1,2026-02-10,North,direct,toys,400.01
+      D,1,2026-02-28,South,direct,toys,300.00
+      E,1,2026-03-01,South,direct,toys,200.00
+      F,1,2026-01-10,East,direct,toys,1200.00
+      G,1,2026-01-02,West,direct,toys,1200.00
+      """,
+  }
+
+  expect shop.run("--as-of 2026-03-30") == printed("""
+    As of 2026-03-30
+
+    North: required
+      Trigger:  order C, parcel 1, on 2026-02-10
+      Counted:  1,000.01 in 2 transactions, from 2025-10-01 to 2026-02-10
+      Deadline: 2026-03-15
+
+    South: below threshold
+      Counted:  200.00 in 1 transaction, since 2026-03-01
+      Headroom: 800.00 of sales
+
+    East: required
+      Trigger:  order F, parcel 1, on 2026-01-10
+      Counted:  1,200.00 in 1 transaction, from 2025-03-01 to 2026-02-28
+      Deadline: 2026-04-01
+
+    West: required
+      Trigger:  order G, parcel 1, on 2026-01-02
+      Counted:  1,200.00 in 1 transaction, from 2026-01-01 to 2026-01-02
+      Deadline: 2026-02-01
+    """)
+}
+
 test "a list of exempt goods may be in any order, repeat itself, and be replaced" with scenarios {
   shop = Shop {
     regions: [

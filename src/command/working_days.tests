@@ -327,3 +327,108 @@ test "in JSON, on_weekend follows its deadline, and coming_deadline comes last" 
     }
     """)
 }
+
+test "a coming deadline is marked in the text, and not in JSON" with scenarios {
+  shop = Shop {
+    regions: [
+      Region {
+        presence_deadline: days_after(30),
+        changes: [`{"from": "2026-08-02", "presence_deadline": {"days_after": 0}}`],
+      },
+      Region { name: "South", deadline: days_after(1), presence_deadline: days_after(60) },
+      Region { name: "East", period: yearly },
+    ],
+    orders: """
+      7,1,2026-05-04,South,marketplace,Toys,1200.00
+      8,1,2026-03-01,East,direct,toys,1200.00
+      """,
+    presence: """
+      North,stock,2026-08-01,Shed
+      South,staff,2026-05-01,Office
+      """,
+  }
+
+  expect shop.run("--as-of 2026-08-01 --working-days") == printed("""
+    As of 2026-08-01
+
+    North: required
+      Trigger:  stock (Shed) since 2026-08-01
+      Deadline: 2026-08-31
+      Warning:  on the records so far, the deadline will be brought forward to 2026-08-02 (a Sunday, not moved)
+
+    South: required
+      Trigger:  staff (Office) since 2026-05-01
+      Deadline: 2026-05-05, brought forward by marketplace order 7, parcel 1, on 2026-05-04
+
+    East: approaching
+      Counted:  1,200.00 in 1 transaction, since 2026-01-01
+      Warning:  the threshold is met, and the region tests it on 2026-12-31
+    """)
+
+  expect shop.run("--as-of 2026-08-01 --working-days --json") == printed("""
+    \{
+      "as_of": "2026-08-01",
+      "reports": [
+        \{
+          "region": "North",
+          "standing": \{
+            "status": "required",
+            "trigger": \{
+              "type": "presence",
+              "region": "North",
+              "kind": "stock",
+              "since": "2026-08-01",
+              "label": "Shed"
+            },
+            "deadline": "2026-08-31",
+            "coming_deadline": "2026-08-02"
+          }
+        },
+        \{
+          "region": "South",
+          "standing": \{
+            "status": "required",
+            "trigger": \{
+              "type": "presence",
+              "region": "South",
+              "kind": "staff",
+              "since": "2026-05-01",
+              "label": "Office"
+            },
+            "deadline": "2026-05-05",
+            "hastened_by": \{
+              "type": "sale",
+              "sale": \{
+                "order": "7",
+                "parcel": "1",
+                "date": "2026-05-04",
+                "region": "South",
+                "channel": "marketplace",
+                "goods": "toys",
+                "amount": 1200.00
+              },
+              "measured_from": "2026-01-01",
+              "met_on": "2026-05-04",
+              "totals": \{
+                "sales": 1200.00,
+                "transactions": 1
+              }
+            }
+          }
+        },
+        \{
+          "region": "East",
+          "standing": \{
+            "status": "approaching",
+            "measured_from": "2026-01-01",
+            "totals": \{
+              "sales": 1200.00,
+              "transactions": 1
+            },
+            "pending_test": "2026-12-31"
+          }
+        }
+      ]
+    }
+    """)
+}

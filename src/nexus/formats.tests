@@ -33,6 +33,19 @@ fn complaint(regions: Str, orders: Str) -> Text {
   "accepted"
 }
 
+type Outcome = net(Money) | refused(Text)
+
+// Returns the sales that North counts after these refunds, under a limit that no test reaches.
+fn outcome(order_rows: [Str], refunds: Str) -> Outcome {
+  regions = north.replace("1000", "1000000000")
+  books = load(regions, header + order_rows.join("\n"), refunds) catch e {
+    return :refused(e.message)
+  }
+
+  :below(progress) = books.report(on("2026-06-30"))[0].standing else panic("the limit is high")
+  :net(progress.totals.sales)
+}
+
 test "the four files fill the books" {
   orders = header
     + "A,1,2026-03-01,North,direct,books,100.50\n"
@@ -84,27 +97,25 @@ test "a no-break space after the heading parcel doesn't send a refund to another
   ) fails InvalidInput { message: "no sale matches this refund of order A, on line 2" }
 }
 
-// Returns what's counted, or the complaint. North leaves out the marketplace's order A.
-fn after_refund(order: Str, channel: Str) -> Text {
-  orders = header
-    + "A,1,2026-03-01,North,direct,books,10\n"
-    + "A,1,2026-03-01,North,marketplace,books,10\n"
-    + "B,1,2026-03-01,North,direct,books,10\n"
-  refunds = "order, Channel\u{a0},date,amount\n{order},{channel},2026-03-02,1\n"
-  books = load(north, orders, refunds) catch e { return e.message }
-  :below(progress) = books.report(on("2026-06-30"))[0].standing else panic("the limit is high")
-  "{progress.totals.sales}"
+// North leaves out the marketplace's order A.
+fn after_refund(order: Str, channel: Str) -> Outcome {
+  orders: [Str] = [
+    "A,1,2026-03-01,North,direct,books,10",
+    "A,1,2026-03-01,North,marketplace,books,10",
+    "B,1,2026-03-01,North,direct,books,10",
+  ]
+  outcome(orders, "order, Channel\u{a0},date,amount\n{order},{channel},2026-03-02,1\n")
 }
 
 test after_refund {
-  "A", "direct"        => "19.00"
-  "A", " marketplace " => "20.00"
-  "B", ""              => "19.00"
-  "B", " "             => "19.00"
-  "A", ""              => "several sales of order A match this refund, so give its channel, parcel and goods, on line 2"
-  "B", "marketplace"   => "no sale matches this refund of order B, on line 2"
-  "B", "amazon"        => "channel: must be one of the allowed values (direct, marketplace), on line 2"
-  "B", "Direct"        => "channel: must be one of the allowed values (direct, marketplace), on line 2"
+  "A", "direct"        => :net(19)
+  "A", " marketplace " => :net(20)
+  "B", ""              => :net(19)
+  "B", " "             => :net(19)
+  "A", ""              => :refused("several sales of order A match this refund, so give its channel, parcel and goods, on line 2")
+  "B", "marketplace"   => :refused("no sale matches this refund of order B, on line 2")
+  "B", "amazon"        => :refused("channel: must be one of the allowed values (direct, marketplace), on line 2")
+  "B", "Direct"        => :refused("channel: must be one of the allowed values (direct, marketplace), on line 2")
 }
 
 fn row_complaint(row: Str) -> Text { complaint(north, header + row) }
@@ -307,26 +318,20 @@ test "orders, parcels, goods and headings that look the same are the same" (seed
   expect complaint(north, orders).contains("already has a sale of books")
 }
 
-// Returns what's counted after this one row of refunds, or the complaint.
-fn after_refund_row(row: Str) -> Text {
-  orders = header
-    + "A,1,2026-03-01,North,direct,books,10\n"
-    + "B,1,2026-03-01,North,direct,books,10\n"
-    + "B,2,2026-03-01,North,direct,books,10\n"
-  refunds = "order,channel,parcel,goods,date,amount\n{row}\n"
-  books = load(north, orders, refunds) catch e { return e.message }
-  :below(progress) = books.report(on("2026-06-30"))[0].standing else panic("the limit is high")
-  "{progress.totals.sales}"
-}
-
 test "a refund's cell that looks empty does just what an empty one does" (seed: u64) {
   var rng = random.new(seed)
   order = each("A", "B", "")
   optional = [each("", "direct"), each("", "2"), each("", "books")]
   rest = if order == "" { "," } else { "2026-03-02,1" }
   disguised = optional.map(cell => if cell == "" { retyped(edit rng, [cell]) } else { cell })
-  expect after_refund_row("{order},{disguised.join(",")},{rest}")
-    == after_refund_row("{order},{optional.join(",")},{rest}")
+  orders: [Str] = [
+    "A,1,2026-03-01,North,direct,books,10",
+    "B,1,2026-03-01,North,direct,books,10",
+    "B,2,2026-03-01,North,direct,books,10",
+  ]
+  columns = "order,channel,parcel,goods,date,amount"
+  expect outcome(orders, "{columns}\n{order},{disguised.join(",")},{rest}\n")
+    == outcome(orders, "{columns}\n{order},{optional.join(",")},{rest}\n")
 }
 
 test "a row that looks empty is skipped, but a sale's cell that looks empty is refused" {
@@ -336,18 +341,11 @@ test "a row that looks empty is skipped, but a sale's cell that looks empty is r
     == "parcel: can't be blank, on line 2"
 }
 
-// Returns what's counted after a sale and a refund, or none if either is refused.
-fn net_sales(sold: Str, refunded: Str) -> Money? {
-  books = load(
-    north.replace("1000", "1000000000"),
-    header + "A,1,2026-03-01,North,direct,books,\"{sold}\"",
+fn with_amounts(sold: Str, refunded: Str) -> Outcome {
+  outcome(
+    ["A,1,2026-03-01,North,direct,books,\"{sold}\""],
     "order,date,amount\nA,2026-03-01,\"{refunded}\"",
-  ) catch _ {
-    return none
-  }
-
-  :below(progress) = books.report(on("2026-06-30"))[0].standing else panic("the limit is high")
-  progress.totals.sales
+  )
 }
 
 type Digits = Int where 1 <= it <= 999
@@ -355,12 +353,13 @@ type Digits = Int where 1 <= it <= 999
 test "an amount is read as its writer meant it, or refused" (digits: Digits) {
   amount = Money(digits * each(1, 10, 100, 1000))
   plain = "{amount}".trim_suffix(".00") + each("", ".0", ".00", ".0000")
-  expect net_sales(plain, "0") == amount and net_sales("1000000", plain) == 1_000_000 - amount
+  expect with_amounts(plain, "0") == :net(amount)
+  expect with_amounts("1000000", plain) == :net(1_000_000 - amount)
 
   (thousands_mark, cents) = each((",", ""), (",", ".00"), (".", ""), (".", ",00"), (" ", ",00"))
   grouped = amount.text().with_commas().trim_suffix(".00").replace(",", thousands_mark) + cents
-  if net_sales(grouped, "0") is some(net) { expect net == amount }
-  if net_sales("1000000", grouped) is some(net) { expect net == 1_000_000 - amount }
+  if with_amounts(grouped, "0") is :net(net) { expect net == amount }
+  if with_amounts("1000000", grouped) is :net(net) { expect net == 1_000_000 - amount }
 }
 
 test "other columns change neither the report nor the line of an error" (names: List<Text>) {

@@ -1,7 +1,7 @@
 import random
 import ./nexus/model { World }
 import ./nexus/records { PresenceKind }
-import ./nexus/shops { books_so_far, draw_world, report_days }
+import ./nexus/shops { draw_world, report_days }
 
 test headroom_text {
   Headroom { sales: :left(1234.5), transactions: :left(1) } => "1,234.50 of sales; 1 transaction"
@@ -31,7 +31,7 @@ test "a test that I'm warned of does happen, and otherwise I'm told that it chan
   }
 
   for as_of in report_days(world) {
-    shop = books_so_far(World { ..world, as_of })
+    shop = World { ..world, as_of }.books(has_later: false)
     reports = shop.report(as_of.date())
     :approaching(Progress { pending_test: some(end), .. }) = reports[0].standing else continue
     text = as_text(as_of.date(), reports, false)

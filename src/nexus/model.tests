@@ -3,7 +3,7 @@
 import time { Date }
 import ./books { Books }
 import ./deadline { Deadline }
-import ./period { Completed, Frequency, Period, Rolling, YearToDate }
+import ./period { Completed, Frequency, Period, Rolling, YearToDate, last_date }
 import ./progress { NextChange, Progress }
 import ./records { Channel, Goods, Presence, PresenceKind, Reference, Refund, Sale }
 import ./region { Change, MarketplaceSales, Refunds, Region }
@@ -261,20 +261,25 @@ pub fn World.standing(self, has_excluded: Bool = true) -> Standing {
   @books(has_excluded).report(@as_of.date())[0].standing
 }
 
-// Leaves out the sales that every test excludes, and their refunds, unless `has_excluded`.
-pub fn World.books(self, has_excluded: Bool = true) -> Books {
+// Unless `has_excluded`, this leaves out the sales that every test excludes, and their refunds.
+// Unless `has_later`, it leaves out the records that are dated after the report.
+pub fn World.books(self, has_excluded: Bool = true, has_later: Bool = true) -> Books {
+  last = if has_later { last_date } else { @as_of.date() }
+  is_kept = @parcels.map(parcel => has_excluded or not @is_always_excluded(parcel))
   var books = Books()
   books.add_region(@region())
   for at, parcel in @parcels {
-    if has_excluded or not @is_always_excluded(parcel) { books.add_sale(@sale(at)) }
+    if is_kept[at] and parcel.when.date() <= last { books.add_sale(@sale(at)) }
   }
 
-  for each in @valid_returns() {
-    if not has_excluded and @is_always_excluded(@parcels[each.parcel]) { continue }
-    books.add_refund(@refund(each))
+  for back in @valid_returns() {
+    if is_kept[back.parcel] and back.when.date() <= last { books.add_refund(@refund(back)) }
   }
 
-  for at in 0..@sites.size { books.add_presence(@presence(at)) }
+  for at, site in @sites {
+    if site.when.date() <= last { books.add_presence(@presence(at)) }
+  }
+
   books
 }
 

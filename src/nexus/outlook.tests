@@ -1,31 +1,20 @@
-import ./books { Books }
 import ./period { Completed }
 import ./region { Change }
-import ./samples { north, on, sale }
+import ./samples { north, on, present, registration_on, sale }
 import ./threshold { Threshold }
 
 // Staff since 2026-06-01 are due on 2027-06-01, and a sale that day meets a yearly test.
 fn coming(deadline: Deadline, changes: List<Change> = []) -> Date? {
-  var shop = Books()
-  shop.add_region(Region {
+  region = Region {
     ..north(),
     period: :completed(Completed { months: 12, tested: :yearly }),
     deadline,
     presence_deadline: :first_of_month(12),
     changes,
-  })
+  }
 
-  shop.add_sale(sale("A", "2026-06-01", 1000))
-  shop.add_presence(Presence {
-    region: "North",
-    kind: :staff,
-    since: on("2026-06-01"),
-    label: "Al",
-  })
-
-  :required(registration) =
-    shop.report(on("2026-09-30"))[0].standing else panic("registering should be required")
-  registration.coming_deadline
+  (sold, staff) = (sale("A", "2026-06-01", 1000), present(:staff, "2026-06-01"))
+  registration_on("2026-09-30", region, [sold], [staff]).coming_deadline
 }
 
 test "a period's test only gives a warning if it will still be in force when the period ends" {

@@ -1,14 +1,10 @@
 import ./period { BeyondCalendar, Completed, Period, Rolling }
-import ./records { PresenceKind, Repayment }
+import ./records { Repayment }
 import ./region { Change }
-import ./samples { north, on, sale }
+import ./samples { north, on, present, sale }
 import ./threshold { Amount, Headroom, Threshold }
 
 fn sold(amount: Amount) -> List<BookedSale> { [BookedSale(sale("A", "2026-03-10", amount))] }
-
-fn present(kind: PresenceKind, since: Str) -> Presence {
-  Presence { region: "North", kind, since: on(since), label: "the depot" }
-}
 
 fn required(region: Region, sales: [BookedSale], presences: [Presence]) -> Registration {
   :required(registration) = standing(region, sales, presences, on("2026-12-31"))

@@ -1,8 +1,10 @@
 // Helpers that the library's tests share.
 import time { Date }
+import ./books { Books }
 import ./period { YearToDate }
-import ./records { Goods, Reference, Sale }
+import ./records { Goods, Presence, PresenceKind, Reference, Sale }
 import ./region { Region }
+import ./report { Registration }
 import ./threshold { Amount, Threshold }
 
 pub fn on(text: Str) -> Date { Date.parse(text) else panic("a test has an invalid date") }
@@ -28,4 +30,26 @@ pub fn sale(order: Str, date: Str, amount: Amount, parcel: Str = "1") -> Sale {
     goods: Goods("books"),
     amount,
   }
+}
+
+// Staff or stock in North.
+pub fn present(kind: PresenceKind, since: Str) -> Presence {
+  Presence { region: "North", kind, since: on(since), label: "the depot" }
+}
+
+// Returns what the books report for one region, in which these records make registering required.
+pub fn registration_on(
+  as_of: Str,
+  region: Region,
+  sales: [Sale] = [],
+  presences: [Presence] = [],
+  working_days: Bool = false,
+) -> Registration {
+  var shop = Books()
+  shop.add_region(region)
+  for sold in sales { shop.add_sale(sold) }
+  for presence in presences { shop.add_presence(presence) }
+  :required(registration) =
+    shop.report(on(as_of), working_days)[0].standing else panic("registering should be required")
+  registration
 }

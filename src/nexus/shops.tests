@@ -285,26 +285,6 @@ test "a duty only arises on a day when the test that's named with it is in force
 
 // ## Coming deadlines
 
-// The same world, without the records that are dated after its report.
-pub fn books_so_far(world: World) -> Books {
-  as_of = world.as_of.date()
-  var shop = Books()
-  shop.add_region(world.region())
-  for at, parcel in world.parcels {
-    if parcel.when.date() <= as_of { shop.add_sale(world.sale(at)) }
-  }
-
-  for back in world.valid_returns() {
-    if back.when.date() <= as_of { shop.add_refund(world.refund(back)) }
-  }
-
-  for at, site in world.sites {
-    if site.when.date() <= as_of { shop.add_presence(world.presence(at)) }
-  }
-
-  shop
-}
-
 test "without later records, a deadline comes forward just as far as I was warned" (seed: u64) {
   var rng = random.new(seed)
   drawn = draw_world(edit rng, :north)
@@ -316,7 +296,7 @@ test "without later records, a deadline comes forward just as far as I was warne
   days = report_days(world)
   for as_of in days {
     :required(shown) = world.books().report(as_of.date(), working_days)[0].standing else continue
-    shop = books_so_far(World { ..world, as_of })
+    shop = World { ..world, as_of }.books(has_later: false)
     var earliest = shown.deadline
     for later in days.map(day => day.date()) + [period.last_date] {
       if later <= as_of.date() { continue }

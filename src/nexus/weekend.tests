@@ -1,21 +1,13 @@
-import ./books { Books }
 import ./period { Completed }
-import ./records { Presence }
 import ./region { Change, Region }
-import ./samples { north, on, sale }
+import ./samples { north, on, present, registration_on, sale }
 import ./threshold { Count }
 
 // Returns the deadline on working days, and the date that it was moved from.
 fn due(region: Region, sold_on: Str? = none, stocked_on: Str? = none) -> (Text, Text?) {
-  var shop = Books()
-  shop.add_region(region)
-  if sold_on is some(date) { shop.add_sale(sale("A", date, 1000)) }
-  if stocked_on is some(date) {
-    shop.add_presence(Presence { region: "North", kind: :stock, since: on(date), label: "Depot" })
-  }
-
-  :required(registration) = shop.report(on("9999-12-31"), working_days: true)[0].standing
-    else panic("registering should be required")
+  sales = [sold_on].filter_map(date => sale("A", try date, 1000))
+  stock = [stocked_on].filter_map(date => present(:stock, try date))
+  registration = registration_on("9999-12-31", region, sales, stock, working_days: true)
   ("{registration.deadline}", registration.moved_from.map(date => "{date}"))
 }
 
@@ -74,17 +66,14 @@ test "a Saturday's event that brings a deadline forward doesn't hold it on the w
 
 // The stock is due on Sunday 2026-08-02, until a change makes it due at once.
 fn coming(stocked_on: Str, changed_on: Str) -> Text? {
-  since = on(stocked_on)
-  var shop = Books()
-  shop.add_region(Region {
+  region = Region {
     ..north(),
-    presence_deadline: :days_after(time.days_between(since, on("2026-08-02"))),
+    presence_deadline: :days_after(time.days_between(on(stocked_on), on("2026-08-02"))),
     changes: [Change { from: on(changed_on), presence_deadline: :days_after(0) }],
-  })
+  }
 
-  shop.add_presence(Presence { region: "North", kind: :stock, since, label: "Depot" })
-  :required(registration) =
-    shop.report(since, working_days: true)[0].standing else panic("registering should be required")
+  stock = present(:stock, stocked_on)
+  registration = registration_on(stocked_on, region, [], [stock], working_days: true)
   registration.coming_deadline.map(date => "{date}")
 }
 

@@ -11,7 +11,8 @@ import ./records {
   BookedSale, Channel, Goods, Presence, Reference, Refund, RefundProblem, Repayment, Sale,
 }
 import ./region { Region, has_one_change_a_day }
-import ./report { Report, standing }
+import ./report { Report }
+import ./standing { standing }
 import ./threshold { Money }
 import ./weekend { move_deadline }
 

@@ -1,8 +1,10 @@
 import ./period { BeyondCalendar, Completed, Period, Rolling }
+import ./progress { Progress }
 import ./records { Repayment }
 import ./region { Change }
+import ./report { PresenceTrigger, SaleTrigger }
 import ./samples { north, on, present, sale }
-import ./threshold { Amount, Headroom, Threshold }
+import ./threshold { Amount, Headroom, Threshold, Totals }
 
 fn sold(amount: Amount) -> List<BookedSale> { [BookedSale(sale("A", "2026-03-10", amount))] }
 

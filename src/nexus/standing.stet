@@ -1,0 +1,246 @@
+// Works out where a seller stands in one region, under all the tests that it has had so far.
+import time { Date }
+import ./duty {
+  adds_duties, first_presence, has_happened, heeds_presences, heeds_sales, is_deadline_of,
+  is_due_after_trigger, is_trigger, is_unmoved, most_urgent, still_heeds, with_duties,
+}
+import ./look_back { is_met_already, look_back }
+import ./period { day_of, start_day }
+import ./progress { NextChange, is_progress_of, is_safe_to_sell, measure_progress }
+import ./records { BookedSale, Presence }
+import ./region { Region }
+import ./report { Registration, Standing, Trigger }
+import ./term { Term, covers_calendar, find_in_force, terms }
+import ./threshold { approaches, meets }
+import ./timeline { cents_since, counted_cents, timeline }
+
+spec fn arose_under(
+  term: Term,
+  sales: [BookedSale],
+  presences: [Presence],
+  as_of: Date,
+  trigger: Trigger,
+) -> Bool {
+  opaque
+  term.last_date(as_of) is some(last)
+    and timeline(term.rules, sales, last) returns _
+    and has_happened(term, timeline(term.rules, sales, last), presences, last, trigger)
+}
+
+// Each trigger that's named arose under one of these tests, and that test set its deadline.
+spec fn is_grounded(
+  registration: Registration,
+  all: [Term],
+  sales: [BookedSale],
+  presences: [Presence],
+  as_of: Date,
+) -> Bool {
+  (any term in all {
+    arose_under(term, sales, presences, as_of, registration.trigger)
+  })
+    and any term in all {
+      arose_under(term, sales, presences, as_of, most_urgent(registration))
+        and is_deadline_of(term.rules, most_urgent(registration), registration.deadline)
+    }
+}
+
+// Whether it heeds every duty that this test has given by `as_of`.
+spec fn heeds_test(
+  found: Registration?,
+  term: Term,
+  sales: [BookedSale],
+  presences: [Presence],
+  as_of: Date,
+) -> Bool {
+  opaque
+  last = term.last_date(as_of) else return true
+  timeline(term.rules, sales, last) returns _
+    and heeds_sales(found, term, timeline(term.rules, sales, last), last)
+    and heeds_presences(found, term, presences, last)
+}
+
+spec fn is_preview(
+  change: NextChange,
+  next: Term,
+  sales: [BookedSale],
+  presences: [Presence],
+  as_of: Date,
+) -> Bool {
+  opaque
+  rules = next.rules
+  next.from == change.from
+    and timeline(rules, sales, as_of) returns _
+    and change.already_met
+      == (presences.any(presence => is_trigger(rules, presence, as_of))
+        or is_met_already(
+          rules.threshold,
+          rules.period,
+          timeline(rules, sales, as_of),
+          change.from,
+        ))
+}
+
+internal fn standing(
+  region: Region,
+  sales: [BookedSale],
+  presences: [Presence],
+  as_of: Date,
+) -> Standing {
+  spec tests = terms(region)
+  spec current = tests[find_in_force(tests, as_of)].rules
+
+  // Every duty under any test so far makes registering required. The trigger is never later than
+  // any of them, and the deadline is in time for them all, named or not.
+  claim if succeeds {
+    found = if result is :required(registration) { some(registration) } else { none }
+    every term in tests { heeds_test(found, term, sales, presences, as_of) }
+  }
+
+  // Nothing else does. Each event that's named satisfied a test while that was in force, and isn't
+  // a sale that it excludes. The deadline is a named event's, and is never before the trigger.
+  claim if succeeds and result is :required(registration) {
+    is_grounded(registration, tests, sales, presences, as_of) and is_due_after_trigger(registration)
+  }
+
+  // The deadline is the region's own, and isn't shown as moved or marked.
+  claim if succeeds and result is :required(registration) { is_unmoved(registration) }
+
+  // A sale that the test in force excludes adds nothing to the total.
+  claim if succeeds and result is :approaching(progress) | :below(progress) {
+    progress.totals.sales.units == sales.sum(
+      booked => counted_cents(current, booked, start_day(current.period, as_of), as_of)
+    )
+  }
+
+  claim if succeeds
+      and result is :approaching(progress) | :below(progress)
+      and timeline(current, sales, as_of) returns counted {
+    is_progress_of(progress, current.threshold, current.period, counted, as_of)
+      and is_safe_to_sell(progress, current.threshold, current.period, counted, as_of)
+  }
+
+  claim if succeeds and result is :approaching(progress) | :below(progress) {
+    (result is :approaching(_))
+      == approaches(current.threshold, progress.totals.sales.units, progress.totals.transactions)
+  }
+
+  // Nobody whose totals meet the threshold is told that they're below it.
+  claim if succeeds and result is :below(progress) {
+    not meets(current.threshold, progress.totals.sales.units, progress.totals.transactions)
+  }
+
+  claim if succeeds and result is :approaching(progress) | :below(progress) {
+    match tests.get(find_in_force(tests, as_of) + 1) {
+      some(next) =>
+        progress.next_change is some(change) and is_preview(change, next, sales, presences, as_of)
+      none => progress.next_change is none
+    }
+  }
+
+  all = terms(region)
+  now = find_in_force(all, as_of)
+  earlier = past_duties(all, now, sales, presences, as_of)
+  rules = all[now].rules
+  events = timeline(rules, sales, as_of)
+  duties = with_duties(earlier, all[now], events, presences, as_of)
+  prove all[now].last_date(as_of) == as_of
+  proof judges_one_more(earlier, duties, all, now, sales, presences, as_of)
+
+  // The tests that are still to come have given no duty.
+  prove every term in all[now + 1..] { term.last_date(as_of) is none }
+  prove every term in all { heeds_test(duties, term, sales, presences, as_of) }
+  if duties is some(registration) { return :required(registration) }
+
+  from = all[now].first_date()
+  var so_far = measure_progress(rules.threshold, rules.period, events, as_of, proof_only(from))
+  prove so_far.totals.sales.units == cents_since(events, start_day(current.period, as_of))
+  so_far.next_change = all.get(now + 1).map(next => preview(next, sales, presences, as_of))
+  if rules.threshold.is_near(so_far.totals) { :approaching(so_far) } else { :below(so_far) }
+}
+
+fn preview(next: Term, sales: [BookedSale], presences: [Presence], as_of: Date) -> NextChange {
+  claim if next.from is not none { is_preview(result, next, sales, presences, as_of) }
+
+  rules = next.rules
+  from = next.first_date()
+  events = timeline(rules, sales, as_of)
+  already_met = first_presence(rules, presences, as_of) is not none
+    or look_back(rules.threshold, rules.period, events, from) is not none
+  NextChange { from, already_met }
+}
+
+// Whether this is what the first `count` tests come to.
+spec fn judges(
+  found: Registration?,
+  all: [Term],
+  count: Int,
+  sales: [BookedSale],
+  presences: [Presence],
+  as_of: Date,
+) -> Bool {
+  (every at, term in all {
+    if at < count { heeds_test(found, term, sales, presences, as_of) }
+  })
+    and is_due_after_trigger(found)
+    and is_unmoved(found)
+    and if found is some(registration) {
+      is_grounded(registration, all, sales, presences, as_of) and every at, term in all {
+        if at >= count {
+          day_of(registration.trigger.date()) <= day_of(term.first_date())
+        }
+      }
+    }
+}
+
+// Returns the duties under the tests before the one at `now`.
+fn past_duties(
+  all: [Term],
+  now: Size,
+  sales: [BookedSale],
+  presences: [Presence],
+  as_of: Date,
+) -> Registration? {
+  proved require covers_calendar(all), now < all.size
+  claim if succeeds { judges(result, all, now, sales, presences, as_of) }
+
+  var duties: Registration? = none
+  for at, term in all[..now] {
+    invariant judges(duties, all, at, sales, presences, as_of)
+
+    last = term.last_date(as_of) else continue
+    spec earlier = duties
+    duties = with_duties(duties, term, timeline(term.rules, sales, last), presences, last)
+    proof judges_one_more(earlier, duties, all, at, sales, presences, as_of)
+  }
+
+  duties
+}
+
+proof fn judges_one_more(
+  earlier: Registration?,
+  found: Registration?,
+  all: [Term],
+  at: Size,
+  sales: [BookedSale],
+  presences: [Presence],
+  as_of: Date,
+) {
+  require covers_calendar(all), at < all.size, judges(earlier, all, at, sales, presences, as_of)
+  require all[at].last_date(as_of) is some(last)
+    and timeline(all[at].rules, sales, last) returns _
+    and adds_duties(found, earlier, all[at], timeline(all[at].rules, sales, last), presences, last)
+  claim judges(found, all, at + 1, sales, presences, as_of)
+
+  prove every done in 0..at { heeds_test(found, all[done], sales, presences, as_of) } by {
+    term = all[done]
+    if term.last_date(as_of) is some(end) and timeline(term.rules, sales, end) returns events {
+      still_heeds(found, earlier, term, events, presences, end)
+    }
+  }
+
+  // The earlier tests are still heeded, and so is the new one.
+  prove heeds_test(found, all[at], sales, presences, as_of)
+  prove if found is some(registration) and at + 1 < all.size {
+    day_of(registration.trigger.date()) <= day_of(all[at + 1].first_date())
+  }
+}

@@ -6,9 +6,14 @@ import ./look_back { Finding, is_finding, is_met_already, look_back }
 import ./period { Day, day_of, is_start_date, test_day }
 import ./records { Presence }
 import ./region { Region, excludes }
-import ./report { PresenceTrigger, Registration, SaleTrigger, Trigger }
+import ./report { PresenceTrigger, SaleTrigger, Trigger }
 import ./term { Term }
 import ./timeline { Event, falls_as_days_leave, is_in_order }
+
+// A duty to register, by the region's own dates. Several are summed up as one, with the earliest
+// trigger and the earliest deadline. If that's a later duty's deadline, `hastened_by` is its
+// trigger.
+internal data Duty { trigger: Trigger, deadline: Date, hastened_by: Trigger? = none }
 
 internal spec fn is_trigger(region: Region, presence: Presence, as_of: Date) -> Bool {
   day_of(presence.since) <= day_of(as_of) and any kind in region.presence { kind == presence.kind }
@@ -71,9 +76,7 @@ internal spec fn is_deadline_of(region: Region, trigger: Trigger, due: Date) -> 
 }
 
 // The trigger whose deadline is reported.
-internal spec fn most_urgent(registration: Registration) -> Trigger {
-  registration.hastened_by else registration.trigger
-}
+internal spec fn most_urgent(duty: Duty) -> Trigger { duty.hastened_by else duty.trigger }
 
 // Whether `date` is no later than the rule allows, for a duty that arose on the day `arose_on`.
 internal spec fn is_in_time(date: Date, rule: Deadline, arose_on: Day) -> Bool {
@@ -86,14 +89,14 @@ internal spec fn is_in_time(date: Date, rule: Deadline, arose_on: Day) -> Bool {
 }
 
 // Whether registering is required, with a trigger and a deadline no later than this duty's.
-spec fn heeds(found: Registration?, rule: Deadline, arose_on: Day) -> Bool {
-  found is some(registration)
-    and day_of(registration.trigger.date()) <= arose_on
-    and is_in_time(registration.deadline, rule, arose_on)
+spec fn heeds(found: Duty?, rule: Deadline, arose_on: Day) -> Bool {
+  found is some(duty)
+    and day_of(duty.trigger.date()) <= arose_on
+    and is_in_time(duty.deadline, rule, arose_on)
 }
 
 internal spec fn heeds_presences(
-  found: Registration?,
+  found: Duty?,
   term: Term,
   presences: [Presence],
   last: Date,
@@ -107,12 +110,7 @@ internal spec fn heeds_presences(
   }
 }
 
-internal spec fn heeds_sales(
-  found: Registration?,
-  term: Term,
-  events: [Event],
-  last: Date,
-) -> Bool {
+internal spec fn heeds_sales(found: Duty?, term: Term, events: [Event], last: Date) -> Bool {
   opaque
   Region { threshold, period, deadline: rule, .. } = term.rules
   (if term.from is some(from) and is_met_already(threshold, period, events, from) {
@@ -125,22 +123,14 @@ internal spec fn heeds_sales(
     }
 }
 
-internal spec fn is_due_after_trigger(found: Registration?) -> Bool {
-  if found is some(registration) {
-    day_of(registration.deadline) >= day_of(registration.trigger.date())
-  }
-}
-
-internal spec fn is_unmoved(found: Registration?) -> Bool {
-  if found is some(registration) {
-    registration.moved_from is none and not registration.on_weekend
-  }
+internal spec fn is_due_after_trigger(found: Duty?) -> Bool {
+  if found is some(duty) { day_of(duty.deadline) >= day_of(duty.trigger.date()) }
 }
 
 // Whether `found` has just the `earlier` duties and those under this test.
 internal spec fn adds_duties(
-  found: Registration?,
-  earlier: Registration?,
+  found: Duty?,
+  earlier: Duty?,
   term: Term,
   events: [Event],
   presences: [Presence],
@@ -150,7 +140,6 @@ internal spec fn adds_duties(
     and heeds_presences(found, term, presences, last)
     and covers(found, earlier)
     and is_due_after_trigger(found)
-    and is_unmoved(found)
     and if found is some(now) {
       (has_trigger_of(now, earlier) or has_happened(term, events, presences, last, now.trigger))
         and (has_deadline_of(now, earlier)
@@ -160,8 +149,8 @@ internal spec fn adds_duties(
 }
 
 internal proof fn still_heeds(
-  found: Registration?,
-  duty: Registration?,
+  found: Duty?,
+  duty: Duty?,
   term: Term,
   events: [Event],
   presences: [Presence],
@@ -186,14 +175,13 @@ spec fn is_timeline_of(events: [Event], term: Term, last: Date) -> Bool {
 
 // Adds the duties that arose under one test, by the end of `last`, to those of the earlier tests.
 internal fn with_duties(
-  earlier: Registration?,
+  earlier: Duty?,
   term: Term,
   events: [Event],
   presences: [Presence],
   last: Date,
-) -> Registration? {
+) -> Duty? {
   proved require is_timeline_of(events, term, last), is_due_after_trigger(earlier)
-  proved require is_unmoved(earlier)
   proved require if earlier is some(duty) {
     day_of(duty.trigger.date()) <= day_of(term.first_date())
   }
@@ -216,19 +204,18 @@ internal fn with_duties(
   duties
 }
 
-internal fn sale_duty(term: Term, events: [Event], last: Date) -> Registration? {
+internal fn sale_duty(term: Term, events: [Event], last: Date) -> Duty? {
   proved require is_timeline_of(events, term, last)
   claim if succeeds { heeds_sales(result, term, events, last) }
   claim if succeeds and result is some(duty) {
     duty.trigger is :sale(_)
       and duty.hastened_by is none
-      and is_unmoved(duty)
       and has_happened(term, events, [], last, duty.trigger)
       and is_deadline_of(term.rules, duty.trigger, duty.deadline)
   }
 
   claim if fails {
-    every duty: Registration {
+    every duty: Duty {
       if day_of(duty.trigger.date()) <= day_of(term.first_date()) {
         heeds_sales(duty, term, events, last)
       }
@@ -236,7 +223,7 @@ internal fn sale_duty(term: Term, events: [Event], last: Date) -> Registration? 
   }
 
   trigger = try (past_sale_trigger(term, events) else sale_trigger(term, events, last))
-  Registration { deadline: term.rules.deadline.date(trigger.met_on), trigger: :sale(trigger) }
+  Duty { deadline: term.rules.deadline.date(trigger.met_on), trigger: :sale(trigger) }
 }
 
 fn past_sale_trigger(term: Term, events: [Event]) -> SaleTrigger? {
@@ -292,19 +279,18 @@ fn sale_trigger(term: Term, events: [Event], last: Date) -> SaleTrigger? {
   }
 }
 
-fn presence_duty(term: Term, presences: [Presence], last: Date) -> Registration? {
+fn presence_duty(term: Term, presences: [Presence], last: Date) -> Duty? {
   proved require day_of(term.first_date()) <= day_of(last)
   claim if succeeds { heeds_presences(result, term, presences, last) }
   claim if succeeds and result is some(duty) {
     duty.trigger is :presence(_)
       and duty.hastened_by is none
-      and is_unmoved(duty)
       and has_happened(term, [], presences, last, duty.trigger)
       and is_deadline_of(term.rules, duty.trigger, duty.deadline)
   }
 
   claim if fails {
-    every duty: Registration {
+    every duty: Duty {
       if day_of(duty.trigger.date()) <= day_of(term.first_date()) {
         heeds_presences(duty, term, presences, last)
       }
@@ -313,7 +299,7 @@ fn presence_duty(term: Term, presences: [Presence], last: Date) -> Registration?
 
   first = try first_presence(term.rules, presences, last)
   trigger = Trigger.presence(PresenceTrigger(first, term.from))
-  Registration { deadline: term.rules.presence_deadline.date(trigger.date()), trigger }
+  Duty { deadline: term.rules.presence_deadline.date(trigger.date()), trigger }
 }
 
 internal fn first_presence(rules: Region, presences: [Presence], as_of: Date) -> Presence? {
@@ -332,11 +318,10 @@ internal fn first_presence(rules: Region, presences: [Presence], as_of: Date) ->
 }
 
 // Reports the earlier trigger and the earlier deadline. On a tie, `a` comes first.
-fn earliest(a: Registration?, b: Registration?) -> Registration? {
+fn earliest(a: Duty?, b: Duty?) -> Duty? {
   claim (result is none) == (a is none and b is none)
   claim covers(result, a), covers(result, b)
   claim if is_due_after_trigger(a) and is_due_after_trigger(b) { is_due_after_trigger(result) }
-  claim if is_unmoved(a) and is_unmoved(b) { is_unmoved(result) }
   claim if result is some(both) {
     (has_trigger_of(both, a) or has_trigger_of(both, b))
       and (has_deadline_of(both, a) or has_deadline_of(both, b))
@@ -351,7 +336,7 @@ fn earliest(a: Registration?, b: Registration?) -> Registration? {
   }
 
   if day_of(second.deadline) < day_of(first.deadline) {
-    Registration {
+    Duty {
       trigger: first.trigger,
       deadline: second.deadline,
       hastened_by: second.hastened_by else second.trigger,
@@ -361,19 +346,19 @@ fn earliest(a: Registration?, b: Registration?) -> Registration? {
   }
 }
 
-spec fn covers(found: Registration?, other: Registration?) -> Bool {
-  duty = other else return true
-  found is some(registration)
-    and day_of(registration.trigger.date()) <= day_of(duty.trigger.date())
-    and day_of(registration.deadline) <= day_of(duty.deadline)
+spec fn covers(found: Duty?, other: Duty?) -> Bool {
+  covered = other else return true
+  found is some(duty)
+    and day_of(duty.trigger.date()) <= day_of(covered.trigger.date())
+    and day_of(duty.deadline) <= day_of(covered.deadline)
 }
 
-spec fn has_trigger_of(registration: Registration, other: Registration?) -> Bool {
-  other is some(duty) and registration.trigger == duty.trigger
+spec fn has_trigger_of(duty: Duty, other: Duty?) -> Bool {
+  other is some(source) and duty.trigger == source.trigger
 }
 
-spec fn has_deadline_of(registration: Registration, other: Registration?) -> Bool {
-  other is some(duty)
-    and registration.deadline == duty.deadline
-    and most_urgent(registration) == most_urgent(duty)
+spec fn has_deadline_of(duty: Duty, other: Duty?) -> Bool {
+  other is some(source)
+    and duty.deadline == source.deadline
+    and most_urgent(duty) == most_urgent(source)
 }

@@ -1,8 +1,8 @@
 // Works out where a seller stands in one region, under all the tests that it has had so far.
 import time { Date }
 import ./duty {
-  adds_duties, first_presence, has_happened, heeds_presences, heeds_sales, is_deadline_of,
-  is_due_after_trigger, is_trigger, is_unmoved, most_urgent, still_heeds, with_duties,
+  Duty, adds_duties, first_presence, has_happened, heeds_presences, heeds_sales, is_deadline_of,
+  is_due_after_trigger, is_trigger, most_urgent, still_heeds, with_duties,
 }
 import ./look_back { is_met_already, look_back }
 import ./period { day_of, start_day }
@@ -13,6 +13,12 @@ import ./report { Registration, Standing, Trigger }
 import ./term { Term, covers_calendar, find_in_force, terms }
 import ./threshold { approaches, meets }
 import ./timeline { cents_since, counted_cents, timeline }
+
+// The duty that a report shows.
+spec fn duty_of(registration: Registration) -> Duty {
+  Registration { trigger, deadline, hastened_by, .. } = registration
+  Duty { trigger, deadline, hastened_by }
+}
 
 spec fn arose_under(
   term: Term,
@@ -29,24 +35,22 @@ spec fn arose_under(
 
 // Each trigger that's named arose under one of these tests, and that test set its deadline.
 spec fn is_grounded(
-  registration: Registration,
+  duty: Duty,
   all: [Term],
   sales: [BookedSale],
   presences: [Presence],
   as_of: Date,
 ) -> Bool {
-  (any term in all {
-    arose_under(term, sales, presences, as_of, registration.trigger)
-  })
+  (any term in all { arose_under(term, sales, presences, as_of, duty.trigger) })
     and any term in all {
-      arose_under(term, sales, presences, as_of, most_urgent(registration))
-        and is_deadline_of(term.rules, most_urgent(registration), registration.deadline)
+      arose_under(term, sales, presences, as_of, most_urgent(duty))
+        and is_deadline_of(term.rules, most_urgent(duty), duty.deadline)
     }
 }
 
 // Whether it heeds every duty that this test has given by `as_of`.
 spec fn heeds_test(
-  found: Registration?,
+  found: Duty?,
   term: Term,
   sales: [BookedSale],
   presences: [Presence],
@@ -92,18 +96,21 @@ internal fn standing(
   // Every duty under any test so far makes registering required. The trigger is never later than
   // any of them, and the deadline is in time for them all, named or not.
   claim if succeeds {
-    found = if result is :required(registration) { some(registration) } else { none }
+    found = if result is :required(registration) { some(duty_of(registration)) } else { none }
     every term in tests { heeds_test(found, term, sales, presences, as_of) }
   }
 
   // Nothing else does. Each event that's named satisfied a test while that was in force, and isn't
   // a sale that it excludes. The deadline is a named event's, and is never before the trigger.
   claim if succeeds and result is :required(registration) {
-    is_grounded(registration, tests, sales, presences, as_of) and is_due_after_trigger(registration)
+    duty = duty_of(registration)
+    is_grounded(duty, tests, sales, presences, as_of) and is_due_after_trigger(duty)
   }
 
   // The deadline is the region's own, and isn't shown as moved or marked.
-  claim if succeeds and result is :required(registration) { is_unmoved(registration) }
+  claim if succeeds and result is :required(registration) {
+    registration.moved_from is none and not registration.on_weekend
+  }
 
   // A sale that the test in force excludes adds nothing to the total.
   claim if succeeds and result is :approaching(progress) | :below(progress) {
@@ -149,7 +156,9 @@ internal fn standing(
   // The tests that are still to come have given no duty.
   prove every term in all[now + 1..] { term.last_date(as_of) is none }
   prove every term in all { heeds_test(duties, term, sales, presences, as_of) }
-  if duties is some(registration) { return :required(registration) }
+  if duties is some(Duty { trigger, deadline, hastened_by }) {
+    return :required(Registration { trigger, deadline, hastened_by })
+  }
 
   from = all[now].first_date()
   var so_far = measure_progress(rules.threshold, rules.period, events, as_of, proof_only(from))
@@ -171,7 +180,7 @@ fn preview(next: Term, sales: [BookedSale], presences: [Presence], as_of: Date) 
 
 // Whether this is what the first `count` tests come to.
 spec fn judges(
-  found: Registration?,
+  found: Duty?,
   all: [Term],
   count: Int,
   sales: [BookedSale],
@@ -182,12 +191,9 @@ spec fn judges(
     if at < count { heeds_test(found, term, sales, presences, as_of) }
   })
     and is_due_after_trigger(found)
-    and is_unmoved(found)
-    and if found is some(registration) {
-      is_grounded(registration, all, sales, presences, as_of) and every at, term in all {
-        if at >= count {
-          day_of(registration.trigger.date()) <= day_of(term.first_date())
-        }
+    and if found is some(duty) {
+      is_grounded(duty, all, sales, presences, as_of) and every at, term in all {
+        if at >= count { day_of(duty.trigger.date()) <= day_of(term.first_date()) }
       }
     }
 }
@@ -199,11 +205,11 @@ fn past_duties(
   sales: [BookedSale],
   presences: [Presence],
   as_of: Date,
-) -> Registration? {
+) -> Duty? {
   proved require covers_calendar(all), now < all.size
   claim if succeeds { judges(result, all, now, sales, presences, as_of) }
 
-  var duties: Registration? = none
+  var duties: Duty? = none
   for at, term in all[..now] {
     invariant judges(duties, all, at, sales, presences, as_of)
 
@@ -217,8 +223,8 @@ fn past_duties(
 }
 
 proof fn judges_one_more(
-  earlier: Registration?,
-  found: Registration?,
+  earlier: Duty?,
+  found: Duty?,
   all: [Term],
   at: Size,
   sales: [BookedSale],
@@ -240,7 +246,7 @@ proof fn judges_one_more(
 
   // The earlier tests are still heeded, and so is the new one.
   prove heeds_test(found, all[at], sales, presences, as_of)
-  prove if found is some(registration) and at + 1 < all.size {
-    day_of(registration.trigger.date()) <= day_of(all[at + 1].first_date())
+  prove if found is some(duty) and at + 1 < all.size {
+    day_of(duty.trigger.date()) <= day_of(all[at + 1].first_date())
   }
 }

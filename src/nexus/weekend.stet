@@ -1,6 +1,5 @@
 // Moves a deadline off a weekend, for an office that only works from Monday to Friday.
 import time { Date }
-import ./duty { is_due_after_trigger }
 import ./period { day_of }
 import ./report { Registration, Standing }
 
@@ -25,7 +24,9 @@ internal fn move_deadline(take standing: Standing) -> Standing {
         coming_deadline: now.coming_deadline,
       }
       and day_of(now.deadline) <= day_of(own.deadline)
-      and (if is_due_after_trigger(own) { is_due_after_trigger(now) })
+      and (if day_of(own.deadline) >= day_of(own.trigger.date()) {
+        day_of(now.deadline) >= day_of(now.trigger.date())
+      })
     else => result == standing
   }
 

@@ -269,11 +269,11 @@ fn sale_trigger(term: Term, events: [Event], last: Date) -> SaleTrigger? {
 
   Region { threshold, period, .. } = term.rules
   crossing = try find_crossing(threshold, period, events, last, term.first_date())
-  last_date = events[crossing.tested_at].date
+  event_date = events[crossing.tested_at].date
   SaleTrigger {
     sale: events[crossing.sale_at].sale,
-    measured_from: period.first_date(last_date),
-    met_on: period.test_date(last_date),
+    measured_from: period.first_date(event_date),
+    met_on: period.test_date(event_date),
     totals: crossing.totals,
     test_from: term.from,
   }

@@ -43,7 +43,7 @@ spec fn foresees(
   as_of: Date,
 ) -> Bool {
   opaque
-  last = term.last_date(last_date) else return true
+  last = term.last_in_force(last_date) else return true
   if day_of(last) <= day_of(as_of) { return true }
   (if will_find_presence(term, presences, as_of) {
     is_in_time(date, term.rules.presence_deadline, day_of(term.first_date()))
@@ -88,7 +88,7 @@ spec fn is_due_under(
   as_of: Date,
 ) -> Bool {
   opaque
-  last = term.last_date(last_date) else return false
+  last = term.last_in_force(last_date) else return false
   is_due_for_sales(due, term, sales, as_of, last)
     or (will_find_presence(term, presences, as_of)
       and is_due_on(term.rules.presence_deadline, term.first_date(), due))
@@ -102,8 +102,6 @@ internal fn look_ahead(
   presences: [Presence],
   as_of: Date,
 ) -> Standing {
-  spec tests = terms(region)
-
   // Nothing else changes.
   claim match standing {
     :required(own) => result is :required(now)
@@ -113,7 +111,7 @@ internal fn look_ahead(
 
   // No duty that the records so far will give is due before the earliest date that's shown.
   claim if result is :required(now) {
-    every term in tests {
+    every term in terms(region) {
       foresees(now.coming_deadline else now.deadline, term, sales, presences, as_of)
     }
   }
@@ -121,25 +119,25 @@ internal fn look_ahead(
   // There's no false alarm.
   claim if result is :required(now) and now.coming_deadline is some(due) {
     day_of(due) < day_of(now.deadline)
-      and any term in tests { is_due_under(due, term, sales, presences, as_of) }
+      and any term in terms(region) { is_due_under(due, term, sales, presences, as_of) }
   }
 
   :required(own) = standing else return standing
-  all = terms(region)
+  tests = terms(region)
   var soonest = own.deadline
-  for at, term in all {
-    invariant every done in all[..at] { foresees(soonest, done, sales, presences, as_of) }
+  for at, term in tests {
+    invariant every done in tests[..at] { foresees(soonest, done, sales, presences, as_of) }
     invariant soonest == own.deadline
       or (day_of(soonest) < day_of(own.deadline)
-        and any each in all { is_due_under(soonest, each, sales, presences, as_of) })
+        and any each in tests { is_due_under(soonest, each, sales, presences, as_of) })
 
-    last = term.last_date(last_date) else continue
+    last = term.last_in_force(last_date) else continue
     if day_of(last) <= day_of(as_of) { continue }
     spec before = soonest
-    soonest = hastened_by_presence(soonest, term, presences, as_of)
-    soonest = hastened_by_sales(soonest, term, sales, as_of, last)
+    soonest = soonest_with_presence(soonest, term, presences, as_of)
+    soonest = soonest_with_sales(soonest, term, sales, as_of, last)
     prove foresees(soonest, term, sales, presences, as_of)
-    prove every done in all[..at] { foresees(soonest, done, sales, presences, as_of) } by {
+    prove every done in tests[..at] { foresees(soonest, done, sales, presences, as_of) } by {
       still_foresees(soonest, before, done, sales, presences, as_of)
     }
   }
@@ -148,7 +146,8 @@ internal fn look_ahead(
   :required(Registration { ..own, coming_deadline })
 }
 
-fn hastened_by_presence(deadline: Date, term: Term, presences: [Presence], as_of: Date) -> Date {
+// Returns `deadline`, or that of a presence that this test will find, if that's sooner.
+fn soonest_with_presence(deadline: Date, term: Term, presences: [Presence], as_of: Date) -> Date {
   spec rule = term.rules.presence_deadline
 
   claim if will_find_presence(term, presences, as_of) {
@@ -166,8 +165,9 @@ fn hastened_by_presence(deadline: Date, term: Term, presences: [Presence], as_of
   if first_presence(term.rules, presences, as_of) is none { deadline } else { due }
 }
 
-// `last` is the last date on which the test will be in force.
-fn hastened_by_sales(
+// Returns `deadline`, or that of a duty that the sales so far will give under this test, if that's
+// sooner. `last` is the last date on which the test will be in force.
+fn soonest_with_sales(
   deadline: Date,
   term: Term,
   sales: [BookedSale],
@@ -183,7 +183,7 @@ fn hastened_by_sales(
     or (day_of(result) < day_of(deadline) and is_due_for_sales(result, term, sales, as_of, last))
 
   // Counting is slow, so it's skipped if even the first duty that could arise is due too late.
-  start = next_test(term, as_of) else return deadline
+  start = first_possible_duty_date(term, as_of) else return deadline
   if due_before(deadline, term.rules.deadline, start) is none { return deadline }
 
   // A deadline that's beyond the calendar can't bring another forward.
@@ -196,7 +196,7 @@ fn hastened_by_sales(
 }
 
 // Returns the first date after `as_of` on which this test could find a duty in the sales so far.
-fn next_test(term: Term, as_of: Date) -> Date? {
+fn first_possible_duty_date(term: Term, as_of: Date) -> Date? {
   claim every sold_on: Date {
     tested_on = test_day(term.rules.period, sold_on)
     if day_of(term.first_date()) <= day_of(as_of)

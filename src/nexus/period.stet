@@ -28,6 +28,7 @@ pub table Frequency | months: Int {
   yearly            | 12
 }
 
+// The calendar's two ends.
 pub const earliest_date: Date = Date { year: 0, month: 1, day: 1 }
 pub const last_date: Date = Date { year: 9999, month: 12, day: 31 }
 

@@ -28,7 +28,7 @@ spec fn arose_under(
   trigger: Trigger,
 ) -> Bool {
   opaque
-  term.last_date(as_of) is some(last)
+  term.last_in_force(as_of) is some(last)
     and timeline(term.rules, sales, last) returns _
     and has_happened(term, timeline(term.rules, sales, last), presences, last, trigger)
 }
@@ -36,13 +36,13 @@ spec fn arose_under(
 // Each trigger that's named arose under one of these tests, and that test set its deadline.
 spec fn is_grounded(
   duty: Duty,
-  all: [Term],
+  tests: [Term],
   sales: [BookedSale],
   presences: [Presence],
   as_of: Date,
 ) -> Bool {
-  (any term in all { arose_under(term, sales, presences, as_of, duty.trigger) })
-    and any term in all {
+  (any term in tests { arose_under(term, sales, presences, as_of, duty.trigger) })
+    and any term in tests {
       arose_under(term, sales, presences, as_of, most_urgent(duty))
         and is_deadline_of(term.rules, most_urgent(duty), duty.deadline)
     }
@@ -57,7 +57,7 @@ spec fn heeds_test(
   as_of: Date,
 ) -> Bool {
   opaque
-  last = term.last_date(as_of) else return true
+  last = term.last_in_force(as_of) else return true
   timeline(term.rules, sales, last) returns _
     and heeds_sales(found, term, timeline(term.rules, sales, last), last)
     and heeds_presences(found, term, presences, last)
@@ -90,21 +90,20 @@ internal fn standing(
   presences: [Presence],
   as_of: Date,
 ) -> Standing {
-  spec tests = terms(region)
-  spec current = tests[find_in_force(tests, as_of)].rules
+  spec current = terms(region)[find_in_force(terms(region), as_of)].rules
 
   // Every duty under any test so far makes registering required. The trigger is never later than
   // any of them, and the deadline is in time for them all, named or not.
   claim if succeeds {
     found = if result is :required(registration) { some(duty_of(registration)) } else { none }
-    every term in tests { heeds_test(found, term, sales, presences, as_of) }
+    every term in terms(region) { heeds_test(found, term, sales, presences, as_of) }
   }
 
   // Nothing else does. Each event that's named satisfied a test while that was in force, and isn't
   // a sale that it excludes. The deadline is a named event's, and is never before the trigger.
   claim if succeeds and result is :required(registration) {
     duty = duty_of(registration)
-    is_grounded(duty, tests, sales, presences, as_of) and is_due_after_trigger(duty)
+    is_grounded(duty, terms(region), sales, presences, as_of) and is_due_after_trigger(duty)
   }
 
   // The deadline is the region's own, and isn't shown as moved or marked.
@@ -137,33 +136,33 @@ internal fn standing(
   }
 
   claim if succeeds and result is :approaching(progress) | :below(progress) {
-    match tests.get(find_in_force(tests, as_of) + 1) {
+    match terms(region).get(find_in_force(terms(region), as_of) + 1) {
       some(next) =>
         progress.next_change is some(change) and is_preview(change, next, sales, presences, as_of)
       none => progress.next_change is none
     }
   }
 
-  all = terms(region)
-  now = find_in_force(all, as_of)
-  earlier = past_duties(all, now, sales, presences, as_of)
-  rules = all[now].rules
+  tests = terms(region)
+  now = find_in_force(tests, as_of)
+  earlier = past_duties(tests, now, sales, presences, as_of)
+  rules = tests[now].rules
   events = timeline(rules, sales, as_of)
-  duties = with_duties(earlier, all[now], events, presences, as_of)
-  prove all[now].last_date(as_of) == as_of
-  proof judges_one_more(earlier, duties, all, now, sales, presences, as_of)
+  duties = with_duties(earlier, tests[now], events, presences, as_of)
+  prove tests[now].last_in_force(as_of) == as_of
+  proof judges_one_more(earlier, duties, tests, now, sales, presences, as_of)
 
   // The tests that are still to come have given no duty.
-  prove every term in all[now + 1..] { term.last_date(as_of) is none }
-  prove every term in all { heeds_test(duties, term, sales, presences, as_of) }
+  prove every term in tests[now + 1..] { term.last_in_force(as_of) is none }
+  prove every term in tests { heeds_test(duties, term, sales, presences, as_of) }
   if duties is some(Duty { trigger, deadline, hastened_by }) {
     return :required(Registration { trigger, deadline, hastened_by })
   }
 
-  from = all[now].first_date()
+  from = tests[now].first_date()
   var so_far = measure_progress(rules.threshold, rules.period, events, as_of, proof_only(from))
   prove so_far.totals.sales.units == cents_since(events, start_day(current.period, as_of))
-  so_far.next_change = all.get(now + 1).map(next => preview(next, sales, presences, as_of))
+  so_far.next_change = tests.get(now + 1).map(next => preview(next, sales, presences, as_of))
   if rules.threshold.is_near(so_far.totals) { :approaching(so_far) } else { :below(so_far) }
 }
 
@@ -181,18 +180,18 @@ fn preview(next: Term, sales: [BookedSale], presences: [Presence], as_of: Date) 
 // Whether this is what the first `count` tests come to.
 spec fn judges(
   found: Duty?,
-  all: [Term],
+  tests: [Term],
   count: Int,
   sales: [BookedSale],
   presences: [Presence],
   as_of: Date,
 ) -> Bool {
-  (every at, term in all {
+  (every at, term in tests {
     if at < count { heeds_test(found, term, sales, presences, as_of) }
   })
     and is_due_after_trigger(found)
     and if found is some(duty) {
-      is_grounded(duty, all, sales, presences, as_of) and every at, term in all {
+      is_grounded(duty, tests, sales, presences, as_of) and every at, term in tests {
         if at >= count { day_of(duty.trigger.date()) <= day_of(term.first_date()) }
       }
     }
@@ -200,23 +199,23 @@ spec fn judges(
 
 // Returns the duties under the tests before the one at `now`.
 fn past_duties(
-  all: [Term],
+  tests: [Term],
   now: Size,
   sales: [BookedSale],
   presences: [Presence],
   as_of: Date,
 ) -> Duty? {
-  proved require covers_calendar(all), now < all.size
-  claim if succeeds { judges(result, all, now, sales, presences, as_of) }
+  proved require covers_calendar(tests), now < tests.size
+  claim if succeeds { judges(result, tests, now, sales, presences, as_of) }
 
   var duties: Duty? = none
-  for at, term in all[..now] {
-    invariant judges(duties, all, at, sales, presences, as_of)
+  for at, term in tests[..now] {
+    invariant judges(duties, tests, at, sales, presences, as_of)
 
-    last = term.last_date(as_of) else continue
+    last = term.last_in_force(as_of) else continue
     spec earlier = duties
     duties = with_duties(duties, term, timeline(term.rules, sales, last), presences, last)
-    proof judges_one_more(earlier, duties, all, at, sales, presences, as_of)
+    proof judges_one_more(earlier, duties, tests, at, sales, presences, as_of)
   }
 
   duties
@@ -225,28 +224,37 @@ fn past_duties(
 proof fn judges_one_more(
   earlier: Duty?,
   found: Duty?,
-  all: [Term],
+  tests: [Term],
   at: Size,
   sales: [BookedSale],
   presences: [Presence],
   as_of: Date,
 ) {
-  require covers_calendar(all), at < all.size, judges(earlier, all, at, sales, presences, as_of)
-  require all[at].last_date(as_of) is some(last)
-    and timeline(all[at].rules, sales, last) returns _
-    and adds_duties(found, earlier, all[at], timeline(all[at].rules, sales, last), presences, last)
-  claim judges(found, all, at + 1, sales, presences, as_of)
+  require covers_calendar(tests),
+    at < tests.size,
+    judges(earlier, tests, at, sales, presences, as_of)
+  require tests[at].last_in_force(as_of) is some(last)
+    and timeline(tests[at].rules, sales, last) returns _
+    and adds_duties(
+      found,
+      earlier,
+      tests[at],
+      timeline(tests[at].rules, sales, last),
+      presences,
+      last,
+    )
+  claim judges(found, tests, at + 1, sales, presences, as_of)
 
-  prove every done in 0..at { heeds_test(found, all[done], sales, presences, as_of) } by {
-    term = all[done]
-    if term.last_date(as_of) is some(end) and timeline(term.rules, sales, end) returns events {
+  prove every done in 0..at { heeds_test(found, tests[done], sales, presences, as_of) } by {
+    term = tests[done]
+    if term.last_in_force(as_of) is some(end) and timeline(term.rules, sales, end) returns events {
       still_heeds(found, earlier, term, events, presences, end)
     }
   }
 
   // The earlier tests are still heeded, and so is the new one.
-  prove heeds_test(found, all[at], sales, presences, as_of)
-  prove if found is some(duty) and at + 1 < all.size {
-    day_of(duty.trigger.date()) <= day_of(all[at + 1].first_date())
+  prove heeds_test(found, tests[at], sales, presences, as_of)
+  prove if found is some(duty) and at + 1 < tests.size {
+    day_of(duty.trigger.date()) <= day_of(tests[at + 1].first_date())
   }
 }

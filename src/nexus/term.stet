@@ -15,7 +15,7 @@ internal spec fn is_in_force(term: Term, day: Day) -> Bool {
 }
 
 // Returns the last date up to `as_of` on which the test is in force, if there is one.
-internal fn Term.last_date(self, as_of: Date) -> Date? {
+internal fn Term.last_in_force(self, as_of: Date) -> Date? {
   claim if result is some(last) {
     is_in_force(self, day_of(last)) and day_of(last) <= day_of(as_of)
   }
@@ -50,16 +50,16 @@ spec fn follows(next: Term, before: Term, change: Change) -> Bool {
 }
 
 // Whether the terms cover the calendar in order, with no gap or overlap.
-internal spec fn covers_calendar(all: [Term]) -> Bool {
-  all.size > 0
-    and all[0].from is none
-    and all[all.size - 1].until is none
-    and (every at in 1..all.size {
-      all[at].from is not none and all[at - 1].until == all[at].from
+internal spec fn covers_calendar(tests: [Term]) -> Bool {
+  tests.size > 0
+    and tests[0].from is none
+    and tests[tests.size - 1].until is none
+    and (every at in 1..tests.size {
+      tests[at].from is not none and tests[at - 1].until == tests[at].from
     })
-    and every later in 0..all.size {
+    and every later in 0..tests.size {
       every earlier in 0..later {
-        day_of(all[earlier].first_date()) <= day_of(all[later].first_date())
+        day_of(tests[earlier].first_date()) <= day_of(tests[later].first_date())
       }
     }
 }
@@ -79,27 +79,29 @@ internal fn terms(region: Region) -> List<Term> {
   }
 
   changes = region.changes.sorted_by(change => day_of(change.from))
-  var all: List<Term> = [Term { rules: Region { ..region, changes: [] }, from: none, until: none }]
+  var tests: List<Term> = [
+    Term { rules: Region { ..region, changes: [] }, from: none, until: none },
+  ]
   for at, change in changes {
-    invariant all.size == at + 1 and all[0].from is none and all[at].until is none
-    invariant every done in 1..at + 1 { follows(all[done], all[done - 1], changes[done - 1]) }
+    invariant tests.size == at + 1 and tests[0].from is none and tests[at].until is none
+    invariant every done in 1..at + 1 { follows(tests[done], tests[done - 1], changes[done - 1]) }
 
-    all[at].until = change.from
-    all.push(Term { rules: changed(all[at].rules, change), from: change.from, until: none })
+    tests[at].until = change.from
+    tests.push(Term { rules: changed(tests[at].rules, change), from: change.from, until: none })
   }
 
-  prove every at, change in changes { follows(all[at + 1], all[at], change) }
-  all
+  prove every at, change in changes { follows(tests[at + 1], tests[at], change) }
+  tests
 }
 
 // Returns the position of the one test that's in force on this date.
-internal fn find_in_force(all: [Term], date: Date) -> Size {
-  proved require covers_calendar(all)
-  claim result < all.size
-  claim every at, term in all { is_in_force(term, day_of(date)) == (at == result) }
-  claim every at, term in all { (day_of(term.first_date()) > day_of(date)) == (at > result) }
+internal fn find_in_force(tests: [Term], date: Date) -> Size {
+  proved require covers_calendar(tests)
+  claim result < tests.size
+  claim every at, term in tests { is_in_force(term, day_of(date)) == (at == result) }
+  claim every at, term in tests { (day_of(term.first_date()) > day_of(date)) == (at > result) }
 
-  all.find_last_where(term => day_of(term.first_date()) <= day_of(date))
+  tests.find_last_where(term => day_of(term.first_date()) <= day_of(date))
     else panic("the region's own test begins with the calendar")
 }
 

@@ -45,18 +45,26 @@ pub Region is Json
 // A null is refused, since it may be meant to drop a rule, which would then carry on unnoticed.
 pub Change is Json { null_is_none = false }
 
-// Claims say this and not `counts`, so that they don't move with a slip there.
+// Claims say this and not `is_left_out`, so that they don't move with a slip there.
 pub spec fn excludes(region: Region, sale: Sale) -> Bool {
   (sale.channel == :marketplace and region.marketplace_sales == :excluded)
     or any goods in region.excluded_goods { goods == sale.goods }
+}
+
+// The rule itself. `is_exempt` is how the caller looks for goods in `excluded_goods`.
+fn is_left_out(
+  sale: Sale,
+  marketplace_sales: MarketplaceSales,
+  is_exempt: fn(Goods) -> Bool,
+) -> Bool {
+  (sale.channel == :marketplace and marketplace_sales == :excluded) or is_exempt(sale.goods)
 }
 
 // For a caller with one sale to ask about. A report uses `Exclusions`, which needs no search.
 pub fn Region.counts(self, sale: Sale) -> Bool {
   claim result == not excludes(self, sale)
 
-  if sale.channel == :marketplace and @marketplace_sales == :excluded { return false }
-  not @excluded_goods.has(sale.goods)
+  not is_left_out(sale, @marketplace_sales, goods => @excluded_goods.has(goods))
 }
 
 // The sales that a test leaves out, in a form that's quick to ask however many goods it lists.
@@ -69,7 +77,7 @@ internal fn Exclusions.new(region: Region) -> Exclusions {
 }
 
 internal fn Exclusions.has(self, sale: Sale) -> Bool {
-  (sale.channel == :marketplace and @marketplace_sales == :excluded) or @goods.has(sale.goods)
+  is_left_out(sale, @marketplace_sales, goods => @goods.has(goods))
 }
 
 pub spec fn has_one_change_a_day(region: Region) -> Bool {

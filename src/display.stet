@@ -5,9 +5,9 @@ import time { Date }
 import zone
 import ./nexus/progress { Progress }
 import ./nexus/records { Sale }
-import ./nexus/report { PresenceTrigger, Registration, Report, Trigger }
+import ./nexus/report { PresenceTrigger, Registration, Report, Standing, Trigger }
 import ./nexus/threshold { Headroom, Totals }
-import ./nexus/weekend { is_weekend }
+import ./nexus/weekend { is_marked }
 
 data Document { as_of: Date, reports: List<Report> }
 
@@ -21,15 +21,16 @@ pub fn as_text(as_of: Date, reports: [Report], working_days: Bool) -> Text {
   var text = "As of {as_of}\n"
   for each in reports {
     text.add("\n")
-    for line in lines(each, working_days) { text.add("{printf.replace_control_chars(line)}\n") }
+    for line in lines(each) { text.add("{printf.replace_control_chars(line)}\n") }
+    if coming_warning(each.standing, working_days) is some(line) { text.add("  {line}\n") }
   }
 
   text
 }
 
-fn lines(each: Report, working_days: Bool) -> List<Text> {
+fn lines(each: Report) -> List<Text> {
   (status, details) = match each.standing {
-    :required(registration) => ("required", registration_lines(registration, working_days))
+    :required(registration) => ("required", registration_lines(registration))
     :approaching(progress) => ("approaching", progress_lines(progress))
     :below(progress) => ("below threshold", progress_lines(progress))
   }
@@ -39,7 +40,7 @@ fn lines(each: Report, working_days: Bool) -> List<Text> {
   all
 }
 
-fn registration_lines(registration: Registration, working_days: Bool) -> List<Text> {
+fn registration_lines(registration: Registration) -> List<Text> {
   var details: List<Text> = ["Trigger:  {trigger_text(registration.trigger)}"]
   if registration.trigger is :sale(by) {
     last = by.measured_to else by.met_on
@@ -52,14 +53,13 @@ fn registration_lines(registration: Registration, working_days: Bool) -> List<Te
     none => "Deadline: {due}"
   })
 
-  if registration.coming_deadline is some(date) {
-    coming = if working_days and is_weekend(date) { unmoved_text(date) } else { "{date}" }
-    details.push(
-      "Warning:  on the records so far, the deadline will be brought forward to {coming}"
-    )
-  }
-
   details
+}
+
+fn coming_warning(standing: Standing, working_days: Bool) -> Text? {
+  :required(Registration { coming_deadline: some(date), .. }) = standing else return none
+  coming = if is_marked(date, working_days) { unmoved_text(date) } else { "{date}" }
+  "Warning:  on the records so far, the deadline will be brought forward to {coming}"
 }
 
 fn deadline_text(registration: Registration) -> Text {

@@ -61,11 +61,19 @@ internal fn move_deadline(take standing: Standing) -> Standing {
   :required(Registration {
     ..own,
     deadline,
-    on_weekend: is_weekend(deadline),
+    on_weekend: is_marked(deadline, working_days: true),
     moved_from: if deadline == own.deadline { own.moved_from } else { own.deadline },
     // Two deadlines on one weekend move to the same Friday, which leaves nothing to warn of.
     coming_deadline: if coming == deadline { none } else { coming },
   })
+}
+
+// Whether a deadline that a report gives is marked as not moved. A report has no field for a coming
+// deadline's mark, so the text report asks this too.
+pub fn is_marked(deadline: Date, working_days: Bool) -> Bool {
+  claim result == (working_days and time.weekday_of(deadline) is 6 | 7)
+
+  working_days and is_weekend(deadline)
 }
 
 fn moved(deadline: Date, arose_on: Date) -> Date {
@@ -84,4 +92,4 @@ fn friday_before(date: Date) -> Date? {
   date.plus_days(friday - date.weekday())
 }
 
-pub fn is_weekend(date: Date) -> Bool { date.weekday() > friday }
+fn is_weekend(date: Date) -> Bool { date.weekday() > friday }

@@ -5,15 +5,14 @@ pub module
 
 import time { Date }
 import unicode
+import ./ledger { Ledger, Place, SaleKey, matches, sale_at }
 import ./outlook { look_ahead }
 import ./period { BeyondCalendar, day_of }
-import ./records {
-  BookedSale, Channel, Goods, Presence, Reference, Refund, RefundProblem, Repayment, Sale,
-}
+import ./records { BookedSale, Goods, Presence, Reference, Refund, RefundProblem, Repayment, Sale }
 import ./region { Region, has_one_change_a_day }
 import ./report { Report }
+import ./sale_index { SaleIndex, index_needs_only_sales, indexes_sales, index_takes_sale }
 import ./standing { standing }
-import ./threshold { Money }
 import ./weekend { move_deadline }
 
 pub type Books {
@@ -26,33 +25,6 @@ pub type Books {
   claim every ledger in @ledgers {
     ledger.gross.units == ledger.sales.sum(booked => booked.sale.amount.units)
   }
-
-// One region's records. Every total in its report is at most `gross`, so none can overflow.
-data Ledger {
-  region: Region,
-  sales: List<BookedSale> = [],
-  presences: List<Presence> = [],
-  gross: Money = 0,
-}
-
-// Finds a refund's sale without a search. Many orders have only one sale, so the first sale with
-// each order's name is kept under just that name. Each later one is kept under all four of its
-// keys.
-data SaleIndex { first: Map<Reference, Place> = Map(), later: Map<LaterKey, Matches> = Map() }
-
-// What a refund may say of its sale, apart from the channel.
-data SaleKey { order: Reference, parcel: Reference?, goods: Goods? }
-
-// The place of the order's first sale stands for its name, which takes more room.
-data LaterKey { first: Place, parcel: Reference?, goods: Goods? }
-
-// The sales that a key matches in each channel.
-data Matches { direct: Found = :no_sale, marketplace: Found = :no_sale }
-
-// `several` names two of them, for the proofs alone.
-type Found = no_sale | one(Place) | several(ProofOnly<Place>, ProofOnly<Place>)
-
-data Place { ledger: Size, sale: Size }
 
 // Why a record was refused. The books are then as they were before.
 pub type Problem =
@@ -102,64 +74,6 @@ spec fn indexes_regions(index: Map<Text, Size>, ledgers: [Ledger]) -> Bool {
     }
 }
 
-spec fn sale_at(ledgers: [Ledger], place: Place) -> Sale? {
-  ledger = try ledgers.get(place.ledger)
-  ledger.sales.get(place.sale)?.sale
-}
-
-spec fn matches(ledgers: [Ledger], place: Place, key: SaleKey, channel: Channel?) -> Bool {
-  sale_at(ledgers, place) is some(sale)
-    and describes(key, sale)
-    and (if channel is some(given) { sale.channel == given })
-}
-
-spec fn describes(key: SaleKey, sale: Sale) -> Bool {
-  sale.order == key.order
-    and (if key.parcel is some(parcel) { sale.parcel == parcel })
-    and (if key.goods is some(goods) { sale.goods == goods })
-}
-
-// Whether `found` is what a search of all the sales would find.
-spec fn is_found(found: Found, ledgers: [Ledger], key: SaleKey, channel: Channel) -> Bool {
-  match found {
-    :no_sale => every place: Place { not matches(ledgers, place, key, channel) }
-    :one(only) => matches(ledgers, only, key, channel) and every place: Place {
-      if matches(ledgers, place, key, channel) { place == only }
-    }
-    :several(a, b) =>
-      a != b and matches(ledgers, a, key, channel) and matches(ledgers, b, key, channel)
-  }
-}
-
-spec fn indexes_sales(index: SaleIndex, ledgers: [Ledger]) -> Bool {
-  opaque
-  (every name: Reference {
-    if index.first.get(name) is some(place) {
-      sale_at(ledgers, place) is some(sale) and sale.order == name
-    }
-  })
-    and (every key: LaterKey {
-      if index.later.has(key) { sale_at(ledgers, key.first) is not none }
-    })
-    and every key: SaleKey {
-      every channel: Channel {
-        is_found(listed(index, ledgers, key, channel), ledgers, key, channel)
-      }
-    }
-}
-
-proof fn index_needs_only_sales(index: SaleIndex, before: [Ledger], after: [Ledger]) {
-  require indexes_sales(index, before)
-  require every place: Place { sale_at(after, place) == sale_at(before, place) }
-  claim indexes_sales(index, after)
-
-  prove every key: SaleKey {
-    every channel: Channel {
-      identical(listed(index, after, key, channel), listed(index, before, key, channel))
-    }
-  }
-}
-
 pub fn Books.new() -> Books {
   claim result.ledgers.is_empty()
 
@@ -199,15 +113,6 @@ spec fn is_new(ledgers: [Ledger], sale: Sale) -> Bool {
   }
 }
 
-// Whether `now` is `was` with one more sale, at `place`.
-spec fn is_grown(was: Found, now: Found, place: Place) -> Bool {
-  match was {
-    :no_sale => now is :one(only) and only == place
-    :one(only) => now is :several(a, b) and a == only and b == place
-    :several(x, y) => now is :several(a, b) and ((a == x and b == y) or (a == y and b == place))
-  }
-}
-
 pub fn Books.add_sale(edit self, take sale: Sale) fails Problem {
   claim if fails { identical(self, old self) }
 
@@ -233,123 +138,17 @@ pub fn Books.add_sale(edit self, take sale: Sale) fails Problem {
 
   // A row that's there twice would be counted twice, and a refund couldn't say which it's for.
   key = SaleKey { order: sale.order, parcel: sale.parcel, goods: sale.goods }
-  if look_up(@index, @ledgers, key, sale.channel) is not :no_sale {
+  if @index.look_up(@ledgers, key, sale.channel) is not :no_sale {
     fail :repeated_sale(sale.order, sale.parcel, sale.goods)
   }
 
   gross = @ledgers[at].gross.checked_add(sale.amount) else fail :too_much_money(sale.region)
 
   place = Place { ledger: at, sale: @ledgers[at].sales.size }
-  first = copy @index.first.get_or_insert(sale.order, place)
-  if first != place { index_sale(edit @index.later, first, sale, place) }
+  @index.add(sale, place)
   @ledgers[at].gross = gross
-  spec added = sale
   @ledgers[at].sales.push(BookedSale(sale))
-  prove sale_at(old @ledgers, place) is none
-  prove every other: Place {
-    sale_at(@ledgers, other)
-      == if other == place { some(added) } else { sale_at(old @ledgers, other) }
-  }
-
-  prove every each: SaleKey {
-    every channel: Channel {
-      was = listed(old @index, old @ledgers, each, channel)
-      now = listed(@index, @ledgers, each, channel)
-      if not (describes(each, added) and channel == added.channel) { identical(now, was) }
-    }
-  }
-
-  prove every each: SaleKey {
-    was = listed(old @index, old @ledgers, each, added.channel)
-    now = listed(@index, @ledgers, each, added.channel)
-    if describes(each, added) and first == place {
-      was is :no_sale and now is :one(only) and only == place
-    }
-  }
-
-  prove every each: SaleKey {
-    was = listed(old @index, old @ledgers, each, added.channel)
-    now = listed(@index, @ledgers, each, added.channel)
-    if describes(each, added) {
-      is_found(was, old @ledgers, each, added.channel) and is_grown(was, now, place)
-    }
-  }
-
-  prove every each: SaleKey {
-    if describes(each, added) {
-      is_found(listed(@index, @ledgers, each, added.channel), @ledgers, each, added.channel)
-    }
-  }
-}
-
-fn index_sale(edit index: Map<LaterKey, Matches>, first: Place, sale: Sale, place: Place) {
-  claim every key: LaterKey {
-    is_key_of_sale = key.first == first
-      and describes(SaleKey { order: sale.order, parcel: key.parcel, goods: key.goods }, sale)
-    every each: Channel {
-      was = indexed(old index, key, each)
-      identical(
-        indexed(index, key, each),
-        if is_key_of_sale and each == sale.channel { was.plus(:one(place)) } else { was },
-      )
-    }
-  }
-
-  claim every key: LaterKey {
-    if index.has(key) { (old index).has(key) or key.first == first }
-  }
-
-  Sale { channel, parcel, goods, .. } = sale
-  index.get_or_insert(LaterKey { first, parcel, goods }, Matches {}).add(channel, place)
-  index.get_or_insert(LaterKey { first, parcel, goods: none }, Matches {}).add(channel, place)
-  index.get_or_insert(LaterKey { first, parcel: none, goods }, Matches {}).add(channel, place)
-  index.get_or_insert(LaterKey { first, parcel: none, goods: none }, Matches {}).add(channel, place)
-}
-
-fn Matches.add(edit self, channel: Channel, place: Place) {
-  match channel {
-    :direct => @direct = @direct.plus(:one(place))
-    :marketplace => @marketplace = @marketplace.plus(:one(place))
-  }
-}
-
-fn Found.plus(self, other: Found) -> Found {
-  match (self, other) {
-    (:one(a), :one(b)) => :several(proof_only(a), proof_only(b))
-    (:no_sale, _) | (_, :several(..)) => other
-    else => self
-  }
-}
-
-// What the index says of a key. Unlike `look_up`, this has an answer even for a broken index.
-spec fn listed(index: SaleIndex, ledgers: [Ledger], key: SaleKey, channel: Channel?) -> Found {
-  first = index.first.get(key.order) else return :no_sale
-  later = indexed(index.later, LaterKey { first, parcel: key.parcel, goods: key.goods }, channel)
-  if matches(ledgers, first, key, channel) { Found.one(first).plus(later) } else { later }
-}
-
-// With no channel, this looks in both.
-fn look_up(index: SaleIndex, ledgers: [Ledger], key: SaleKey, channel: Channel?) -> Found {
-  proved require indexes_sales(index, ledgers)
-  claim identical(result, listed(index, ledgers, key, channel))
-
-  place = index.first.get(key.order) else return :no_sale
-  first = ledgers[place.ledger].sales[place.sale].sale
-  is_match = (channel is none or channel == first.channel)
-    and (key.parcel is none or key.parcel == first.parcel)
-    and (key.goods is none or key.goods == first.goods)
-  later =
-    indexed(index.later, LaterKey { first: place, parcel: key.parcel, goods: key.goods }, channel)
-  if is_match { Found.one(place).plus(later) } else { later }
-}
-
-fn indexed(index: Map<LaterKey, Matches>, key: LaterKey, channel: Channel?) -> Found {
-  found = index.get(key) else return :no_sale
-  match channel {
-    some(:direct) => found.direct
-    some(:marketplace) => found.marketplace
-    none => found.direct.plus(found.marketplace)
-  }
+  proof index_takes_sale(old @index, @index, old @ledgers, @ledgers, old sale, place)
 }
 
 spec fn is_for(ledgers: [Ledger], place: Place, refund: Refund) -> Bool {
@@ -476,7 +275,7 @@ fn Books.find_refunded(self, refund: Refund) -> Place fails Problem {
   }
 
   key = SaleKey { order: refund.order, parcel: refund.parcel, goods: refund.goods }
-  match look_up(@index, @ledgers, key, refund.channel) {
+  match @index.look_up(@ledgers, key, refund.channel) {
     :no_sale => fail :no_such_sale(refund.order)
     :one(place) => place
     :several(..) => fail :ambiguous_refund(refund.order)

@@ -1,6 +1,7 @@
 import random { Rng }
+import ./records { Channel }
 import ./samples { north, on, sale }
-import ./threshold { Totals }
+import ./threshold { Money, Totals }
 
 const order_a = Reference("A")
 const order_z = Reference("Z")

@@ -26,54 +26,6 @@ pub type Books {
     ledger.gross.units == ledger.sales.sum(booked => booked.sale.amount.units)
   }
 
-// Why a record was refused. The books are then as they were before.
-pub type Problem =
-  | repeated_region(Text)
-  | repeated_change(region: Text, from: Date)
-  | unknown_region(Text)
-  | repeated_sale(order: Reference, parcel: Reference, goods: Goods)
-  | too_much_money(region: Text)
-  | no_such_sale(order: Reference)
-  | ambiguous_refund(order: Reference)
-  | invalid_refund(order: Reference, RefundProblem)
-
-Problem is Shown {
-  fn text(self) -> Text {
-    match self {
-      :repeated_region(name) => "there are two tests for the region {name}"
-      :repeated_change(name, from) => "the region {name} has two changes from {from}"
-      :unknown_region(name) => "there's no test for the region {name}"
-      :repeated_sale(order, parcel, goods) =>
-        "parcel {parcel} of order {order} already has a sale of {goods}"
-      :too_much_money(region) => "the sales to {region} are too large to add up"
-      :no_such_sale(order) => "no sale matches this refund of order {order}"
-      :ambiguous_refund(order) =>
-        "several sales of order {order} match this refund, so give its channel, parcel and goods"
-      :invalid_refund(order, :repeated) => "this refund of order {order} repeats an earlier one"
-      :invalid_refund(order, :before_sale(date)) =>
-        "this refund of order {order} is before its sale on {date}"
-      :invalid_refund(order, :more_than_remains(amount)) =>
-        "this refund of order {order} is more than the {amount} that's left of its sale"
-    }
-  }
-}
-
-spec fn has_key(region: Region, key: Str) -> Bool {
-  opaque
-  unicode.name_key(region.name) returns _ and unicode.name_key(region.name) == key
-}
-
-spec fn indexes_regions(index: Map<Text, Size>, ledgers: [Ledger]) -> Bool {
-  (every key: Text {
-    if index.get(key) is some(at) { at < ledgers.size and has_key(ledgers[at].region, key) }
-  })
-    and every at, ledger in ledgers {
-      every key: Text {
-        if has_key(ledger.region, key) { index.get(key) == at }
-      }
-    }
-}
-
 pub fn Books.new() -> Books {
   claim result.ledgers.is_empty()
 
@@ -96,21 +48,6 @@ pub fn Books.add_region(edit self, take region: Region) fails Problem {
   if region.repeated_change() is some(from) { fail :repeated_change(region.name, from) }
   @ledger_by_region[key] = @ledgers.size
   @ledgers.push(Ledger { region })
-}
-
-spec fn has_room_for(ledgers: [Ledger], sale: Sale, region_key: Str) -> Bool {
-  any ledger in ledgers {
-    has_key(ledger.region, region_key) and ledger.gross.units + sale.amount.units <= Int.max_value()
-  }
-}
-
-spec fn is_new(ledgers: [Ledger], sale: Sale) -> Bool {
-  every place: Place {
-    if sale_at(ledgers, place) is some(other) {
-      (other.channel, other.order, other.parcel, other.goods)
-        != (sale.channel, sale.order, sale.parcel, sale.goods)
-    }
-  }
 }
 
 pub fn Books.add_sale(edit self, take sale: Sale) fails Problem {
@@ -149,29 +86,6 @@ pub fn Books.add_sale(edit self, take sale: Sale) fails Problem {
   @ledgers[at].gross = gross
   @ledgers[at].sales.push(BookedSale(sale))
   proof index_takes_sale(old @index, @index, old @ledgers, @ledgers, old sale, place)
-}
-
-spec fn is_for(ledgers: [Ledger], place: Place, refund: Refund) -> Bool {
-  key = SaleKey { order: refund.order, parcel: refund.parcel, goods: refund.goods }
-  matches(ledgers, place, key, refund.channel)
-}
-
-spec fn is_only_match(ledgers: [Ledger], place: Place, refund: Refund) -> Bool {
-  is_for(ledgers, place, refund) and every other: Place {
-    if is_for(ledgers, other, refund) { other == place }
-  }
-}
-
-spec fn is_repeat(booked: BookedSale, refund: Refund) -> Bool {
-  any paid in booked.repayments.keys() { paid.date == refund.date and paid.amount == refund.amount }
-}
-
-spec fn can_take(ledgers: [Ledger], place: Place, refund: Refund) -> Bool {
-  if not is_only_match(ledgers, place, refund) { return false }
-  booked = ledgers[place.ledger].sales[place.sale]
-  day_of(refund.date) >= day_of(booked.sale.date)
-    and refund.amount <= booked.unrefunded
-    and not is_repeat(booked, refund)
 }
 
 pub fn Books.add_refund(edit self, refund: Refund) fails Problem {
@@ -280,4 +194,92 @@ fn Books.find_refunded(self, refund: Refund) -> Place fails Problem {
     :one(place) => place
     :several(..) => fail :ambiguous_refund(refund.order)
   }
+}
+
+// Why a record was refused. The books are then as they were before.
+pub type Problem =
+  | repeated_region(Text)
+  | repeated_change(region: Text, from: Date)
+  | unknown_region(Text)
+  | repeated_sale(order: Reference, parcel: Reference, goods: Goods)
+  | too_much_money(region: Text)
+  | no_such_sale(order: Reference)
+  | ambiguous_refund(order: Reference)
+  | invalid_refund(order: Reference, RefundProblem)
+
+Problem is Shown {
+  fn text(self) -> Text {
+    match self {
+      :repeated_region(name) => "there are two tests for the region {name}"
+      :repeated_change(name, from) => "the region {name} has two changes from {from}"
+      :unknown_region(name) => "there's no test for the region {name}"
+      :repeated_sale(order, parcel, goods) =>
+        "parcel {parcel} of order {order} already has a sale of {goods}"
+      :too_much_money(region) => "the sales to {region} are too large to add up"
+      :no_such_sale(order) => "no sale matches this refund of order {order}"
+      :ambiguous_refund(order) =>
+        "several sales of order {order} match this refund, so give its channel, parcel and goods"
+      :invalid_refund(order, :repeated) => "this refund of order {order} repeats an earlier one"
+      :invalid_refund(order, :before_sale(date)) =>
+        "this refund of order {order} is before its sale on {date}"
+      :invalid_refund(order, :more_than_remains(amount)) =>
+        "this refund of order {order} is more than the {amount} that's left of its sale"
+    }
+  }
+}
+
+// ## The words that the claims use
+
+spec fn has_key(region: Region, key: Str) -> Bool {
+  opaque
+  unicode.name_key(region.name) returns _ and unicode.name_key(region.name) == key
+}
+
+spec fn indexes_regions(index: Map<Text, Size>, ledgers: [Ledger]) -> Bool {
+  (every key: Text {
+    if index.get(key) is some(at) { at < ledgers.size and has_key(ledgers[at].region, key) }
+  })
+    and every at, ledger in ledgers {
+      every key: Text {
+        if has_key(ledger.region, key) { index.get(key) == at }
+      }
+    }
+}
+
+spec fn has_room_for(ledgers: [Ledger], sale: Sale, region_key: Str) -> Bool {
+  any ledger in ledgers {
+    has_key(ledger.region, region_key) and ledger.gross.units + sale.amount.units <= Int.max_value()
+  }
+}
+
+spec fn is_new(ledgers: [Ledger], sale: Sale) -> Bool {
+  every place: Place {
+    if sale_at(ledgers, place) is some(other) {
+      (other.channel, other.order, other.parcel, other.goods)
+        != (sale.channel, sale.order, sale.parcel, sale.goods)
+    }
+  }
+}
+
+spec fn is_for(ledgers: [Ledger], place: Place, refund: Refund) -> Bool {
+  key = SaleKey { order: refund.order, parcel: refund.parcel, goods: refund.goods }
+  matches(ledgers, place, key, refund.channel)
+}
+
+spec fn is_only_match(ledgers: [Ledger], place: Place, refund: Refund) -> Bool {
+  is_for(ledgers, place, refund) and every other: Place {
+    if is_for(ledgers, other, refund) { other == place }
+  }
+}
+
+spec fn is_repeat(booked: BookedSale, refund: Refund) -> Bool {
+  any paid in booked.repayments.keys() { paid.date == refund.date and paid.amount == refund.amount }
+}
+
+spec fn can_take(ledgers: [Ledger], place: Place, refund: Refund) -> Bool {
+  if not is_only_match(ledgers, place, refund) { return false }
+  booked = ledgers[place.ledger].sales[place.sale]
+  day_of(refund.date) >= day_of(booked.sale.date)
+    and refund.amount <= booked.unrefunded
+    and not is_repeat(booked, refund)
 }

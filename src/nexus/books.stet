@@ -11,7 +11,7 @@ import ./period { BeyondCalendar, day_of }
 import ./records { BookedSale, Goods, Presence, Reference, Refund, RefundProblem, Repayment, Sale }
 import ./region { Region, has_one_change_a_day }
 import ./report { Report }
-import ./sale_index { SaleIndex, index_needs_only_sales, indexes_sales, index_takes_sale }
+import ./sale_index { SaleIndex, index_needs_only_sales, index_takes_sale, indexes_sales }
 import ./standing { standing }
 import ./weekend { move_deadline }
 

@@ -3,7 +3,7 @@
 pub module
 
 import time { Date }
-import ./period { BeyondCalendar, Months, day_of, days_are_in_date_order }
+import ./period { BeyondCalendar, Months, day_of, days_are_in_date_order, epoch_days_keep_order }
 import ./threshold { Count }
 
 // Each is counted from the date on which the duty arose.
@@ -55,12 +55,7 @@ pub fn Deadline.date(self, arose_on: Date) -> Date fails BeyondCalendar {
     }
   }
 
-  prove every a: Date {
-    every b: Date {
-      (day_of(a) < day_of(b)) == (time.epoch_day(a) < time.epoch_day(b))
-    }
-  }
-
+  proof epoch_days_keep_order()
   @date_in_calendar(arose_on) else fail BeyondCalendar {}
 }
 

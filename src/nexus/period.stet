@@ -52,18 +52,25 @@ pub proof fn days_are_in_date_order(a: Date, b: Date) {
   claim (day_of(a) == day_of(b)) == (a == b)
 }
 
+// Our claims compare dates by `day_of`, but the time library counts days by `epoch_day`. So a proof
+// about adding days needs `days_are_in_date_order` for every pair of dates.
+internal proof fn epoch_days_keep_order() {
+  claim every a: Date {
+    every b: Date {
+      (day_of(a) < day_of(b)) == (time.epoch_day(a) < time.epoch_day(b))
+    }
+  } by {
+    days_are_in_date_order(a, b)
+  }
+}
+
 // Returns none for the calendar's first day.
 internal fn day_before(date: Date) -> Date? {
   claim every other: Date {
     (day_of(other) < day_of(date)) == (result is some(eve) and day_of(other) <= day_of(eve))
   }
 
-  prove every a: Date {
-    every b: Date {
-      (day_of(a) < day_of(b)) == (time.epoch_day(a) < time.epoch_day(b))
-    }
-  }
-
+  proof epoch_days_keep_order()
   date.plus_days(-1)
 }
 

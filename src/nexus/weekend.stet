@@ -1,6 +1,6 @@
 // Moves a deadline off a weekend, for an office that only works from Monday to Friday.
 import time { Date }
-import ./period { day_of }
+import ./period { day_of, epoch_days_keep_order }
 import ./report { Registration, Standing }
 
 const friday = 5
@@ -48,12 +48,7 @@ internal fn move_deadline(take standing: Standing) -> Standing {
   // Every deadline is a weekday or is marked, and never both.
   claim if result is :required(now) { now.on_weekend == (time.weekday_of(now.deadline) is 6 | 7) }
 
-  prove every a: Date {
-    every b: Date {
-      (day_of(a) < day_of(b)) == (time.epoch_day(a) < time.epoch_day(b))
-    }
-  }
-
+  proof epoch_days_keep_order()
   :required(own) = standing else return standing
   arose_on = own.trigger.date()
   deadline = moved(own.deadline, arose_on)

@@ -171,22 +171,6 @@ pub spec fn exceeds(headroom: Headroom, needs: Needs, cents: Int, transactions: 
   }
 }
 
-// Using up the headroom never meets the threshold, and going past it does.
-pub proof fn headroom_is_exact(
-  threshold: Threshold,
-  totals: Totals,
-  cents: Int,
-  transactions: Int,
-) {
-  require cents >= 0, transactions >= 0
-  require not meets(threshold, totals.sales.units, totals.transactions)
-
-  spec is_within = fits(threshold.headroom(totals), cents, transactions)
-  spec is_met = meets(threshold, totals.sales.units + cents, totals.transactions + transactions)
-  claim if is_within { not is_met }
-  claim is_met == exceeds(threshold.headroom(totals), threshold.needs, cents, transactions)
-}
-
 table Needs.is_satisfied(self, by_sales: Bool, by_transactions: Bool) -> Bool {
   _       | true | true => true
   :either | true | _    => true

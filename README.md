@@ -1,18 +1,23 @@
 # nexus
 
-Tells an online seller where its sales, staff or stock have triggered a duty to register for sales
-tax. You supply each region's test and the shop's records. It reports each region as **required**,
-with the trigger and the deadline, or as **approaching** or **below threshold**, with the headroom.
-It knows no real region's law, and the example's regions are made up. NOTES.md has the choices that
-were made where SPEC.md is silent.
+nexus tells an online seller where it has to register for sales tax, and by when. It's a library,
+with a small command that drives it.
 
-## The command
+Each region has its own **test** for who must register. A test usually has a **threshold**, such as
+100,000 of sales or 200 orders in a year, and having staff or stock there can be enough too. You
+supply each region's test and the shop's records, and nexus applies the one to the other. It knows no
+real region's law, and the example's regions are made up.
 
-    stet build
-    tmp/main --regions example/regions.json --orders example/orders.csv \
-      --refunds example/refunds.csv --presence example/presence.csv --as-of 2026-09-30
+## Running it
+From this folder, build the command and run it on the example shop:
 
-That prints [example/report.txt](example/report.txt), which begins:
+```sh
+stet build
+tmp/main --regions example/regions.json --orders example/orders.csv \
+  --refunds example/refunds.csv --presence example/presence.csv --as-of 2026-09-30
+```
+
+It prints this report:
 
     As of 2026-09-30
 
@@ -25,21 +30,60 @@ That prints [example/report.txt](example/report.txt), which begins:
       Counted:  41,250.00 in 1 transaction, since 2025-10-01
       Headroom: 8,749.99 of sales
 
-Headroom is the most that can be added without reaching a limit. If the threshold is already met, and
-only waits for its period to end, the region is approaching, with a warning and no headroom. `--json` prints
-[example/report.json](example/report.json) instead. `--refunds` and `--presence` are optional, and
-`--as-of` is today unless you give it. Records dated after it are checked, but not counted. An
-option that's given two values is refused, so put all the orders in one file.
+    Southland: below threshold
+      Counted:  7,400.00 in 1 transaction, since 2025-12-01
+      Headroom: 492,600.00 of sales; 99 transactions
 
-It exits with 0 after any report, 1 for an invalid record, 2 for a wrong option or a file that can't
-be read, and 3 if the output was lost. Two million rows take 2 to 3 seconds and 1 to 1.5 GB.
-Each change has its region's rows counted again, so with three in every region they take 2 to 4.
-A long list of `excluded_goods` takes no longer than a short one.
+    Westland: required
+      Trigger:  staff (Ann Lee) since 2026-09-01
+      Deadline: 2026-09-01
+
+A region is **required** if you have a **duty** to register there. The **trigger** is the sale or the
+**presence** of staff or stock that gave you that duty, and the deadline is your last day to register.
+
+Otherwise a region is **approaching** or **below threshold**. Its **headroom** is the most that you
+can add without reaching a limit. Some regions only test your sales when a period ends. If you've
+already met such a threshold, the region is approaching until then, with a warning and no headroom.
+
+`--refunds` and `--presence` are optional, and `--as-of` is today unless you give it. Records dated
+after it are checked, but not counted. `--json` prints [example/report.json](example/report.json)
+instead of the text. An option that's given two values is refused, so put all the orders in one file.
+
+The command exits with 0 after any report, 1 for an invalid record, 2 for a wrong option or a file
+that can't be read, and 3 if the output was lost. Two million rows take 2 to 3 seconds and 1 to 1.5 GB.
+If a region's test changes, its rows are counted again, so with three changes in every region they
+take 2 to 4 seconds. A long list of `excluded_goods` takes no longer than a short one.
+
+## The files and the rules
+NOTES.md has the smaller rules that this part leaves out.
+
+### Records
+The orders, refunds and presences are CSV files with a header row. Rows may be in any order, and
+other columns are ignored. Dates are like 2026-09-30. Amounts are in the region's own currency, with
+at most two decimals.
+
+| File | Columns | Rows |
+|-|-|-|
+| Orders | `order`, `parcel`, `date`, `region`, `channel`, `goods`, `amount` | One for each kind of goods in each parcel, and a repeat is refused. `channel` is `direct` or `marketplace`. An order is known by its channel and its name together |
+| Refunds | `order`, `channel`, `parcel`, `goods`, `date`, `amount` | Each has to match exactly one row of the orders, and can't be before it or exceed what's left of it. Leave out `channel`, `parcel` or `goods`, as a column or a cell, if the rest is enough. A cell with only spaces or invisible marks is left out |
+| Presence | `region`, `kind`, `since`, `label` | `kind` is `staff`, `stock` or `marketplace_stock`, and `label` says who or what it is |
+
+Each row of the orders is a **sale**. An order is one **transaction** in a region, however many sales
+it has there. It counts on the date of the first sale that the region counts, and not again in a later
+period.
+
+Where refunds are deducted, each comes off the period that its sale is in, from the refund's date on.
+So refunding last year's sale gives no headroom this year.
+
+A refund is refused if an earlier row has the same sale, date and amount, as happens when two exports
+overlap. The records can't tell such a repeat from two real refunds that are equal, so enter those as
+one row, with their sum.
 
 ### Regions
-A JSON list, as in [example/regions.json](example/regions.json). Every region that the records name
-needs an entry. Give one with no sales tax `"threshold": {}` and `"presence": []`. A threshold that
-gives `needs` or `approaching_percent`, but neither limit, is refused.
+The regions file is a JSON list, as in [example/regions.json](example/regions.json). Every region that
+the records name needs an entry. If a region has no sales tax, give it `"threshold": {}` and
+`"presence": []`. It still needs a `period` and a `deadline`, and any valid ones will do. A threshold
+that gives `needs` or `approaching_percent`, but neither limit, is refused.
 
 | Field | Value | Default |
 |-|-|-|
@@ -66,10 +110,13 @@ gives `needs` or `approaching_percent`, but neither limit, is refused.
 
 If the region's year doesn't begin in January, add `"first_month": 10`, say, to any but `rolling`.
 
-A deadline runs from the triggering sale or presence, or from the last day of a `completed` period.
-It's one of `{"days_after": N}`, `{"days_after_month_end": N}`, `{"first_of_month": N}` (1 is next
-month), `{"first_of_month_after_days": N}` and `"first_of_next_year"`. If both sales and a presence
-have triggered a duty, the report has the earlier trigger and the earlier deadline.
+A duty **arises** on the date of its sale or presence. A `completed` period is only tested on its last
+day, so its duty arises then, which can be months after the date in the `Trigger:` line.
+
+A deadline runs from the day the duty arose. It's one of `{"days_after": N}`,
+`{"days_after_month_end": N}`, `{"first_of_month": N}` (1 is next month),
+`{"first_of_month_after_days": N}` and `"first_of_next_year"`. If both sales and a presence have
+triggered a duty, the report has the earlier trigger and the earlier deadline.
 
 ### Changes
 A region's own fields are its test until its first change. A change has `from`, and any of the
@@ -92,7 +139,7 @@ Eastland: required
 
 Each day is judged by the test in force on it. That test counts its whole period its own way, even
 the records from before it began. A `completed` period is only tested if its test is in force on its
-last day. A changed test also looks back as its first day begins. A duty arises on that day if a
+last day. A changed test also **looks back** as its first day begins. A duty arises on that day if a
 presence that it lists has begun, or if the sales and refunds before that day meet its threshold:
 
 | `period` | The look back measures |
@@ -100,6 +147,10 @@ presence that it lists has begun, or if the sales and refunds before that day me
 | `rolling` | That day's period |
 | `year_to_date` | The region's previous year, or failing that its current one |
 | `completed` | The last period that ended before that day |
+
+A look back that deducts refunds takes off all those before the change, even if their sale's period
+had ended. If it finds nothing, and a later sale meets a `year_to_date` or `rolling` test, that sale is
+the trigger, even if the totals had been as high before the test began.
 
 A duty's deadline runs from the day it arose, by the test then in force. The report has the earliest
 duty's trigger, and the earliest deadline of any duty. In JSON and the library, a trigger under a
@@ -134,8 +185,8 @@ whatever the report's date. The example's Northland then has:
 
 In JSON and the library, `deadline` is the new date, and `moved_from` is the region's own. A deadline
 that hasn't moved has no `moved_from`. The duty that sets the deadline is still chosen by the region's
-own dates. A coming deadline moves too, but no other date does, and public holidays count as working
-days.
+own dates. A coming deadline moves as the later report will move it, but no other date does. Public
+holidays count as working days.
 
 **A deadline is never moved to before its trigger.** If a region's first duty arises on a weekend and
 is due that same weekend, the deadline stays there, and is marked. That happens if stock arrives on a
@@ -147,20 +198,6 @@ move, even to before the event that brought it forward.
 
 In JSON and the library, such a deadline has `on_weekend`, which is true. A coming deadline that stays
 on a weekend is only marked in the text.
-
-### Records
-These are CSV files with a header row. Rows may be in any order, and other columns are ignored.
-Dates are like 2026-09-30. Amounts are in the region's own currency, with at most two decimals.
-
-| File | Columns | Rows |
-|-|-|-|
-| Orders | `order`, `parcel`, `date`, `region`, `channel`, `goods`, `amount` | One for each kind of goods in each parcel, and a repeat is refused. `channel` is `direct` or `marketplace`. An order is known by its channel and its name together |
-| Refunds | `order`, `channel`, `parcel`, `goods`, `date`, `amount` | Each has to match exactly one row of the orders, and can't be before it or exceed what's left of it. Leave out `channel`, `parcel` or `goods`, as a column or a cell, if the rest is enough. A cell with only spaces or invisible marks is left out |
-| Presence | `region`, `kind`, `since`, `label` | `kind` is `staff`, `stock` or `marketplace_stock`, and `label` says who or what it is |
-
-A refund is refused if an earlier row has the same sale, date and amount, as happens when two exports
-overlap. The records can't tell such a repeat from two real refunds that are equal, so enter those as
-one row, with their sum.
 
 ## Limits
 - A column that has another heading is ignored. If your refunds have `Sales Channel` in place of
@@ -180,9 +217,11 @@ one row, with their sum.
 
 ## The library
 It's the folder src/nexus, which reads no files and no clock. Start at `Books` in books.stet, and
-use formats.stet to fill it from the text of the files above. To use it from another project, run
-`stet add DIR/src/nexus tax/books` there, where DIR is this folder. For
+use formats.stet to fill it from the text of the files above. The report's types are in report.stet.
+Add all the sales before the refunds, since a refund is only matched with the sales added so far. For
 [working days](#working-days), call `shop.report(date, working_days: true)`.
+
+To use it from another project, run `stet add DIR/src/nexus tax/books` there, where DIR is this folder.
 
 ```stet
 import time { Date }
@@ -217,80 +256,78 @@ test "a large order triggers a duty" {
 ```
 
 ## What's proved, and what's tested
-The proofs cover the library, from the records that are added to `Books` to the report that it gives.
-They hold for each test that a region has had, and rely on what Stet's own library says about dates,
-lists and maps.
+A rule that's **proved** has been checked by Stet's prover for every possible input. One that's **only
+tested** has been tried on examples and on generated shops. `stet prove` checks the proofs, and
+`stet test --scripts` runs the tests.
 
-These are only tested, for every rule below:
-- Reading the options and files, the defaults, printing, the messages and the exit codes. That
-  includes that every row reaches `Books`, that `300` and `300.00` are one amount, which thresholds
-  are refused, and which warning a `completed` period gets.
-- Which spellings are the same region, order, parcel or goods.
-- That valid books get a report at all, unless it needs a date after the year 9999. That no total is
-  negative or overflows is checked at run time.
+The proofs cover the library, from the records that it's given to the report that it returns. They
+rely on what Stet's own library says about dates, lists and maps. These jobs are only tested:
+- The command reads your options and every row of your files, fills in the defaults, and refuses
+  invalid thresholds.
+- It decides which spellings are the same region, order, parcel, goods or amount.
+- It prints the report and its warnings, and gives the right message and exit code.
+- Valid records get a report at all, unless it needs a date after the year 9999.
 
-A duty *arises* on the date of its sale or presence, on the last day of a `completed` period, or on
-the date of the change that looked back. That can be months after the date in the `Trigger:` line.
+That no total is negative or too large to hold is checked each time the program runs.
 
-The rules have the same numbers as in NOTES.md. Each is proved, apart from what it calls only tested.
+The rules below have the same numbers as in NOTES.md. Each is proved, apart from the sentences that
+say "only tested".
 
-1. **Orders.** An order is one transaction in a region if any of its sales count there, and
-   otherwise none. It counts on the date of the first of those sales, and not again in a later
-   period.
-2. **Trigger.** A region is required exactly when sales or a presence have given a duty under a test
-   then in force, which includes its look back. The trigger is that of the earliest duty. A sale
-   that's named is the first that took its period to the threshold, or the first since the change if
-   it met a changed test on its own date. *Only tested:* which event is named among those of one
-   day, and that a look back names the earliest presence.
-3. **Exclusions.** A sale that the region excludes, by its channel or its goods, adds no money and
-   no transaction, and is never the trigger. *Only tested:* that the whole report is the same
-   without it.
-4. **Refunds.** A refund is only accepted if it matches exactly one of the sales added so far, and
-   it goes to that sale alone. So in the library, add all the sales first, as the command does. No
-   sale has two refunds with the same date and amount. The second is refused as a repeat, however it
-   names the sale, and even if it's more than what's left. A sale's refunds never come before it, or
-   add up to more than it. Where they're deducted, each comes off its sale's period, from the
-   refund's date on. *Only tested:* that a refund doesn't undo a duty.
-5. **Headroom.** A region that isn't required has headroom, unless the report warns that its
-   threshold is already met. Selling the headroom on the report's date keeps the totals under the
-   threshold. Going past it meets the threshold, on one limit or on both, as the region needs. *Only
-   tested:* adding those sales to the books, and asking for a new report.
-6. **Deadline.** The region's own deadline is the very day that its test gives for a duty that the
-   report names. Moved or not, the deadline is never before the first duty arose, or after the
-   deadline of any duty so far. *Only tested:* which event is named when two deadlines tie.
-7. **Records.** A sale or a presence goes to the region that it names, and a region is reported from
-   all its records so far, and no others. `Books` accepts every valid record. One that it refuses
-   changes nothing, and stops the command's reading.
-8. **Changes.** Exactly one test is in force on each day: the region's own, with its changes so far
-   in date order. Each duty that's named arose while its test was in force. Two changes with one
-   date are refused. Status and headroom depend only on the duties so far and the test in force on
-   the report's date. A change never undoes an earlier duty, or postpones its trigger or deadline.
-   *Only tested:* comparing the reports with and without a change.
-9. **No real change.** *Only tested:* a change that leaves the test as it was alters no status,
-   triggering event, deadline or headroom.
-10. **Coming deadlines.** By the region's own dates, no duty that the records so far will give,
-    under the test in force or any to come, is due before `coming_deadline`, or before `deadline` if
-    there's no warning. A coming deadline is earlier than `deadline`, and is the very day that a
-    test gives for a duty from those records. *Only tested:* comparing it with the later reports
-    themselves, with and without working days.
-11. **Working days.** With working days off, the deadline is the region's own, with no `moved_from`
-    or `on_weekend`. With them on, only `deadline`, `on_weekend`, `moved_from` and `coming_deadline`
-    can differ, and the deadline is never later. It moves only from a weekend to the Friday before,
-    and `moved_from` is then the region's own date. It stays on a weekend only if the first duty
-    arose that same weekend. So if a `completed` period ends on a Saturday, a deadline of the next
-    day stays on that Sunday, however early the sale was. *Only tested:* that they're off unless you
-    ask for them, and how a coming deadline moves.
-12. **Marks.** With working days, `on_weekend` is true exactly when `deadline` is a Saturday or a
-    Sunday. *Only tested:* the mark on a coming deadline.
+1. **An order counts once.** It's one transaction in a region if any of its sales count there, and
+   otherwise none. It counts on the date of the first of those sales.
+2. **The trigger is the earliest.** A region is required exactly when your sales or a presence have
+   given you a duty there, and the trigger is that of the earliest duty. A sale that's named is the
+   first that took its period to the threshold. If it met a changed test on its own date, it's the
+   first to do so since the change. Which of one day's events is named is only tested, and so is that
+   a look back names the earliest presence.
+3. **Excluded sales don't count.** A sale that the region leaves out, for its channel or its goods,
+   adds no money and no transaction, and is never the trigger. That the whole report is the same
+   without it is only tested.
+4. **A refund comes off one sale, once.** It's only accepted if it matches exactly one sale, and it
+   goes to that sale alone. A second one with the same date and amount is refused as a repeat, even if
+   it's also more than what's left. A sale's refunds never come before it, or add up to more than it.
+   Where they're deducted, each comes off its sale's period, from the refund's date on. That a refund
+   doesn't undo a duty is only tested.
+5. **The headroom is exact.** Selling it on the report's date keeps your totals under the threshold.
+   Going past it meets the threshold, on one limit or on both, as the region needs. A region that isn't
+   required has headroom, unless its threshold is already met. Really adding those sales, and asking
+   for a new report, is only tested.
+6. **The deadline is the region's.** Before any move to a working day, it's the very day that the
+   region's test gives for a duty that the report names. It's never before your first duty arose, or
+   after the deadline of any duty so far. Which event is named when two deadlines tie is only tested.
+7. **No record is lost.** The library accepts every valid record, and files a sale or a presence under
+   the region that it names. A region is reported from all its own records so far, and no others. A
+   record that the library refuses changes nothing, and stops the command's reading.
+8. **A test only applies while it's in force.** Exactly one test is in force on each day, and two
+   changes with one date are refused. Each duty that the report names arose while its test was in
+   force. Your status and headroom depend only on the duties so far and the test in force on the
+   report's date. A change never undoes an earlier duty, or postpones its trigger or deadline.
+   Comparing the reports with and without a change is only tested.
+9. **A change that leaves the test as it was alters nothing.** Your status, triggering event, deadline
+   and headroom stay the same. All of this rule is only tested.
+10. **You're warned before a deadline comes forward.** No duty that your records so far will give is
+    due before the date in the warning, or before your deadline if there's no warning. A warning's date
+    is earlier than your deadline, and is the real deadline of a duty from those records. This is
+    proved without `--working-days`. Comparing the warning with the later reports themselves is only
+    tested, with that option and without it.
+11. **Working days only move deadlines.** With them off, no deadline is moved or marked. With them on,
+    only the deadline, its remark and a coming deadline can differ. The deadline moves only from a
+    weekend to the Friday before, and the report then gives the region's own date too. It stays on a
+    weekend only if your first duty arose that same weekend. How a coming deadline moves is only
+    tested, and so is that working days are off unless you ask for them.
+12. **A weekend deadline is marked.** With working days on, the deadline is marked exactly when it's
+    on a Saturday or a Sunday. That the text marks a coming deadline too is only tested.
 
-It's also proved that:
-- Periods begin and are tested on the days that are described above and in NOTES.md, and a day's
+These are proved as well:
+- Each period begins and is tested on the days that are described above and in NOTES.md, and a day's
   refunds come after its sales.
-- The totals are those of the period shown, with two exceptions. If a sale meets a `year_to_date` or
-  `rolling` test on its own date, they stop at that sale, and leave out the rest of its day. In a look
-  back, the period's refunds come off up to the change, even those after the period ended.
-- Approaching begins exactly at the region's percentage.
-- The next change is called already met exactly when its look back finds a duty in the records so far.
+- The `Counted:` totals are those of the period shown. If a sale meets a `year_to_date` or `rolling`
+  test on its own date, they stop at that sale, and leave out the rest of its day. In a look back, they
+  also take off the refunds that came between the period's end and the change.
+- A region begins to be approaching exactly at its percentage.
+- The next change is called "already met" exactly when its look back finds a duty in the records so far.
 
-The tests also compare whole reports with a slow day-by-day model, on generated shops with up to three
-regions, each with up to three changes (model.tests and shops.tests).
+The tests also compare whole reports with a slow model that walks through the calendar a day at a
+time. They do that for generated shops with up to three regions, each with up to three changes
+(model.tests and shops.tests, in src/nexus). The command's own tests are in src/main.tests and
+src/command.

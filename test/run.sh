@@ -18,8 +18,13 @@ expect_exit() {
 nexus --refunds "$example/refunds.csv" --presence "$example/presence.csv" --as-of 2026-09-30 > out
 diff "$example/report.txt" out
 
-# The change that README.md shows gives the report that it shows.
 readme_block() { sed -n "/^\`\`\`$1\$/,/^\`\`\`\$/p" "$example/../README.md" | grep -v '^```'; }
+
+# README.md's first command runs as it's shown, and prints the report that's shown.
+readme_block sh | sed '/^stet build$/d; s|^tmp/main|"$PROGRAM"|' | (cd "$example/.." && sh) > out
+sed -n '/^    As of /,/^[^ ]/p' "$example/../README.md" | sed '$d' | sed '$d; s/^    //' | diff - out
+
+# The change that README.md shows gives the report that it shows.
 sed "s/\"Eastland\",/& $(readme_block json),/" "$example/regions.json" > changed.json
 "$PROGRAM" --regions changed.json --orders "$example/orders.csv" --refunds "$example/refunds.csv" \
   --as-of 2026-09-30 | grep -A 3 '^Eastland' > out

@@ -60,6 +60,7 @@ internal proof fn epoch_days_keep_order() {
       (day_of(a) < day_of(b)) == (time.epoch_day(a) < time.epoch_day(b))
     }
   } by {
+    // It's the same fact, for any two dates.
     days_are_in_date_order(a, b)
   }
 }

@@ -1,6 +1,6 @@
 // Moves a deadline off a weekend, for an office that only works from Monday to Friday.
 import time { Date }
-import ./period { day_of, epoch_days_keep_order }
+import ./period { day_of }
 import ./report { Registration, Standing }
 
 const friday = 5
@@ -48,7 +48,6 @@ internal fn move_deadline(take standing: Standing) -> Standing {
   // Every deadline is a weekday or is marked, and never both.
   claim if result is :required(now) { now.on_weekend == (time.weekday_of(now.deadline) is 6 | 7) }
 
-  proof epoch_days_keep_order()
   :required(own) = standing else return standing
   arose_on = own.trigger.date()
   deadline = moved(own.deadline, arose_on)
